@@ -1,0 +1,67 @@
+// The lake bed is a grid of small squares, called spots. Points are in metres from its north-west
+// corner, with x running east and y running south.
+import vectors { Vec2, vec2 }
+
+pub type Point = Vec2<F64>
+
+pub const columns = 704
+pub const rows = 384
+pub const spot_count = columns * rows
+pub const spots_per_metre = 8.0
+pub const width = F64(columns) / spots_per_metre
+pub const height = F64(rows) / spots_per_metre
+
+// Two spots are near each other if they're no more than a metre apart each way.
+const reach = 8
+
+pub type Column = Int where 0 <= it < columns
+pub type Row = Int where 0 <= it < rows
+pub data Spot { column: Column, row: Row }
+
+pub fn point(x: F64, y: F64) -> Point { vec2(x, y) }
+
+// A step of one metre along a heading, which is in radians clockwise from east.
+pub fn direction(heading: F64) -> Point { point(heading.cos(), heading.sin()) }
+
+// The spot that holds a point. For a point that's off the grid, it's the closest one.
+pub fn Spot.under(at: Point) -> Spot {
+  Spot {
+    column: (at.x * spots_per_metre).floor().to_int_clamped(0, columns - 1),
+    row: (at.y * spots_per_metre).floor().to_int_clamped(0, rows - 1),
+  }
+}
+
+pub fn Spot.clamped(column: Int, row: Int) -> Spot {
+  Spot { column: column.clamp(0, columns - 1), row: row.clamp(0, rows - 1) }
+}
+
+pub fn Spot.index(self) -> Int { @row * columns + @column }
+
+pub fn Spot.centre(self) -> Point { point(F64(@column) + 0.5, F64(@row) + 0.5) / spots_per_metre }
+
+pub fn Spot.is_near(self, other: Spot) -> Bool {
+  (@column - other.column).abs() <= reach and (@row - other.row).abs() <= reach
+}
+
+// Of the spots near this one, the closest to `target`.
+pub fn Spot.toward(self, target: Spot) -> Spot {
+  claim @is_near(result)
+  claim if @is_near(target) { result == target }
+
+  Spot {
+    column: target.column.clamp(@column - reach, @column + reach),
+    row: target.row.clamp(@row - reach, @row + reach),
+  }
+}
+
+// Every spot in the square that reaches `radius` metres each way from `centre`.
+pub fn spots_around(centre: Point, radius: F64) -> List<Spot> {
+  first = Spot.under(centre - point(radius, radius))
+  last = Spot.under(centre + point(radius, radius))
+  var spots = List<Spot>()
+  for row in first.row..=last.row {
+    for column in first.column..=last.column { spots.push(Spot { column, row }) }
+  }
+
+  spots
+}

@@ -1,0 +1,85 @@
+// The mud of the lake bed, counted in whole units so that none can be lost to rounding. A unit is a
+// layer a tenth of a millimetre thick over one spot.
+import ./grid { Point, Spot, columns, point, spot_count, spots_per_metre }
+import ./soil { Soil }
+
+pub const units_per_metre = 10_000.0
+pub const units_per_litre = 640
+
+// Every spot starts with this much mud, which is 40 cm.
+pub const level = 4000
+
+pub type Ground { mud: List<Int>, soil: List<Soil> }
+  claim @mud.size == spot_count and @soil.size == spot_count
+  // The lake bed always holds just the mud that it began with, and no spot has less than none.
+  claim @mud.sum() == level * spot_count
+  claim every units in @mud { units >= 0 }
+  // Only digging moves mud.
+  claim every method except [dig] { @mud == old @mud }
+
+// A level lake bed that nothing has driven on.
+pub fn Ground.new(soil_of: fn(Spot) -> Soil) -> Ground {
+  Ground {
+    mud: List.filled(spot_count, level),
+    soil: List.filled_by(spot_count, i => soil_of(Spot { column: i % columns, row: i / columns })),
+  }
+}
+
+pub fn Ground.mud_at(self, spot: Spot) -> Int { @mud[spot.index()] }
+
+pub fn Ground.soil_at(self, spot: Spot) -> Soil { @soil[spot.index()] }
+
+pub fn Ground.set_soil(edit self, spot: Spot, soil: Soil) { @soil[spot.index()] = soil }
+
+// Digs up to `units` of mud out of one spot, and piles it as far toward another as mud can fly.
+pub fn Ground.dig(edit self, rut: Spot, toward: Spot, units: Size) {
+  spec heap = rut.toward(toward)
+  spec dug = if heap == rut { 0 } else { min(units, old @mud_at(rut)) }
+  claim @mud_at(rut) == old @mud_at(rut) - dug and @mud_at(heap) == old @mud_at(heap) + dug
+
+  // Nothing changes more than a metre from the rut, and only the rut gets any lower.
+  claim every spot: Spot {
+    rut.is_near(spot) or @mud_at(spot) == (old self).mud_at(spot)
+  }
+
+  claim every spot: Spot { spot == rut or @mud_at(spot) >= (old self).mud_at(spot) }
+
+  (from, to) = (rut.index(), rut.toward(toward).index())
+  moved = min(units, @mud[from])
+  @mud[from] -= moved
+  @mud[to] += moved
+}
+
+// How far above the untouched lake bed a wheel would stand on this spot, in metres. A plank bridges
+// whatever is under it.
+pub fn Ground.height_of(self, spot: Spot) -> F64 {
+  if @soil_at(spot).surface == :plank { 0.0 } else { F64(@mud_at(spot) - level) / units_per_metre }
+}
+
+// The same for any point, blended from the four spots around it.
+pub fn Ground.height_at(self, at: Point) -> F64 {
+  first = Spot.under(at - point(0.5, 0.5) / spots_per_metre)
+  last = Spot.clamped(first.column + 1, first.row + 1)
+  share = ((at - first.centre()) * spots_per_metre).map(part => part.clamp(0.0, 1.0))
+  north = blend(@height_of(first), @height_of(Spot { ..first, column: last.column }), share.x)
+  south = blend(@height_of(Spot { ..last, column: first.column }), @height_of(last), share.x)
+  blend(north, south, share.y)
+}
+
+fn blend(from: F64, to: F64, share: F64) -> F64 { from + (to - from) * share }
+
+// The mud that's missing from all the ruts, and the mud that stands in all the heaps.
+pub data Earthworks { dug: Int, piled: Int }
+
+pub fn Ground.earthworks(self) -> Earthworks {
+  claim result.dug == result.piled
+
+  var dug = 0, piled = 0
+  for done, units in @mud {
+    invariant piled - dug == @mud[..done].sum() - level * done
+
+    if units < level { dug += level - units } else { piled += units - level }
+  }
+
+  Earthworks { dug, piled }
+}
