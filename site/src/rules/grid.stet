@@ -6,7 +6,6 @@ pub type Point = Vec2<F64>
 
 pub const columns = 704
 pub const rows = 384
-pub const spot_count = columns * rows
 pub const spots_per_metre = 8.0
 pub const width = F64(columns) / spots_per_metre
 pub const height = F64(rows) / spots_per_metre
@@ -34,8 +33,6 @@ pub fn Spot.under(at: Point) -> Spot {
 pub fn Spot.clamped(column: Int, row: Int) -> Spot {
   Spot { column: column.clamp(0, columns - 1), row: row.clamp(0, rows - 1) }
 }
-
-pub fn Spot.index(self) -> Int { @row * columns + @column }
 
 pub fn Spot.centre(self) -> Point { point(F64(@column) + 0.5, F64(@row) + 0.5) / spots_per_metre }
 

@@ -1,6 +1,6 @@
 // The mud of the lake bed, counted in whole units so that none can be lost to rounding. A unit is a
 // layer a tenth of a millimetre thick over one spot.
-import ./grid { Point, Spot, columns, point, spot_count, spots_per_metre }
+import ./grid { Point, Spot, columns, point, rows, spots_per_metre }
 import ./soil { Soil }
 
 pub const units_per_metre = 10_000.0
@@ -9,27 +9,35 @@ pub const units_per_litre = 640
 // Every spot starts with this much mud, which is 40 cm.
 pub const level = 4000
 
-pub type Ground { mud: List<Int>, soil: List<Soil> }
-  claim @mud.size == spot_count and @soil.size == spot_count
+// A page copies a list the first time that a frame changes it. So each row is a list of its own,
+// and only the rows under the car are copied.
+pub type Ground { mud: List<List<Int>>, soil: List<List<Soil>> }
+  claim @mud.size == rows and every row in @mud { row.size == columns }
+  claim @soil.size == rows and every row in @soil { row.size == columns }
   // The lake bed always holds just the mud that it began with, and no spot has less than none.
-  claim @mud.sum() == level * spot_count
-  claim every units in @mud { units >= 0 }
+  claim @mud.sum(row => row.sum()) == level * columns * rows
+  claim every row in @mud {
+    every units in row { units >= 0 }
+  }
   // Only digging moves mud.
   claim every method except [dig] { @mud == old @mud }
 
 // A level lake bed that nothing has driven on.
 pub fn Ground.new(soil_of: fn(Spot) -> Soil) -> Ground {
   Ground {
-    mud: List.filled(spot_count, level),
-    soil: List.filled_by(spot_count, i => soil_of(Spot { column: i % columns, row: i / columns })),
+    mud: List.filled(rows, List.filled(columns, level)),
+    soil: List.filled_by(rows, row => List.filled_by(columns, column => soil_of(Spot {
+      column,
+      row,
+    }))),
   }
 }
 
-pub fn Ground.mud_at(self, spot: Spot) -> Int { @mud[spot.index()] }
+pub fn Ground.mud_at(self, spot: Spot) -> Int { @mud[spot.row][spot.column] }
 
-pub fn Ground.soil_at(self, spot: Spot) -> Soil { @soil[spot.index()] }
+pub fn Ground.soil_at(self, spot: Spot) -> Soil { @soil[spot.row][spot.column] }
 
-pub fn Ground.set_soil(edit self, spot: Spot, soil: Soil) { @soil[spot.index()] = soil }
+pub fn Ground.set_soil(edit self, spot: Spot, soil: Soil) { @soil[spot.row][spot.column] = soil }
 
 // Digs up to `units` of mud out of one spot, and piles it as far toward another as mud can fly.
 pub fn Ground.dig(edit self, rut: Spot, toward: Spot, units: Size) {
@@ -44,10 +52,10 @@ pub fn Ground.dig(edit self, rut: Spot, toward: Spot, units: Size) {
 
   claim every spot: Spot { spot == rut or @mud_at(spot) >= (old self).mud_at(spot) }
 
-  (from, to) = (rut.index(), rut.toward(toward).index())
-  moved = min(units, @mud[from])
-  @mud[from] -= moved
-  @mud[to] += moved
+  landing = rut.toward(toward)
+  moved = min(units, @mud_at(rut))
+  @mud[rut.row][rut.column] -= moved
+  @mud[landing.row][landing.column] += moved
 }
 
 // How far above the untouched lake bed a wheel would stand on this spot, in metres. A plank bridges
@@ -75,10 +83,15 @@ pub fn Ground.earthworks(self) -> Earthworks {
   claim result.dug == result.piled
 
   var dug = 0, piled = 0
-  for done, units in @mud {
-    invariant piled - dug == @mud[..done].sum() - level * done
+  for done, row in @mud {
+    invariant piled - dug == @mud[..done].sum(earlier => earlier.sum()) - level * columns * done
 
-    if units < level { dug += level - units } else { piled += units - level }
+    spec before = piled - dug
+    for column, units in row {
+      invariant piled - dug == before + row[..column].sum() - level * column
+
+      if units < level { dug += level - units } else { piled += units - level }
+    }
   }
 
   Earthworks { dug, piled }
