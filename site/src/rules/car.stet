@@ -1,0 +1,140 @@
+// How the car moves. Speeds are in metres a second, and forces are in newtons.
+import ./chassis { Pose, Wheel, load_on }
+import ./contact { Contact, Traction }
+import ./flood { Flood }
+import ./grid { Point, Spot, direction, point }
+import ./ground { Ground }
+
+pub const ticks_per_second = 60
+pub const tick = 1.0 / F64(ticks_per_second)
+
+const gravity = 9.81
+
+// The engine's push at each rear wheel, which fades to nothing as that wheel nears top speed.
+const engine_push = 2100.0
+const top_speed = 4.6
+const reverse_speed = 3.4
+
+// The turning parts behind each rear wheel resist a change of speed as this many kilograms would.
+const drivetrain_mass = 55.0
+
+// How far the front wheels turn, in radians.
+const steering_lock = 0.58
+
+// Each runs from -1 to 1. A negative pedal is reverse, and negative steering is to the left.
+pub data Controls { pedal: F64 = 0.0, steering: F64 = 0.0 }
+
+pub data Car {
+  pose: Pose,
+  velocity: Point = point(0.0, 0.0),
+  turn_rate: F64 = 0.0,
+  controls: Controls = Controls {},
+  flood: Flood = Flood(),
+  // For each wheel, how much faster its tread is going than the ground under it.
+  slips: [F64; 4] = [0.0; 4],
+}
+
+pub fn Car.speed(self) -> F64 { @velocity.length() }
+
+// This is negative while the car is rolling backward.
+pub fn Car.forward_speed(self) -> F64 { @velocity.dot(direction(@pose.heading)) }
+
+pub fn Car.slip(self, wheel: Wheel) -> F64 { @slips[Int(wheel)] }
+
+pub fn Car.is_spinning(self, wheel: Wheel) -> Bool { @slip(wheel).abs() > 0.4 }
+
+pub fn Car.wheel_pose(self, wheel: Wheel) -> Pose {
+  turn = if wheel.is_front { @controls.steering * steering_lock } else { 0.0 }
+  Pose { at: @pose.place_of(wheel), heading: @pose.heading + turn }
+}
+
+pub fn Car.contact(self, wheel: Wheel, ground: Ground) -> Contact {
+  claim result.soil == ground.soil_at(Spot.under(@pose.place_of(wheel)))
+  claim result.load == load_on(wheel, @flood.car_weight(), @flood.lean())
+
+  soil = ground.soil_at(Spot.under(@pose.place_of(wheel)))
+  Contact(soil, load_on(wheel, @flood.car_weight(), @flood.lean()))
+}
+
+// How far the pedal can go down, forward or in reverse, before a rear wheel starts to spin.
+pub fn Car.safe_pedal(self, ground: Ground, is_reverse: Bool) -> F64 {
+  grip = min(@contact(:rear_left, ground).grip, @contact(:rear_right, ground).grip)
+  full_push = drive(if is_reverse { -1.0 } else { 1.0 }, @forward_speed()).abs()
+  if F64(grip) >= full_push { 1.0 } else { F64(grip) / full_push }
+}
+
+// Moves the car on by one tick.
+pub fn Car.roll(edit self, controls: Controls, ground: Ground) {
+  @controls = controls
+  var force = point(0.0, 0.0), torque = 0.0
+  for wheel in Wheel.all {
+    contact = @contact(wheel, ground)
+    push = @turn_wheel(wheel, contact) + @ground_force(wheel, contact, ground)
+    force += push
+    torque += (@pose.place_of(wheel) - @pose.at).cross(push)
+  }
+
+  mass = F64(@flood.car_weight())
+  @velocity += force * (tick / mass)
+  @turn_rate += torque * tick / (mass * 1.9)
+  @pose = Pose { at: @pose.at + @velocity * tick, heading: @pose.heading + @turn_rate * tick }
+  @flood.drain((force / mass).rotate(direction(-@pose.heading)), @speed())
+}
+
+pub fn Car.velocity_of(self, wheel: Wheel) -> Point {
+  @velocity + (@pose.place_of(wheel) - @pose.at).perpendicular() * @turn_rate
+}
+
+fn drive(pedal: F64, tread_speed: F64) -> F64 {
+  limit = if pedal < 0.0 { -reverse_speed } else { top_speed }
+  pedal * engine_push * (1.0 - tread_speed / limit).clamp(0.0, 1.0)
+}
+
+// Returns the tyre's traction. Whatever the engine gives that the ground can't take goes into
+// spinning the wheel.
+fn Car.turn_wheel(edit self, wheel: Wheel, contact: Contact) -> Point {
+  rolling = direction(@wheel_pose(wheel).heading)
+  velocity = @velocity_of(wheel)
+  tread_speed = velocity.dot(rolling) + @slip(wheel)
+  engine = if wheel.is_front { 0.0 } else { drive(@controls.pedal, tread_speed) }
+  wanted = Traction {
+    along: newtons(engine + @slip(wheel) * drivetrain_mass / tick),
+    across: newtons(-rolling.cross(velocity) * F64(contact.load) * 0.6 / tick),
+  }
+
+  traction = contact.traction(wanted, @is_spinning(wheel))
+  @slips[Int(wheel)] = F64(wanted.along - traction.along) * tick / drivetrain_mass
+  point(F64(traction.along), F64(traction.across)).rotate(rolling)
+}
+
+fn newtons(force: F64) -> Int { force.round().to_int_clamped(-100_000, 100_000) }
+
+// The slope under a wheel, which rolls it back into its rut, and the drag that slows it.
+fn Car.ground_force(self, wheel: Wheel, contact: Contact, ground: Ground) -> Point {
+  load = F64(contact.load)
+  velocity = @velocity_of(wheel)
+  downhill = slope_under(@wheel_pose(wheel), ground) * (-load * gravity)
+  coasting = 0.07 * (1.0 - min(@controls.pedal.abs() * 8.0, 1.0))
+  drag = (drag_share(contact, velocity.length()) + coasting) * load * gravity
+
+  // Drag can stop a wheel and hold it on a gentle slope, but it can't push it backward.
+  to_stop = velocity * (-load * 0.6 / tick) - downhill
+  downhill + to_stop.normalize_or_zero() * min(drag, to_stop.length())
+}
+
+// The share of its load that holds a rolling wheel back. Loose, wet silt sucks at a tyre, and the
+// more so the faster it goes.
+fn drag_share(contact: Contact, speed: F64) -> F64 {
+  if contact.soil.surface != :silt { return 0.025 }
+  wetness = F64(contact.soil.softness) / 100.0
+  looseness = 1.0 - F64(contact.soil.packing) / 1000.0
+  0.025 + wetness * looseness * (0.03 + 0.035 * speed)
+}
+
+// The rise in each metre, pointing uphill.
+fn slope_under(wheel: Pose, ground: Ground) -> Point {
+  ahead = ground.height_at(wheel.offset(0.25, 0.0)) - ground.height_at(wheel.offset(-0.25, 0.0))
+  right = ground.height_at(wheel.offset(0.0, 0.15)) - ground.height_at(wheel.offset(0.0, -0.15))
+  rise = point(ahead, right) / 0.5
+  rise.map(part => part.clamp(-0.6, 0.6)).rotate(direction(wheel.heading))
+}
