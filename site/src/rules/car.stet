@@ -11,8 +11,8 @@ pub const tick = 1.0 / F64(ticks_per_second)
 const gravity = 9.81
 
 // The engine's push at each rear wheel, which fades to nothing as that wheel nears top speed.
-const engine_push = 2100.0
-const top_speed = 4.6
+const engine_push = 2000.0
+const top_speed = 4.2
 const reverse_speed = 3.4
 
 // The turning parts behind each rear wheel resist a change of speed as this many kilograms would.
@@ -87,7 +87,8 @@ pub fn Car.velocity_of(self, wheel: Wheel) -> Point {
 
 fn drive(pedal: F64, tread_speed: F64) -> F64 {
   limit = if pedal < 0.0 { -reverse_speed } else { top_speed }
-  pedal * engine_push * (1.0 - tread_speed / limit).clamp(0.0, 1.0)
+  revs = (tread_speed / limit).clamp(0.0, 1.0)
+  pedal * engine_push * (1.0 - revs * revs * revs)
 }
 
 // Returns the tyre's traction. Whatever the engine gives that the ground can't take goes into
@@ -128,7 +129,7 @@ fn drag_share(contact: Contact, speed: F64) -> F64 {
   if contact.soil.surface != :silt { return 0.025 }
   wetness = F64(contact.soil.softness) / 100.0
   looseness = 1.0 - F64(contact.soil.packing) / 1000.0
-  0.025 + wetness * looseness * (0.03 + 0.035 * speed)
+  0.025 + wetness * looseness * (0.005 + 0.06 * speed)
 }
 
 // The rise in each metre, pointing uphill.

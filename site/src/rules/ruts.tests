@@ -1,0 +1,108 @@
+import ./car { Controls, ticks_per_second }
+import ./drivers { Driver, Habit }
+import ./grid { point }
+import ./ground { level }
+
+const thick_crust = Soil { surface: :crust, strength: 1000 }
+
+data Trial { car: Car, ground: Ground }
+
+// A car that faces east, nine metres short of where the thick crust gives way to `beyond`.
+fn Trial.new(beyond: Soil) -> Trial {
+  Trial {
+    car: Car { pose: Pose { at: point(5.0, 24.0) } },
+    ground: Ground(spot => if spot.centre().x < 14.0 { thick_crust } else { beyond }),
+  }
+}
+
+fn Trial.run(edit self, habit: Habit, seconds: Int) {
+  var driver = Driver { habit }
+  for _ in 0..seconds * ticks_per_second {
+    @car.roll(driver.drive(@car, @ground, point(200.0, 24.0)), @ground)
+    mark(edit @ground, @car)
+  }
+}
+
+fn silt(softness: Int) -> Soil { Soil { surface: :silt, softness } }
+
+fn distance_made(softness: Int, habit: Habit, seconds: Int) -> F64 {
+  var trial = Trial(silt(softness))
+  trial.run(habit, seconds)
+  trial.car.pose.at.x - 14.0
+}
+
+test "a rolling wheel leaves a packed rut between two ridges" {
+  var trial = Trial(silt(50))
+  trial.run(:feather, 7)
+  expect -0.1 < trial.ground.height_at(point(18.0, 24.7)) < -0.04
+  expect trial.ground.soil_at(Spot.under(point(18.0, 24.7))).packing > 400
+  expect trial.ground.height_at(point(18.0, 24.42)) > 0.02
+  expect trial.ground.height_at(point(18.0, 24.98)) > 0.02
+  expect trial.ground.height_at(point(18.0, 26.0)) == 0.0
+}
+
+test "a spinning wheel digs a hole, and heaps the mud behind it" {
+  var ground = Ground(_ => silt(80))
+  tyre = Tyre { pose: Pose { at: point(20.0, 20.0) }, load: 300, speed: 0.0, slip: 3.0 }
+  for _ in 0..300 { tyre.press(edit ground) }
+  expect -deepest_hole < ground.height_at(point(20.0, 20.0)) < -0.24
+  expect ground.height_at(point(19.3, 20.0)) > 0.02
+  expect ground.height_at(point(20.7, 20.0)) == 0.0
+}
+
+test "feathering crosses silt that bogs a car at full throttle" {
+  expect distance_made(72, :floor_it, 20) < 12.0
+  expect distance_made(72, :feather, 20) > 25.0
+}
+
+test "rocking crosses silt that's too wet for feathering" {
+  expect distance_made(98, :feather, 50) < 8.0
+  expect distance_made(98, :rock, 50) > 16.0
+}
+
+test "rocking builds a way out of a hole, and packs a firm track" {
+  var trial = Trial(silt(85))
+  trial.run(:floor_it, 12)
+  hole = trial.car.pose
+  expect trial.car.speed() < 0.05 and trial.ground.height_at(hole.place_of(:rear_left)) < -0.25
+  trial.run(:rock, 30)
+  expect trial.car.pose.at.x > hole.at.x + 6.0
+  expect trial.ground.soil_at(Spot.under(hole.place_of(:rear_left))).is_firm()
+}
+
+test "a thin crust breaks under a heavy wheel, and bears a light one" {
+  crust = Soil { surface: :crust, softness: 70, strength: 280 }
+  at = point(20.0, 20.0)
+  var ground = Ground(_ => crust)
+  for _ in 0..60 {
+    Tyre { pose: Pose { at }, load: 280, speed: 1.0, slip: 0.0 }.press(edit ground)
+  }
+
+  expect ground.soil_at(Spot.under(at)) == crust and ground.earthworks().dug == 0
+  for _ in 0..60 {
+    Tyre { pose: Pose { at }, load: 290, speed: 1.0, slip: 0.0 }.press(edit ground)
+  }
+
+  expect ground.soil_at(Spot.under(at)).surface == :silt and ground.earthworks().dug > 0
+}
+
+test "no wheel digs a plank or a stone" {
+  soil = Soil { surface: each(:plank, :stone) }
+  var ground = Ground(_ => soil)
+  tyre = Tyre { pose: Pose { at: point(20.0, 20.0) }, load: 600, speed: 1.0, slip: 4.0 }
+  for _ in 0..60 { tyre.press(edit ground) }
+  expect ground.earthworks().dug == 0 and ground.soil_at(Spot.under(point(20.0, 20.0))) == soil
+}
+
+test "all that a wheel digs stays within reach of it" (degrees: u8, slip: i8, load: Load) {
+  at = point(20.0, 20.0)
+  var ground = Ground(_ => silt(90))
+  pose = Pose { at, heading: F64(degrees).to_radians() }
+  for _ in 0..30 {
+    Tyre { pose, load, speed: 1.0, slip: F64(slip) / 30.0 }.press(edit ground)
+  }
+
+  around = spots_around(at, 1.25)
+  expect around.sum(spot => ground.mud_at(spot) - level) == 0
+  expect around.sum(spot => max(0, ground.mud_at(spot) - level)) == ground.earthworks().piled
+}
