@@ -1,0 +1,96 @@
+// The lie of a lake bed before anything has driven on it, and the soil that follows from that.
+import extra/perlin
+import ./chassis { Pose }
+import ./grid { Point, Spot, direction, point, spots_around }
+import ./ground { Ground }
+import ./soil { Percent, Permille, Soil }
+
+// A stretch of wet silt, which reaches `radius` metres from a line and is wettest along it. If it
+// has a `crust`, that hides the silt and bears so many kilograms.
+pub data Mire { from: Point, to: Point, radius: F64, wetness: Percent, crust: Permille? = none }
+
+// A rectangle of wood or concrete, whose length lies along its heading.
+pub data Slab { pose: Pose, length: F64, width: F64 }
+
+pub table ObstacleKind | radius: F64 {
+  boulder              | 0.85
+  rock                 | 0.45
+  stump                | 0.4
+  barrel               | 0.35
+  post                 | 0.16
+}
+
+pub data Obstacle { kind: ObstacleKind, at: Point }
+
+pub data Terrain {
+  seed: u64,
+  start: Pose,
+  mires: List<Mire>,
+  planks: List<Slab>,
+  obstacles: List<Obstacle>,
+}
+
+pub const ramp = Slab { pose: Pose { at: point(83.0, 24.0) }, length: 12.0, width: 5.0 }
+
+const middle = point(43.0, 24.0)
+const half_size = point(39.5, 20.5)
+
+// How far inside the slab's edge a point is. It's negative outside.
+pub fn Slab.margin(self, at: Point) -> F64 {
+  local = (at - @pose.at).rotate(direction(-@pose.heading)).abs()
+  min(@length / 2.0 - local.x, @width / 2.0 - local.y)
+}
+
+pub fn lay_plank(edit ground: Ground, plank: Slab) {
+  for spot in spots_around(plank.pose.at, (plank.length + plank.width) / 2.0) {
+    if plank.margin(spot.centre()) >= 0.0 { ground.set_soil(spot, Soil { surface: :plank }) }
+  }
+}
+
+// Roughly how many metres inside the old shoreline a point is. It's negative up on the bank.
+pub fn Terrain.shore_gap(self, at: Point) -> F64 {
+  out = (at - middle).over(half_size).abs()
+  roundness = (out.x * out.x * out.x + out.y * out.y * out.y).cbrt()
+  phase = F64(@seed)
+  bays = (at.x * 0.23 + phase).sin() + 0.5 * (at.x * 0.51 + at.y * 0.4 + phase * 2.0).sin()
+  (1.0 - roundness) * half_size.y + bays * 1.1 * min(out.y * 1.5, 1.0)
+}
+
+pub fn Terrain.untouched_ground(self) -> Ground {
+  var ground = Ground(spot => @soil_at(spot.centre()))
+  for plank in @planks { lay_plank(edit ground, plank) }
+  ground
+}
+
+fn Terrain.soil_at(self, at: Point) -> Soil {
+  if at.x > ramp.pose.at.x - ramp.length and ramp.margin(at) >= 0.0 {
+    return Soil { surface: :stone }
+  }
+
+  wobble = perlin.Noise { grid_spacing: 7.0, seed: @seed }.sample(at.x, at.y)
+  var softness = 0.0, strength = 1000.0
+  for mire in @mires {
+    inside = mire.radius - mire.distance_to(at) + wobble * 1.3
+    if mire.crust is some(crust) {
+      strength = min(strength, F64(crust) + max(0.0, -inside) * 160.0)
+    } else if inside > 0.0 {
+      softness =
+        max(softness, 45.0 + F64(mire.wetness - 45) * min(inside / 2.5, 1.0) + wobble * 4.0)
+    } else {
+      // The crust thins toward the edge of open silt.
+      strength = min(strength, 200.0 - inside * 130.0)
+    }
+  }
+
+  if softness > 0.0 {
+    return Soil { surface: :silt, softness: softness.to_int_clamped(0, 100) }
+  }
+
+  Soil { surface: :crust, softness: 76, strength: strength.to_int_clamped(0, 1000) }
+}
+
+fn Mire.distance_to(self, at: Point) -> F64 {
+  line = @to - @from
+  along = ((at - @from).dot(line) / line.length_squared()).clamp(0.0, 1.0)
+  (at - @from - line * along).length()
+}
