@@ -18,6 +18,9 @@ const reverse_speed = 3.4
 // The turning parts behind each rear wheel resist a change of speed as this many kilograms would.
 const drivetrain_mass = 55.0
 
+// The car's moment of inertia for each kilogram that it weighs.
+pub const inertia = 1.9
+
 // How far the front wheels turn, in radians.
 const steering_lock = 0.58
 
@@ -76,7 +79,7 @@ pub fn Car.roll(edit self, controls: Controls, ground: Ground) {
 
   mass = F64(@flood.car_weight())
   @velocity += force * (tick / mass)
-  @turn_rate += torque * tick / (mass * 1.9)
+  @turn_rate += torque * tick / (mass * inertia)
   @pose = Pose { at: @pose.at + @velocity * tick, heading: @pose.heading + @turn_rate * tick }
   @flood.drain((force / mass).rotate(direction(-@pose.heading)), @speed())
 }

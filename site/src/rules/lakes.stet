@@ -4,7 +4,7 @@ import ./grid { point }
 import ./terrain { Mire, Obstacle, ObstacleKind, Slab, Terrain }
 
 pub table Lake | title: Str           | blurb: Str {
-  pond         | "Miller’s Pond"      | "One old stream bed to cross. A light foot will do it."
+  pond         | "Miller’s Pond"      | "A stream bed and a wallow. A light foot will do it."
   reservoir    | "Heron Reservoir"    | "Deeper silt, and a crust that won’t bear a full car."
   valley       | "The Drowned Valley" | "Mire from end to end. Find the planks, or rock."
 }
@@ -25,7 +25,7 @@ fn millers_pond() -> Terrain {
       mire((19.0, 33.0), (24.0, 31.0), 4.5, 62),
       mire((41.0, 0.0), (37.0, 22.0), 9.0, 77),
       mire((37.0, 22.0), (44.0, 48.0), 9.0, 77),
-      mire((62.0, 21.0), (65.0, 31.0), 6.5, 94),
+      mire((62.0, 21.0), (65.0, 31.0), 6.5, 86),
       Mire { ..mire((60.0, 10.0), (66.0, 13.0), 4.0, 76), crust: 300 },
     ],
     planks: runway(pose(34.5, 14.5, 4.0), 6.0)
