@@ -46,6 +46,13 @@ pub fn Car.slip(self, wheel: Wheel) -> F64 { @slips[Int(wheel)] }
 
 pub fn Car.is_spinning(self, wheel: Wheel) -> Bool { @slip(wheel).abs() > 0.4 }
 
+pub fn Car.is_at_rest(self) -> Bool {
+  @velocity == point(0.0, 0.0) and @turn_rate == 0.0 and @slips.all(slip => slip == 0.0)
+}
+
+// Stands the car at `pose`, with whatever water it has left.
+pub fn Car.park(edit self, pose: Pose) { self = Car { pose, flood: @flood } }
+
 pub fn Car.wheel_pose(self, wheel: Wheel) -> Pose {
   turn = if wheel.is_front { @controls.steering * steering_lock } else { 0.0 }
   Pose { at: @pose.place_of(wheel), heading: @pose.heading + turn }

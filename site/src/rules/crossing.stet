@@ -1,45 +1,84 @@
 // One attempt at one lake, from the first touch of the pedal to the boat ramp.
 import ./bumps
-import ./car { Car, Controls, ticks_per_second }
-import ./chassis { Wheel }
+import ./car { Car, Controls, tick, ticks_per_second }
+import ./chassis { Pose, Wheel }
+import ./grid { Point, Spot }
 import ./ground { Ground }
 import ./ruts
-import ./terrain { Terrain, ramp }
+import ./terrain { Slab, Terrain, lay_plank, ramp }
+import ./tow { Tow }
 
-pub type Stage = waiting | driving | out
+// What a rescue adds to the clock.
+pub const rescue_seconds = 20
+
+pub type Stage = waiting | driving | towed(Tow) | out
 
 pub type Crossing {
   pub readonly terrain: Terrain,
   pub readonly ground: Ground,
   pub readonly car: Car,
   pub readonly stage: Stage = :waiting,
+  // The last place where all four wheels stood firm.
+  pub readonly refuge: Pose,
+  // Where the car was each time that the tractor was called.
+  pub readonly rescues: List<Point> = [],
+  // The boards that the tractor's driver has left.
+  pub readonly boards: List<Slab> = [],
   ticks: Int = 0,
 }
+  // The refuge only ever moves to where the car is, and only if all four wheels are firm there.
+  claim every method {
+    identical(@refuge, old @refuge)
+      or (identical(@refuge, @car.pose) and stands_firm(@refuge, @ground))
+  }
+  // While the car is driven, no such place is missed.
+  claim if @stage is :driving and stands_firm(@car.pose, @ground) { identical(@refuge, @car.pose) }
+  // The tractor is only ever headed for the refuge.
+  claim if @stage is :towed(tow) { identical(tow.to, @refuge) }
+  // Nothing lets water back in, not even a rescue.
+  claim every method { @car.flood.litres() <= old @car.flood.litres() }
 
 pub fn Crossing.new(take terrain: Terrain) -> Crossing {
-  Crossing { ground: terrain.untouched_ground(), car: Car { pose: terrain.start }, terrain }
+  start = terrain.start
+  Crossing { ground: terrain.untouched_ground(), car: Car { pose: start }, refuge: start, terrain }
 }
 
-pub fn Crossing.seconds(self) -> Int { @ticks / ticks_per_second }
+fn stands_firm(pose: Pose, ground: Ground) -> Bool {
+  claim result == every wheel: Wheel { ground.soil_at(Spot.under(pose.place_of(wheel))).is_firm() }
+
+  Wheel.all.all(wheel => ground.soil_at(Spot.under(pose.place_of(wheel))).is_firm())
+}
+
+pub fn Crossing.seconds(self) -> Int { @ticks / ticks_per_second + @rescues.size * rescue_seconds }
 
 // How far the middle of the car has to go, as the crow flies, to have all four wheels on the ramp.
 pub fn Crossing.metres_left(self) -> F64 {
-  if @stage == :out { return 0.0 }
+  if @stage is :out { return 0.0 }
   (ramp.pose.offset(1.2 - ramp.length / 2.0, 0.0) - @car.pose.at).length()
 }
 
 // Lets one tick pass. Nothing starts, not even the clock, until the pedal is touched.
 pub fn Crossing.advance(edit self, controls: Controls) {
-  if @stage == :waiting and controls.pedal != 0.0 { @stage = :driving }
+  // A rescue only ends with the car at rest, just where all four wheels last stood firm.
+  claim if old @stage is :towed(_) and @stage is not :towed(_) {
+    @stage is :driving and identical(@car.pose, old @refuge) and @car.is_at_rest()
+  }
+
+  claim if old @stage is :towed(_) { identical(@refuge, old @refuge) }
+
   match @stage {
-    :waiting => @car.controls = controls
-    :driving => {
-      move(edit @car, edit @ground, @terrain, controls)
-      @ticks += 1
-      if is_on_ramp(@car) { @stage = :out }
-    }
+    :waiting if controls.pedal == 0.0 => @car.controls = controls
+    :waiting | :driving => @drive(controls)
+    :towed(tow) => @haul(Tow { ..tow, ticks: tow.ticks + 1 })
     :out => move(edit @car, edit @ground, @terrain, Controls {})
   }
+}
+
+fn Crossing.drive(edit self, controls: Controls) {
+  move(edit @car, edit @ground, @terrain, controls)
+  @ticks += 1
+  if stands_firm(@car.pose, @ground) { @refuge = @car.pose }
+  @stage = if is_on_ramp(@car) { :out } else { :driving }
 }
 
 fn move(edit car: Car, edit ground: Ground, terrain: Terrain, controls: Controls) {
@@ -50,4 +89,51 @@ fn move(edit car: Car, edit ground: Ground, terrain: Terrain, controls: Controls
 
 fn is_on_ramp(car: Car) -> Bool {
   Wheel.all.all(wheel => ramp.margin(car.pose.place_of(wheel)) >= 0.0)
+}
+
+// A car that stands firm is already where the tractor would take it.
+pub fn Crossing.can_call_tractor(self) -> Bool {
+  @stage is :driving and not stands_firm(@car.pose, @ground)
+}
+
+pub fn Crossing.call_tractor(edit self) {
+  claim if old @can_call_tractor() { @stage is :towed(_) } else { identical(self, old self) }
+
+  if not @can_call_tractor() { return }
+  @rescues.push(@car.pose.at)
+  @car.park(@car.pose)
+  @stage = :towed(Tow { from: @car.pose, to: @refuge })
+}
+
+// The car's wheels go on marking the mud as it's dragged.
+fn Crossing.haul(edit self, tow: Tow) {
+  proved require identical(tow.to, @refuge)
+
+  if tow.is_over() {
+    @car.park(tow.to)
+    @boards.append(shore_up(edit @ground, tow.to))
+    @stage = :driving
+    return
+  }
+
+  pose = tow.car_pose()
+  @car.velocity = (pose.at - @car.pose.at) / tick
+  @car.pose = pose
+  if tow.is_hauling() { ruts.mark(edit @ground, @car) }
+  @stage = :towed(tow)
+}
+
+// The refuge may have been dug up since the car stood there, and a rescue that left it in a hole
+// would be no rescue. So a board goes under each wheel whose ground is no longer firm.
+fn shore_up(edit ground: Ground, refuge: Pose) -> List<Slab> {
+  var boards = List<Slab>()
+  for wheel in Wheel.all {
+    at = refuge.place_of(wheel)
+    if ground.soil_at(Spot.under(at)).is_firm() { continue }
+    board = Slab { pose: Pose { ..refuge, at }, length: 2.0, width: 0.5 }
+    lay_plank(edit ground, board)
+    boards.push(board)
+  }
+
+  boards
 }

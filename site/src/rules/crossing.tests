@@ -1,7 +1,7 @@
-import ./chassis { Pose }
 import ./drivers { Driver, Habit }
-import ./grid { Point, point }
+import ./grid { point, spots_around }
 import ./lakes { Lake }
+import ./soil { Soil }
 import ./terrain { Obstacle }
 
 // A lake bed that's all thick crust.
@@ -68,4 +68,75 @@ test "a light foot is enough for the pond, but not for the valley" {
   pond = attempt(:pond, :feather)
   expect pond.stage == :out and pond.seconds() < 90
   expect attempt(:valley, :feather).stage == :driving
+}
+
+fn Crossing.wait_for_tractor(edit self) {
+  @call_tractor()
+  for _ in 0..10 * ticks_per_second {
+    if @stage is :driving { return }
+    @advance(Controls { pedal: 1.0, steering: 1.0 })
+  }
+
+  panic("the tractor never let go")
+}
+
+fn is_firm_all_round(crossing: Crossing) -> Bool {
+  Wheel.all.count(wheel => crossing.car.contact(wheel, crossing.ground).soil.is_firm()) == 4
+}
+
+test "the tractor takes a bogged car back to the edge of the silt, for twenty seconds" {
+  var crossing = Crossing(Lake.pond.terrain())
+  crossing.hold(Controls { pedal: 1.0 }, 15)
+  bogged = crossing.car.pose.at
+  dug = crossing.ground.earthworks().dug
+  crossing.wait_for_tractor()
+  expect 24.0 < crossing.car.pose.at.x < 28.0 and bogged.x > 33.0
+  expect crossing.seconds() == 35 and crossing.rescues == [bogged]
+  expect crossing.ground.earthworks().dug > dug * 9 / 10
+}
+
+test "the tractor doesn't come for a car that stands firm, or come twice" {
+  var crossing = Crossing(Lake.pond.terrain())
+  crossing.call_tractor()
+  crossing.hold(Controls { pedal: 0.5 }, 1)
+  crossing.call_tractor()
+  expect crossing.rescues.is_empty()
+  crossing.hold(Controls { pedal: 1.0 }, 15)
+  crossing.call_tractor()
+  crossing.hold(Controls {}, 1)
+  crossing.call_tractor()
+  expect crossing.rescues.size == 1
+}
+
+test "a refuge that has been dug up is boarded, so the car can leave it" {
+  var crossing = Crossing(dry_bed(Pose { at: point(20.0, 24.0) }))
+  crossing.hold(Controls { pedal: 0.01 }, 1)
+  for spot in spots_around(point(18.8, 24.0), 1.0) {
+    crossing.ground.set_soil(spot, Soil { surface: :silt, softness: 100 })
+  }
+
+  crossing.hold(Controls { pedal: 1.0 }, 8)
+  expect crossing.car.speed() < 0.05
+  crossing.wait_for_tractor()
+  expect crossing.boards.size == 2 and is_firm_all_round(crossing)
+  crossing.hold(Controls { pedal: 0.7 }, 3)
+  expect crossing.car.pose.at.x > 23.0
+}
+
+// Each move is a pedal and a steering position, held for a second and a half.
+test "after any driving, a rescue ends where all four last stood firm" (moves: [(u8, i8); 10]) {
+  var crossing =
+    Crossing(Terrain { ..Lake.valley.terrain(), start: Pose { at: point(11.0, 22.0) } })
+  var last_firm = crossing.car.pose
+  for (pedal, steering) in moves {
+    controls = Controls { pedal: 1.0 - F64(pedal) / 128.0, steering: F64(steering) / 128.0 }
+    for _ in 0..90 {
+      crossing.advance(controls)
+      if is_firm_all_round(crossing) { last_firm = crossing.car.pose }
+      expect crossing.car.speed() < 6.0
+    }
+  }
+
+  crossing.wait_for_tractor()
+  expect crossing.car.pose == last_firm and is_firm_all_round(crossing)
 }
