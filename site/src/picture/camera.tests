@@ -1,0 +1,7 @@
+test "the camera never sees past the edge of the map" (x: i8, y: i8, width: u16, height: u16) {
+  area = Camera(point(F64(x), F64(y)), point(F64(width) + 1.0, F64(height) + 1.0)).area()
+  expect area.from.x > -1e-9 and area.to.x < 88.0 + 1e-9
+  expect area.from.y > -1e-9 and area.to.y < 48.0 + 1e-9
+}
+
+expect Camera(point(40.0, 20.0), point(960.0, 960.0)).area().from == point(28.0, 8.0)

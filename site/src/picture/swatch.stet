@@ -1,0 +1,99 @@
+// The look of one spot of ground, lit by a low sun in the north-west.
+import vectors { Vec3, vec3 }
+import ../rules/grid { Spot }
+import ../rules/ground { Ground, level, units_per_metre }
+import ../rules/soil { Soil }
+import ../rules/terrain { Terrain }
+import ./textures { Textures }
+
+type Color = Vec3<F64>
+
+const thick_crust: Color = vec3(214.0, 192.0, 152.0)
+const thin_crust: Color = vec3(166.0, 139.0, 101.0)
+const damp_silt: Color = vec3(143.0, 117.0, 86.0)
+const wet_silt: Color = vec3(84.0, 70.0, 57.0)
+const packed_silt: Color = vec3(158.0, 130.0, 94.0)
+const turned_mud: Color = vec3(112.0, 84.0, 58.0)
+const puddle: Color = vec3(104.0, 122.0, 126.0)
+const shingle: Color = vec3(176.0, 168.0, 150.0)
+const grass: Color = vec3(108.0, 122.0, 66.0)
+
+// `cracks` is how many pixels wide they are, and `roughness` is how cloddy the surface is.
+pub data Swatch { color: Color, cracks: F64 = 0.0, roughness: F64 }
+pub Swatch is vector
+
+pub fn swatch_of(spot: Spot, ground: Ground, terrain: Terrain, textures: Textures) -> Swatch {
+  soil = ground.soil_at(spot)
+  patch = patchiness(spot, textures)
+  rise = rise_of(spot, ground)
+  bed = if soil.surface == :crust { crust(soil) } else { silt(soil, rise, patch) }
+  Swatch { color, cracks, roughness } =
+    shored(heaped(bed, rise), terrain.shore_gap(spot.centre()), patch)
+  Swatch { color: color * (sunlight(spot, ground) + patch * 0.035), cracks, roughness }
+}
+
+// Broad, soft blotches, from about -1 to 1.
+fn patchiness(spot: Spot, textures: Textures) -> F64 {
+  (column, row) = (spot.column, spot.row)
+  textures.lump((column + row / 3) / 3, row / 3) * 0.6
+    + textures.lump(row / 7 + 9, column / 7) * 0.6
+}
+
+fn rise_of(spot: Spot, ground: Ground) -> F64 { F64(ground.mud_at(spot) - level) / units_per_metre }
+
+// Where `value` lies between `from` and `to`, from 0 to 1.
+fn between(value: F64, from: F64, to: F64) -> F64 { ((value - from) / (to - from)).clamp(0.0, 1.0) }
+
+// A thin crust is darker, and its cracks gape.
+fn crust(soil: Soil) -> Swatch {
+  thinness = between(F64(soil.strength), 620.0, 220.0)
+  Swatch { color: thick_crust.mix(thin_crust, thinness), cracks: 1.1 + thinness, roughness: 0.04 }
+}
+
+// Wet silt is dark and packed silt is pale. Water seeps into the deepest holes.
+fn silt(soil: Soil, rise: F64, patch: F64) -> Swatch {
+  softness = F64(soil.softness)
+  packing = F64(soil.packing) / 1000.0
+  sheen = between(softness + patch * 14.0, 88.0, 112.0) * between(rise.abs(), 0.02, 0.0) * 0.55
+  water = max(sheen, between(rise, -0.2, -0.27) * (1.0 - packing) * 0.7)
+  color =
+    damp_silt.mix(wet_silt, between(softness, 45.0, 100.0)).mix(packed_silt, packing * packing)
+  Swatch {
+    color: color.mix(puddle, water),
+    cracks: between(softness, 62.0, 45.0) * between(rise.abs(), 0.01, 0.0) * 1.4,
+    roughness: 0.035 + between(rise, 0.0, -0.1) * 0.12 * (1.0 - packing) * (1.0 - water),
+  }
+}
+
+// Mud that has been thrown up hides whatever it lands on.
+fn heaped(under: Swatch, rise: F64) -> Swatch {
+  cover = between(rise, 0.0, 0.03)
+  Swatch {
+    color: under.color.mix(turned_mud, cover * 0.85),
+    cracks: under.cracks * (1.0 - cover),
+    roughness: under.roughness + cover * 0.24,
+  }
+}
+
+// The falling water left tide lines on the bed. Above it are shingle and then grass.
+fn shored(bed: Swatch, gap: F64, patch: F64) -> Swatch {
+  if gap > 6.0 { return bed }
+  tide_lines = (gap * 4.5 + patch).sin() * 0.045 * between(gap, 6.0, 1.0)
+  bank = between(gap + patch * 0.15, 0.35, -0.1)
+  turf = between(gap + patch * 0.5, -0.8, -1.3)
+  verge = shingle.mix(grass * (1.0 + patch * 0.1), turf)
+    * (1.0 - between((gap + 1.0).abs(), 0.5, 0.0) * 0.15)
+  Swatch {
+    color: (bed.color * (1.0 + tide_lines)).mix(verge, bank),
+    cracks: bed.cracks * (1.0 - bank),
+    roughness: bed.roughness + bank * (0.3 - turf * 0.17),
+  }
+}
+
+// Slopes that face the sun are bright, and hollows are dim.
+fn sunlight(spot: Spot, ground: Ground) -> F64 {
+  sunward = rise_of(Spot.clamped(spot.column - 1, spot.row - 1), ground)
+  leeward = rise_of(Spot.clamped(spot.column + 1, spot.row + 1), ground)
+  slope = ((leeward - sunward) * 3.2).clamp(-0.42, 0.4)
+  1.0 + slope + min(rise_of(spot, ground), 0.0) * 0.7
+}

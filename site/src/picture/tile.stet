@@ -1,0 +1,71 @@
+// Turns one square metre of ground into pixels.
+import ../rules/grid { Spot }
+import ../rules/ground { Ground }
+import ../rules/terrain { Terrain }
+import ./swatch { Swatch, swatch_of }
+import ./textures { Flake, Textures }
+
+const pixels_per_spot = 5
+const spots_per_tile = 8
+pub const pixels_per_metre = pixels_per_spot * spots_per_tile
+
+// A tile blends into its neighbors, so it needs a border of their swatches.
+const swatches_across = spots_per_tile + 2
+
+// The tile's pixels, row by row, as red, green, blue and opacity.
+pub fn pixels_of(
+  east: Int,
+  south: Int,
+  ground: Ground,
+  terrain: Terrain,
+  textures: Textures,
+) -> List<u8> {
+  swatches = List.filled_by(swatches_across * swatches_across, i => {
+    column = east * spots_per_tile + i % swatches_across - 1
+    row = south * spots_per_tile + i / swatches_across - 1
+    swatch_of(Spot.clamped(column, row), ground, terrain, textures)
+  })
+
+  var pixels = List.filled(pixels_per_metre * pixels_per_metre * 4, u8(255))
+  for down in 0..pixels_per_metre {
+    for across in 0..pixels_per_metre {
+      (x, y) = (east * pixels_per_metre + across, south * pixels_per_metre + down)
+
+      // Each pixel looks a little to one side, which breaks up the straight edges of the grid.
+      lump = textures.lump(x, y)
+      swatch = blended(swatches, place(across, lump), place(down, textures.lump(x + 50, y + 30)))
+      clod = textures.lump(x + 1, y + 1) - lump
+      light = (1.0 + clod * swatch.roughness * 1.3) * cracked(textures.flake(x, y), swatch.cracks)
+      at = (down * pixels_per_metre + across) * 4
+      pixels[at] = channel(swatch.color.x * light)
+      pixels[at + 1] = channel(swatch.color.y * light)
+      pixels[at + 2] = channel(swatch.color.z * light)
+    }
+  }
+
+  pixels
+}
+
+// Where a pixel falls among the swatches.
+fn place(pixel: Int, nudge: F64) -> F64 {
+  (F64(pixel) + 0.5) / F64(pixels_per_spot) + 0.5 + (nudge * 0.45).clamp(-0.55, 0.55)
+}
+
+fn blended(swatches: [Swatch], x: F64, y: F64) -> Swatch {
+  (column, row) = (x.to_int_clamped(0, spots_per_tile), y.to_int_clamped(0, spots_per_tile))
+  at = row * swatches_across + column
+  north = mixed(swatches[at], swatches[at + 1], x - F64(column))
+  south = mixed(swatches[at + swatches_across], swatches[at + swatches_across + 1], x - F64(column))
+  mixed(north, south, y - F64(row))
+}
+
+fn mixed(from: Swatch, to: Swatch, share: F64) -> Swatch { from + (to - from) * share }
+
+// How much light is left once the crust's cracks and curled plates have had their effect.
+fn cracked(flake: Flake, width: F64) -> F64 {
+  depth = (width * 0.75 - flake.edge + 0.35).clamp(0.0, 1.0)
+  curl = flake.tilt * max(0.0, 1.0 - flake.edge / 6.0)
+  1.0 + (flake.tone * 0.05 + curl * 0.09 - depth * 0.3) * min(width, 1.4)
+}
+
+fn channel(value: F64) -> u8 { u8(value.to_int_clamped(0, 255)) }
