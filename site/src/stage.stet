@@ -3,6 +3,7 @@ import browser
 import ./game
 import ./picture/camera { Camera }
 import ./picture/relief { Relief }
+import ./picture/scene
 import ./rules/grid { point }
 
 var relief = Relief()
@@ -14,7 +15,7 @@ fn animate(canvas: HTMLCanvasElement) {
     camera =
       Camera(game.crossing.car.pose.at, point(F64(canvas.client_width), F64(canvas.client_height)))
     aim(pen, camera)
-    @relief.draw(pen, camera.area(), game.crossing)
+    scene.draw(pen, camera.area(), game.crossing, edit @relief)
     @relief.paint_ahead(game.crossing)
   }
 }

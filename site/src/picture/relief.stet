@@ -15,6 +15,10 @@ const splash = 1.4
 
 pub data Area { from: Point, to: Point }
 
+pub fn Area.is_near(self, at: Point, margin: F64) -> Bool {
+  @from.x - margin < at.x < @to.x + margin and @from.y - margin < at.y < @to.y + margin
+}
+
 pub const whole_lake = Area { from: point(0.0, 0.0), to: point(grid.width, grid.height) }
 
 pub type Relief {

@@ -1,0 +1,145 @@
+// The things that lie on the lake bed and grow round it.
+import browser
+import math { tau }
+import ../rules/chassis { Pose }
+import ../rules/grid { Point, direction, point }
+import ../rules/terrain { Obstacle, Slab, Terrain, ramp }
+import ./relief { Area }
+import ./shapes { Pen, block, disc, placed, polygon, scramble, shade, shadow_of }
+
+const timbers = ["#a98b62", "#9a7d58", "#b59a72", "#8f7656"]
+
+pub fn draw_plank(pen: Pen, plank: Slab, color: Str) {
+  (length, width) = (plank.length, plank.width - 0.05)
+  placed(pen, shadow_of(plank.pose, 0.2), () => block(pen, shade, 0.0, 0.0, length, width))
+  placed(pen, plank.pose, () => {
+    block(pen, color, 0.0, 0.0, length, width, round: 0.03)
+    for grain in [-0.3, -0.08, 0.12, 0.32] {
+      chance = scramble(plank.pose.at.y + grain)
+      block(
+        pen,
+        "rgb(60 38 18 / 0.22)",
+        (chance - 0.5) * length * 0.3,
+        grain * width,
+        length * 0.66,
+        0.025,
+      )
+    }
+
+    for end in [-1.0, 1.0] {
+      for side in [-0.25, 0.25] {
+        disc(pen, "#4d3424", end * (length / 2.0 - 0.18), side * width, 0.03)
+      }
+    }
+  })
+}
+
+// Everything that the car drives over.
+pub fn draw_low(pen: Pen, terrain: Terrain, area: Area) {
+  if area.is_near(ramp.pose.at, ramp.length) { placed(pen, ramp.pose, () => draw_ramp(pen)) }
+  for i, plank in terrain.planks {
+    if area.is_near(plank.pose.at, plank.length) {
+      draw_plank(pen, plank, timbers[i % timbers.size])
+    }
+  }
+}
+
+// Everything that stands up out of the ground.
+pub fn draw_high(pen: Pen, terrain: Terrain, area: Area) {
+  for obstacle in terrain.obstacles {
+    if area.is_near(obstacle.at, 2.0) { draw_obstacle(pen, obstacle) }
+  }
+
+  for row in 0..=16 {
+    for column in 0..=29 {
+      seed = F64(row * 30 + column)
+      at = point(F64(column) + scramble(seed) - 0.5, F64(row) + scramble(seed + 0.5) - 0.5) * 3.0
+      if not area.is_near(at, 3.0) or ramp.margin(at) > -2.2 { continue }
+      if terrain.shore_gap(at) < -2.6 { draw_tree(pen, at, seed) }
+    }
+  }
+}
+
+fn draw_ramp(pen: Pen) {
+  foot = -ramp.length / 2.0
+  block(pen, shade, 0.05, 0.1, ramp.length + 0.2, ramp.width + 0.1)
+  block(pen, "#bcb9ae", 0.0, 0.0, ramp.length, ramp.width)
+  for step in 0..24 {
+    x = foot + 0.25 + F64(step) * 0.5
+    block(pen, "rgb(74 92 52 / {max(0.0, 0.5 - F64(step) * 0.055)})", x, 0.0, 0.5, ramp.width)
+    block(pen, "rgb(40 40 36 / 0.2)", x + 0.22, 0.0, 0.05, ramp.width)
+  }
+
+  for side in [-1.0, 1.0] {
+    block(pen, "#dedacd", 0.0, side * (ramp.width / 2.0 - 0.1), ramp.length, 0.2)
+  }
+
+  for x in [foot + 1.2, foot + 2.8, foot + 4.4] {
+    chevron = [(0.0, -1.1), (0.9, 0.0), (0.0, 1.1), (0.5, 1.1), (1.4, 0.0), (0.5, -1.1)]
+    polygon(pen, "rgb(244 196 70 / 0.85)", chevron.map(((dx, dy)) => point(x + dx, dy)))
+  }
+}
+
+fn draw_obstacle(pen: Pen, obstacle: Obstacle) {
+  (x, y, radius) = (obstacle.at.x, obstacle.at.y, obstacle.kind.radius)
+  disc(pen, shade, x + 0.16, y + 0.16, radius * 1.02)
+  match obstacle.kind {
+    :boulder | :rock => {
+      polygon(pen, "#6f6b63", outline(obstacle.at, radius * 1.15, x + y))
+      polygon(
+        pen,
+        "#939086",
+        outline(obstacle.at - point(0.12, 0.12) * radius, radius * 0.9, x + y),
+      )
+      polygon(pen, "#b0aca0", outline(obstacle.at - point(0.28, 0.26) * radius, radius * 0.48, x))
+    }
+    :stump => {
+      for root in 0..5 {
+        way = direction(F64(root) * tau / 5.0 + scramble(x + F64(root)))
+        base = way.perpendicular() * 0.17
+        polygon(pen, "#54402e", [obstacle.at + base, obstacle.at + way * 0.95, obstacle.at - base])
+      }
+
+      draw_rings(pen, obstacle, ["#463424", "#a88a60", "#8b6f4b", "#b4976c", "#6b5238"])
+    }
+    :barrel => draw_rings(pen, obstacle, ["#5a2f1e", "#a5532c", "#8a4526", "#8a4526", "#8a4526"])
+    :post => draw_rings(pen, obstacle, ["#463424", "#9c825e"])
+  }
+}
+
+fn draw_rings(pen: Pen, obstacle: Obstacle, colors: [Str]) {
+  for i, color in colors {
+    disc(pen, color, obstacle.at.x, obstacle.at.y, obstacle.kind.radius * (1.0 - F64(i) * 0.19))
+  }
+}
+
+fn outline(centre: Point, radius: F64, seed: F64) -> List<Point> {
+  List.filled_by(8, i => {
+    centre + direction(F64(i) * tau / 8.0 + seed) * radius * (0.78 + 0.26 * scramble(seed + F64(i)))
+  })
+}
+
+const leaves = ["#3f5530", "#536b38", "#6c8243"]
+
+fn draw_tree(pen: Pen, at: Point, seed: F64) {
+  radius = 1.0 + scramble(seed + 0.25) * 0.9
+  disc(pen, shade, at.x + 0.5, at.y + 0.5, radius)
+  for layer, color in leaves {
+    size = radius * (1.0 - F64(layer) * 0.27)
+    for tuft in outline(
+      at - point(0.14, 0.14) * radius * F64(layer),
+      size * 0.65,
+      seed + F64(layer),
+    ) {
+      disc(pen, color, tuft.x, tuft.y, size * 0.46)
+    }
+
+    disc(
+      pen,
+      color,
+      at.x - 0.14 * radius * F64(layer),
+      at.y - 0.14 * radius * F64(layer),
+      size * 0.5,
+    )
+  }
+}
