@@ -47,13 +47,15 @@ pub fn lay_plank(edit ground: Ground, plank: Slab) {
   }
 }
 
-// Roughly how many metres inside the old shoreline a point is. It's negative up on the bank.
+// Roughly how many metres inside the old shoreline a point is. It's negative up on the bank. The
+// lake is a rounded oblong, with bays along its sides.
 pub fn Terrain.shore_gap(self, at: Point) -> F64 {
-  out = (at - middle).over(half_size).abs()
-  roundness = (out.x * out.x * out.x + out.y * out.y * out.y).cbrt()
+  out = (at - middle).over(half_size).abs().map(part => part * part * part)
+  sideways = out.y / (out.x + out.y + 1e-9)
+  radius = half_size.x + (half_size.y - half_size.x) * sideways
   phase = F64(@seed)
   bays = (at.x * 0.23 + phase).sin() + 0.5 * (at.x * 0.51 + at.y * 0.4 + phase * 2.0).sin()
-  (1.0 - roundness) * half_size.y + bays * 1.1 * min(out.y * 1.5, 1.0)
+  (1.0 - (out.x + out.y).cbrt()) * radius + bays * 1.1 * min(sideways * 4.0, 1.0)
 }
 
 pub fn Terrain.untouched_ground(self) -> Ground {
