@@ -1,7 +1,8 @@
+import ./input
 import ./stage { Stage }
 
 view Page() {
-  <main class="dark">
+  <main class="dark" on.keydown={input.press(event)} on.keyup={input.release(event)}>
     <Stage/>
   </main>
 }

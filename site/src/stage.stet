@@ -4,20 +4,31 @@ import ./game
 import ./picture/camera { Camera }
 import ./picture/relief { Relief }
 import ./picture/scene
+import ./rules/car { Car }
 import ./rules/grid { point }
 
 var relief = Relief()
 
 fn animate(canvas: HTMLCanvasElement) {
   pen = canvas.get_context("2d", alpha: false) else return
+  var last_frame = await Window.next_frame()
   loop {
-    _ = await Window.next_frame()
-    camera =
-      Camera(game.crossing.car.pose.at, point(F64(canvas.client_width), F64(canvas.client_height)))
-    aim(pen, camera)
-    scene.draw(pen, camera.area(), game.crossing, edit @relief)
-    @relief.paint_ahead(game.crossing)
+    now = await Window.next_frame()
+    game.pass_time((now - last_frame) / 1000.0)
+    draw(pen)
+    last_frame = now
   }
+}
+
+fn draw(pen: CanvasRenderingContext2D) {
+  car = Car { ..game.crossing.car, pose: game.shown_pose() }
+
+  // Most of what matters is ahead, toward the ramp.
+  size = point(F64(pen.canvas.client_width), F64(pen.canvas.client_height))
+  camera = Camera(car.pose.at + point(size.x / 450.0, 1.0), size)
+  aim(pen, camera)
+  scene.draw(pen, camera.area(), game.crossing, car, edit @relief)
+  @relief.paint_ahead(game.crossing)
 }
 
 // Fits the canvas to its place on the screen, and has the pen measure in metres.

@@ -1,17 +1,11 @@
 // A picture of the whole lake bed, which is painted a tile at a time as it's needed, and painted
 // again wherever the wheels have been.
 import browser
-import ../rules/chassis { Pose, Wheel }
 import ../rules/crossing { Crossing }
-import ../rules/grid { Point, point }
+import ../rules/grid { Point, point, tiles_across, tiles_down }
+import ./shapes { Pen, blank_canvas }
 import ./textures { Textures }
 import ./tile { pixels_per_metre }
-
-const tiles_across = 88
-const tiles_down = 48
-
-// A wheel changes how the ground looks up to this many metres away.
-const splash = 1.4
 
 pub data Area { from: Point, to: Point }
 
@@ -21,70 +15,70 @@ pub fn Area.is_near(self, at: Point, margin: F64) -> Bool {
 
 pub const whole_lake = Area { from: point(0.0, 0.0), to: point(grid.width, grid.height) }
 
+// A browser copies a whole canvas when it's changed just after being drawn. So the picture is kept
+// on many small sheets, each this many tiles wide.
+const sheet_size = 8
+const sheets_across = tiles_across / sheet_size
+
+const never_painted = -1
+
 pub type Relief {
-  pen: CanvasRenderingContext2D,
+  sheets: List<Pen>,
   textures: Textures,
-  is_fresh: List<Bool> = List.filled(tiles_across * tiles_down, false),
+  // The revision of the ground that each tile shows.
+  painted: List<Int> = List.filled(tiles_across * tiles_down, never_painted),
 }
 
 pub fn Relief.new() -> Relief {
-  canvas = document.create_element("canvas")
-  canvas.width = tiles_across * pixels_per_metre
-  canvas.height = tiles_down * pixels_per_metre
-  pen = canvas.get_context("2d", alpha: false) else panic("a new canvas has a 2D context")
-  Relief { pen, textures: Textures() }
+  var sheets = List<Pen>()
+  side = sheet_size * pixels_per_metre
+  for _ in 0..sheets_across * tiles_down / sheet_size { sheets.push(blank_canvas(side, side)) }
+  Relief { sheets, textures: Textures() }
 }
 
-pub fn Relief.forget_all(edit self) { @is_fresh.fill(false) }
-
-// Forgets the ground that the wheels may have changed between two poses.
-pub fn Relief.forget_tracks(edit self, before: Pose, after: Pose) {
-  margin = point(splash, splash)
-  for wheel in Wheel.all {
-    (from, to) = (before.place_of(wheel), after.place_of(wheel))
-    for tile in tiles_in(Area { from: from.min(to) - margin, to: from.max(to) + margin }) {
-      @is_fresh[tile] = false
-    }
-  }
-}
+pub fn Relief.forget_all(edit self) { @painted.fill(never_painted) }
 
 // Paints a few tiles that nobody has looked at yet, so that the overhead picture is ready sooner.
 pub fn Relief.paint_ahead(edit self, crossing: Crossing) {
-  for _ in 0..4 { @paint(@is_fresh.find(false) else return, crossing) }
+  for _ in 0..4 { @paint(@painted.find(never_painted) else return, crossing) }
 }
 
 // Draws an area with a pen that measures in metres.
-pub fn Relief.draw(edit self, pen: CanvasRenderingContext2D, area: Area, crossing: Crossing) {
+pub fn Relief.draw(edit self, pen: Pen, area: Area, crossing: Crossing) {
   for tile in tiles_in(area) {
-    if not @is_fresh[tile] { @paint(tile, crossing) }
+    if @painted[tile] != crossing.ground.revision_of(tile) { @paint(tile, crossing) }
   }
 
-  from = area.from.map(F64.floor).max(whole_lake.from)
-  size = area.to.map(F64.ceil).min(whole_lake.to) - from
-  (source, span) = (from * F64(pixels_per_metre), size * F64(pixels_per_metre))
-  pen.draw_image(@pen.canvas, source.x, source.y, span.x, span.y, from.x, from.y, size.x, size.y)
+  // Each sheet is stretched by a pixel, so that no seam shows between it and the next.
+  side = F64(sheet_size)
+  stretched = side + 1.0 / pen.get_transform().a
+  for i, sheet in @sheets {
+    corner = point(F64(i % sheets_across), F64(i / sheets_across)) * side
+    if area.is_near(corner + point(side, side) / 2.0, side / 2.0) {
+      pen.draw_image(sheet.canvas, corner.x, corner.y, stretched, stretched)
+    }
+  }
 }
 
 fn Relief.paint(edit self, index: Int, crossing: Crossing) {
   (east, south) = (index % tiles_across, index / tiles_across)
   pixels = tile.pixels_of(east, south, crossing.ground, crossing.terrain, @textures)
-  image = ImageData(Uint8ClampedArray(pixels), pixels_per_metre)
-  @pen.put_image_data(image, east * pixels_per_metre, south * pixels_per_metre)
-  @is_fresh[index] = true
+  sheet = @sheets[south / sheet_size * sheets_across + east / sheet_size]
+  sheet.put_image_data(
+    ImageData(Uint8ClampedArray(pixels), pixels_per_metre),
+    east % sheet_size * pixels_per_metre,
+    south % sheet_size * pixels_per_metre,
+  )
+
+  @painted[index] = crossing.ground.revision_of(index)
 }
 
 fn tiles_in(area: Area) -> List<Int> {
+  east_of = [area.from.x, area.to.x].map(x => x.to_int_clamped(0, tiles_across - 1))
+  south_of = [area.from.y, area.to.y].map(y => y.to_int_clamped(0, tiles_down - 1))
   var tiles = List<Int>()
-  for south in area.from.y.to_int_clamped(0, tiles_down - 1)..=area.to.y.to_int_clamped(
-    0,
-    tiles_down - 1,
-  ) {
-    for east in area.from.x.to_int_clamped(0, tiles_across - 1)..=area.to.x.to_int_clamped(
-      0,
-      tiles_across - 1,
-    ) {
-      tiles.push(south * tiles_across + east)
-    }
+  for south in south_of[0]..=south_of[1] {
+    for east in east_of[0]..=east_of[1] { tiles.push(south * tiles_across + east) }
   }
 
   tiles

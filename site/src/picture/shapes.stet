@@ -8,6 +8,14 @@ pub type Pen = CanvasRenderingContext2D
 
 pub const shade = "rgb(24 14 8 / 0.34)"
 
+// The pen of a new canvas that isn't on the page.
+pub fn blank_canvas(width: Int, height: Int) -> Pen {
+  canvas = document.create_element("canvas")
+  canvas.width = width
+  canvas.height = height
+  canvas.get_context("2d", alpha: false) else panic("a new canvas has a 2D context")
+}
+
 // Draws with the origin at `pose`, and x pointing along its heading.
 pub fn placed(pen: Pen, pose: Pose, draw: fn()) {
   pen.save()

@@ -20,7 +20,6 @@ const grass: Color = vec3(108.0, 122.0, 66.0)
 
 // `cracks` is how many pixels wide they are, and `roughness` is how cloddy the surface is.
 pub data Swatch { color: Color, cracks: F64 = 0.0, roughness: F64 }
-pub Swatch is vector
 
 pub fn swatch_of(spot: Spot, ground: Ground, terrain: Terrain, textures: Textures) -> Swatch {
   soil = ground.soil_at(spot)

@@ -1,12 +1,12 @@
 // Turns one square metre of ground into pixels.
-import ../rules/grid { Spot }
+import vectors { vec3 }
+import ../rules/grid { Spot, spots_per_tile }
 import ../rules/ground { Ground }
 import ../rules/terrain { Terrain }
 import ./swatch { Swatch, swatch_of }
 import ./textures { Flake, Textures }
 
 const pixels_per_spot = 5
-const spots_per_tile = 8
 pub const pixels_per_metre = pixels_per_spot * spots_per_tile
 
 // A tile blends into its neighbors, so it needs a border of their swatches.
@@ -53,13 +53,28 @@ fn place(pixel: Int, nudge: F64) -> F64 {
 
 fn blended(swatches: [Swatch], x: F64, y: F64) -> Swatch {
   (column, row) = (x.to_int_clamped(0, spots_per_tile), y.to_int_clamped(0, spots_per_tile))
+  (right, down) = (x - F64(column), y - F64(row))
   at = row * swatches_across + column
-  north = mixed(swatches[at], swatches[at + 1], x - F64(column))
-  south = mixed(swatches[at + swatches_across], swatches[at + swatches_across + 1], x - F64(column))
-  mixed(north, south, y - F64(row))
+  (a, b) = (swatches[at], swatches[at + 1])
+  (c, d) = (swatches[at + swatches_across], swatches[at + swatches_across + 1])
+
+  // This runs for every pixel, and mixing a field at a time makes no records along the way.
+  Swatch {
+    color: vec3(
+      mix(a.color.x, b.color.x, c.color.x, d.color.x, right, down),
+      mix(a.color.y, b.color.y, c.color.y, d.color.y, right, down),
+      mix(a.color.z, b.color.z, c.color.z, d.color.z, right, down),
+    ),
+    cracks: mix(a.cracks, b.cracks, c.cracks, d.cracks, right, down),
+    roughness: mix(a.roughness, b.roughness, c.roughness, d.roughness, right, down),
+  }
 }
 
-fn mixed(from: Swatch, to: Swatch, share: F64) -> Swatch { from + (to - from) * share }
+// Blends the four corners of a square, of which the first two are along its top.
+fn mix(a: F64, b: F64, c: F64, d: F64, right: F64, down: F64) -> F64 {
+  top = a + (b - a) * right
+  top + (c + (d - c) * right - top) * down
+}
 
 // How much light is left once the crust's cracks and curled plates have had their effect.
 fn cracked(flake: Flake, width: F64) -> F64 {

@@ -18,6 +18,10 @@ pub fn Pose.offset(self, ahead: F64, right: F64) -> Point {
 
 pub fn Pose.place_of(self, wheel: Wheel) -> Point { @offset(wheel.ahead, wheel.right) }
 
+pub fn Pose.mix(self, other: Pose, share: F64) -> Pose {
+  Pose { at: @at.mix(other.at, share), heading: @heading + (other.heading - @heading) * share }
+}
+
 // Weights are in kilograms, and a litre of water weighs one.
 pub const dry_weight = 880
 pub const flooded_litres = 400

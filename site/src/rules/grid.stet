@@ -51,6 +51,15 @@ pub fn Spot.toward(self, target: Spot) -> Spot {
   }
 }
 
+// The same ground in squares a metre wide, which are numbered row by row.
+pub const spots_per_tile = 8
+pub const tiles_across = columns / spots_per_tile
+pub const tiles_down = rows / spots_per_tile
+
+pub fn Spot.tile(self) -> Int {
+  @row / spots_per_tile * tiles_across + @column / spots_per_tile
+}
+
 // Every spot in the square that reaches `radius` metres each way from `centre`.
 pub fn spots_around(centre: Point, radius: F64) -> List<Spot> {
   first = Spot.under(centre - point(radius, radius))

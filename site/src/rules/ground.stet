@@ -1,6 +1,6 @@
 // The mud of the lake bed, counted in whole units so that none can be lost to rounding. A unit is a
 // layer a tenth of a millimetre thick over one spot.
-import ./grid { Point, Spot, columns, point, rows, spots_per_metre }
+import ./grid { Point, Spot, columns, point, rows, spots_per_metre, tiles_across, tiles_down }
 import ./soil { Soil }
 
 pub const units_per_metre = 10_000.0
@@ -11,7 +11,7 @@ pub const level = 4000
 
 // A page copies a list the first time that a frame changes it. So each row is a list of its own,
 // and only the rows under the car are copied.
-pub type Ground { mud: List<List<Int>>, soil: List<List<Soil>> }
+pub type Ground { mud: List<List<Int>>, soil: List<List<Soil>>, revisions: List<Int> }
   claim @mud.size == rows and every row in @mud { row.size == columns }
   claim @soil.size == rows and every row in @soil { row.size == columns }
   // The lake bed always holds just the mud that it began with, and no spot has less than none.
@@ -25,6 +25,7 @@ pub type Ground { mud: List<List<Int>>, soil: List<List<Soil>> }
 // A level lake bed that nothing has driven on.
 pub fn Ground.new(soil_of: fn(Spot) -> Soil) -> Ground {
   Ground {
+    revisions: List.filled(tiles_across * tiles_down, 0),
     mud: List.filled(rows, List.filled(columns, level)),
     soil: List.filled_by(rows, row => List.filled_by(columns, column => soil_of(Spot {
       column,
@@ -37,7 +38,22 @@ pub fn Ground.mud_at(self, spot: Spot) -> Int { @mud[spot.row][spot.column] }
 
 pub fn Ground.soil_at(self, spot: Spot) -> Soil { @soil[spot.row][spot.column] }
 
-pub fn Ground.set_soil(edit self, spot: Spot, soil: Soil) { @soil[spot.row][spot.column] = soil }
+pub fn Ground.set_soil(edit self, spot: Spot, soil: Soil) {
+  if @soil_at(spot) == soil { return }
+  @soil[spot.row][spot.column] = soil
+  revise(edit @revisions, spot)
+}
+
+// A number that changes whenever the ground does, in a tile or within two spots of it.
+pub fn Ground.revision_of(self, tile: Int) -> Int { @revisions[tile] }
+
+fn revise(edit revisions: List<Int>, spot: Spot) {
+  for across in [-2, 2] {
+    for down in [-2, 2] {
+      revisions[Spot.clamped(spot.column + across, spot.row + down).tile()] += 1
+    }
+  }
+}
 
 // Digs up to `units` of mud out of one spot, and piles it as far toward another as mud can fly.
 pub fn Ground.dig(edit self, rut: Spot, toward: Spot, units: Size) {
@@ -56,6 +72,8 @@ pub fn Ground.dig(edit self, rut: Spot, toward: Spot, units: Size) {
   moved = min(units, @mud_at(rut))
   @mud[rut.row][rut.column] -= moved
   @mud[landing.row][landing.column] += moved
+  revise(edit @revisions, rut)
+  revise(edit @revisions, landing)
 }
 
 // How far above the untouched lake bed a wheel would stand on this spot, in metres. A plank bridges

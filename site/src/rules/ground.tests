@@ -39,3 +39,11 @@ test "heights blend between spots, and a plank bridges a hole" {
   ground.set_soil(middle, Soil { surface: :plank })
   expect ground.height_at(middle.centre()) == 0.0
 }
+
+test "a change revises its own tile and one that it borders, and no other" {
+  var ground = silt_bed()
+  ground.set_soil(middle, Soil { surface: :silt })
+  ground.dig(Spot { column: 4, row: 4 }, Spot { column: 7, row: 4 }, 10)
+  revised = List.filled_by(88 * 48, tile => tile).filter(tile => ground.revision_of(tile) > 0)
+  expect revised == [0, 1]
+}

@@ -19,13 +19,7 @@ pub fn Tow.is_hauling(self) -> Bool { 0 < @ticks - arriving_ticks <= @hauling_ti
 
 pub fn Tow.is_over(self) -> Bool { @ticks >= arriving_ticks + @hauling_ticks() + leaving_ticks }
 
-pub fn Tow.car_pose(self) -> Pose {
-  share = @progress(arriving_ticks, @hauling_ticks())
-  Pose {
-    at: @from.at.mix(@to.at, share),
-    heading: @from.heading + (@to.heading - @from.heading) * share,
-  }
-}
+pub fn Tow.car_pose(self) -> Pose { @from.mix(@to, @progress(arriving_ticks, @hauling_ticks())) }
 
 pub fn Tow.tractor_pose(self) -> Pose {
   arrived = @progress(0, arriving_ticks)
