@@ -2,7 +2,7 @@
 import vectors { Vec3, vec3 }
 import ../rules/grid { Spot }
 import ../rules/ground { Ground, level, units_per_metre }
-import ../rules/soil { Soil }
+import ../rules/soil { Soil, Tread }
 import ../rules/terrain { Terrain }
 import ./textures { Textures }
 
@@ -14,28 +14,40 @@ const damp_silt: Color = vec3(143.0, 117.0, 86.0)
 const wet_silt: Color = vec3(84.0, 70.0, 57.0)
 const packed_silt: Color = vec3(158.0, 130.0, 94.0)
 const turned_mud: Color = vec3(112.0, 84.0, 58.0)
-const puddle: Color = vec3(104.0, 122.0, 126.0)
+const puddle: Color = vec3(124.0, 142.0, 146.0)
 const shingle: Color = vec3(176.0, 168.0, 150.0)
 const grass: Color = vec3(108.0, 122.0, 66.0)
 
 // `cracks` is how many pixels wide they are, and `roughness` is how cloddy the surface is.
-pub data Swatch { color: Color, cracks: F64 = 0.0, roughness: F64 }
+pub data Swatch { color: Color, cracks: F64 = 0.0, roughness: F64, tread: Tread? = none }
 
 pub fn swatch_of(spot: Spot, ground: Ground, terrain: Terrain, textures: Textures) -> Swatch {
   soil = ground.soil_at(spot)
   patch = patchiness(spot, textures)
   rise = rise_of(spot, ground)
-  bed = if soil.surface == :crust { crust(soil) } else { silt(soil, rise, patch) }
-  Swatch { color, cracks, roughness } =
-    shored(heaped(bed, rise), terrain.shore_gap(spot.centre()), patch)
-  Swatch { color: color * (sunlight(spot, ground) + patch * 0.035), cracks, roughness }
+  bed = match soil.surface {
+    :crust => crust(soil)
+    :silt => silt(soil, rise, patch, ripple(spot, patch))
+    :plank | :stone => Swatch { color: damp_silt.mix(wet_silt, 0.6), roughness: 0.05 }
+  }
+
+  swatch = shored(heaped(bed, rise), terrain.shore_gap(spot.centre()), patch)
+  stain = F64(soil.stain) / (if soil.surface == :crust { 2800.0 } else { 9000.0 })
+  light = sunlight(spot, ground) + patch * 0.035 - stain
+  Swatch { ..swatch, color: swatch.color * light, tread: soil.tread }
+}
+
+// The last waves left ripples in the silt. This runs from -1 in a trough to 1 on a crest.
+fn ripple(spot: Spot, patch: F64) -> F64 {
+  phase = F64(spot.column) * 0.19 + F64(spot.row) * 0.07 + patch * 1.3
+  (phase.floor_mod(1.0) - 0.5).abs() * 4.0 - 1.0
 }
 
 // Broad, soft blotches, from about -1 to 1.
 fn patchiness(spot: Spot, textures: Textures) -> F64 {
-  (column, row) = (spot.column, spot.row)
-  textures.lump((column + row / 3) / 3, row / 3) * 0.6
-    + textures.lump(row / 7 + 9, column / 7) * 0.6
+  (x, y) = (F64(spot.column), F64(spot.row))
+  textures.blotch((x + y * 0.4) / 4.0, y / 5.0) * 0.6
+    + textures.blotch(y / 9.0, (x + y * 0.3) / 8.0) * 0.6
 }
 
 fn rise_of(spot: Spot, ground: Ground) -> F64 { F64(ground.mud_at(spot) - level) / units_per_metre }
@@ -49,18 +61,20 @@ fn crust(soil: Soil) -> Swatch {
   Swatch { color: thick_crust.mix(thin_crust, thinness), cracks: 1.1 + thinness, roughness: 0.04 }
 }
 
-// Wet silt is dark and packed silt is pale. Water seeps into the deepest holes.
-fn silt(soil: Soil, rise: F64, patch: F64) -> Swatch {
-  softness = F64(soil.softness)
-  packing = F64(soil.packing) / 1000.0
-  sheen = between(softness + patch * 14.0, 88.0, 112.0) * between(rise.abs(), 0.02, 0.0) * 0.55
-  water = max(sheen, between(rise, -0.2, -0.27) * (1.0 - packing) * 0.7)
-  color =
-    damp_silt.mix(wet_silt, between(softness, 45.0, 100.0)).mix(packed_silt, packing * packing)
+// Wet silt is dark and has puddles, and packed silt is pale. Water seeps into the deepest holes.
+fn silt(soil: Soil, rise: F64, patch: F64, ripple: F64) -> Swatch {
+  wetness = between(F64(soil.softness), 45.0, 100.0)
+  looseness = 1.0 - F64(soil.packing) / 1000.0
+  calm = between(rise.abs(), 0.015, 0.0)
+  depth = wetness * 0.9 - patch - ripple * 0.02 - 1.0
+  pool = between(depth, 0.0, 0.05) * calm * (0.5 + between(depth, 0.0, 0.35) * 0.4)
+  water = max(pool, between(rise, -0.2, -0.27) * looseness * 0.7)
+  mud = damp_silt.mix(wet_silt, wetness).mix(packed_silt, (1.0 - looseness).powi(2))
+  shade = (ripple * wetness * 0.08 - between(depth, -0.25, 0.0) * 0.16) * calm
   Swatch {
-    color: color.mix(puddle, water),
-    cracks: between(softness, 62.0, 45.0) * between(rise.abs(), 0.01, 0.0) * 1.4,
-    roughness: 0.035 + between(rise, 0.0, -0.1) * 0.12 * (1.0 - packing) * (1.0 - water),
+    color: (mud * (1.0 + shade)).mix(puddle, water),
+    cracks: between(wetness, 0.3, 0.0) * calm * 1.4,
+    roughness: (0.06 + between(rise, 0.0, -0.1) * 0.1 * looseness) * (1.0 - water),
   }
 }
 

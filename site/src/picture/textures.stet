@@ -43,6 +43,20 @@ pub fn Textures.lump(self, x: Int, y: Int) -> F64 {
   @lumps[y % lumps_size * lumps_size + x % lumps_size]
 }
 
+// The same pattern between its pixels, so that it stays smooth when it's enlarged.
+pub fn Textures.blotch(self, x: F64, y: F64) -> F64 {
+  (column, row) = (x.to_int_clamped(0, 9999), y.to_int_clamped(0, 9999))
+  top = (@lump(column, row), @lump(column + 1, row))
+  bottom = (@lump(column, row + 1), @lump(column + 1, row + 1))
+  mix(top.0, top.1, bottom.0, bottom.1, x - F64(column), y - F64(row))
+}
+
+// Blends the four corners of a square, of which the first two are along its top.
+pub fn mix(a: F64, b: F64, c: F64, d: F64, right: F64, down: F64) -> F64 {
+  top = a + (b - a) * right
+  top + (c + (d - c) * right - top) * down
+}
+
 pub fn Textures.flake(self, x: Int, y: Int) -> Flake {
   @flakes[y % plates_size * plates_size + x % plates_size]
 }

@@ -1,10 +1,12 @@
 // Turns one square metre of ground into pixels.
+import math { pi }
 import vectors { vec3 }
-import ../rules/grid { Spot, spots_per_tile }
+import ../rules/grid { Spot, direction, spots_per_tile }
 import ../rules/ground { Ground }
+import ../rules/soil { Tread }
 import ../rules/terrain { Terrain }
 import ./swatch { Swatch, swatch_of }
-import ./textures { Flake, Textures }
+import ./textures { Flake, Textures, mix }
 
 const pixels_per_spot = 5
 pub const pixels_per_metre = pixels_per_spot * spots_per_tile
@@ -35,7 +37,9 @@ pub fn pixels_of(
       lump = textures.lump(x, y)
       swatch = blended(swatches, place(across, lump), place(down, textures.lump(x + 50, y + 30)))
       clod = textures.lump(x + 1, y + 1) - lump
-      light = (1.0 + clod * swatch.roughness * 1.3) * cracked(textures.flake(x, y), swatch.cracks)
+      rib = if swatch.tread is some(way) { ribbed(x, y, way) } else { 0.0 }
+      light =
+        (1.0 + clod * swatch.roughness * 1.3 + rib) * cracked(textures.flake(x, y), swatch.cracks)
       at = (down * pixels_per_metre + across) * 4
       pixels[at] = channel(swatch.color.x * light)
       pixels[at + 1] = channel(swatch.color.y * light)
@@ -57,6 +61,7 @@ fn blended(swatches: [Swatch], x: F64, y: F64) -> Swatch {
   at = row * swatches_across + column
   (a, b) = (swatches[at], swatches[at + 1])
   (c, d) = (swatches[at + swatches_across], swatches[at + swatches_across + 1])
+  (west, east) = if down < 0.5 { (a.tread, b.tread) } else { (c.tread, d.tread) }
 
   // This runs for every pixel, and mixing a field at a time makes no records along the way.
   Swatch {
@@ -67,13 +72,16 @@ fn blended(swatches: [Swatch], x: F64, y: F64) -> Swatch {
     ),
     cracks: mix(a.cracks, b.cracks, c.cracks, d.cracks, right, down),
     roughness: mix(a.roughness, b.roughness, c.roughness, d.roughness, right, down),
+    tread: if right < 0.5 { west } else { east },
   }
 }
 
-// Blends the four corners of a square, of which the first two are along its top.
-fn mix(a: F64, b: F64, c: F64, d: F64, right: F64, down: F64) -> F64 {
-  top = a + (b - a) * right
-  top + (c + (d - c) * right - top) * down
+const tread_ways = List.filled_by(12, way => direction(F64(way) * pi / 12.0))
+
+// A tyre's print is bands of light and shade across the way that it rolled.
+fn ribbed(x: Int, y: Int, way: Tread) -> F64 {
+  phase = (F64(x) * tread_ways[way].x + F64(y) * tread_ways[way].y) / 6.0
+  ((phase - phase.floor() - 0.5).abs() - 0.25) * 0.5
 }
 
 // How much light is left once the crust's cracks and curled plates have had their effect.

@@ -1,7 +1,8 @@
 // What a wheel does to the ground: it cracks the crust, sinks, pushes up ridges, packs a track and,
 // if it spins, digs a hole. All the mud that it moves goes through `Ground.dig`.
+import math { pi }
 import ./car { Car, tick }
-import ./chassis { Load, Pose, Wheel }
+import ./chassis { Load, Pose, Wheel, flooded_litres }
 import ./grid { Point, Spot, direction, spots_around }
 import ./ground { Ground, units_per_metre }
 import ./soil { Soil }
@@ -34,6 +35,17 @@ pub fn mark(edit ground: Ground, car: Car) {
 
     tyre.press(edit ground)
   }
+
+  drip(edit ground, car)
+}
+
+// The water that runs out leaves a wandering line, which fades as the car empties.
+fn drip(edit ground: Ground, car: Car) {
+  wander = (car.pose.at.x * 2.3).sin() * (car.pose.at.x + car.pose.at.y * 3.0).sin() * 0.25
+  spot = Spot.under(car.pose.offset(-1.6, wander))
+  soil = ground.soil_at(spot)
+  stain = min(1000, soil.stain + 450 * car.flood.litres() / flooded_litres)
+  ground.set_soil(spot, Soil { ..soil, stain })
 }
 
 pub fn Tyre.press(self, edit ground: Ground) {
@@ -42,7 +54,7 @@ pub fn Tyre.press(self, edit ground: Ground) {
     local = (spot.centre() - @pose.at).rotate(to_local)
     share = fade(local.x, half_length) * fade(local.y, half_width)
     if share == 0.0 { continue }
-    ground.set_soil(spot, @worked(ground.soil_at(spot), share))
+    ground.set_soil(spot, @printed(@worked(ground.soil_at(spot), share), share))
     @sink(edit ground, spot, local, share)
     @churn(edit ground, spot, local, share)
   }
@@ -57,6 +69,13 @@ fn Tyre.worked(self, soil: Soil, share: F64) -> Soil {
     :silt => @packed(soil, share)
     :plank | :stone => soil
   }
+}
+
+// A rolling tyre leaves its tread, and a spinning one wipes that out.
+fn Tyre.printed(self, soil: Soil, share: F64) -> Soil {
+  if share < 0.5 { return soil }
+  way = (@pose.heading / pi * 12.0).round().floor_mod(12.0).to_int_clamped(0, 11)
+  Soil { ..soil, stain: max(soil.stain, 380), tread: if @slip.abs() < 1.0 { way } else { none } }
 }
 
 // A crust gives way under more than it can bear, and a spinning wheel scours it away.
@@ -117,5 +136,5 @@ fn pile(edit ground: Ground, rut: Spot, places: [Point], units: Size) {
 
   ground.dig(rut, heap, units)
   soil = ground.soil_at(heap)
-  ground.set_soil(heap, Soil { ..soil, packing: max(0, soil.packing - units / 2) })
+  ground.set_soil(heap, Soil { ..soil, packing: max(0, soil.packing - units / 2), tread: none })
 }

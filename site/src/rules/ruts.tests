@@ -25,6 +25,8 @@ fn Trial.run(edit self, habit: Habit, seconds: Int) {
 
 fn silt(softness: Int) -> Soil { Soil { surface: :silt, softness } }
 
+fn unmarked(soil: Soil) -> Soil { Soil { ..soil, stain: 0, tread: none } }
+
 fn distance_made(softness: Int, habit: Habit, seconds: Int) -> F64 {
   var trial = Trial(silt(softness))
   trial.run(habit, seconds)
@@ -78,7 +80,7 @@ test "a thin crust breaks under a heavy wheel, and bears a light one" {
     Tyre { pose: Pose { at }, load: 280, speed: 1.0, slip: 0.0 }.press(edit ground)
   }
 
-  expect ground.soil_at(Spot.under(at)) == crust and ground.earthworks().dug == 0
+  expect unmarked(ground.soil_at(Spot.under(at))) == crust and ground.earthworks().dug == 0
   for _ in 0..60 {
     Tyre { pose: Pose { at }, load: 290, speed: 1.0, slip: 0.0 }.press(edit ground)
   }
@@ -91,7 +93,8 @@ test "no wheel digs a plank or a stone" {
   var ground = Ground(_ => soil)
   tyre = Tyre { pose: Pose { at: point(20.0, 20.0) }, load: 600, speed: 1.0, slip: 4.0 }
   for _ in 0..60 { tyre.press(edit ground) }
-  expect ground.earthworks().dug == 0 and ground.soil_at(Spot.under(point(20.0, 20.0))) == soil
+  expect ground.earthworks().dug == 0
+  expect unmarked(ground.soil_at(Spot.under(point(20.0, 20.0)))) == soil
 }
 
 test "all that a wheel digs stays within reach of it" (degrees: u8, slip: i8, load: Load) {
@@ -105,4 +108,13 @@ test "all that a wheel digs stays within reach of it" (degrees: u8, slip: i8, lo
   around = spots_around(at, 1.25)
   expect around.sum(spot => ground.mud_at(spot) - level) == 0
   expect around.sum(spot => max(0, ground.mud_at(spot) - level)) == ground.earthworks().piled
+}
+
+test "even thick crust keeps the tyres' prints, and a line of drips between them" {
+  var trial = Trial(thick_crust)
+  trial.run(:feather, 5)
+  expect trial.ground.soil_at(Spot.under(point(10.0, 24.7))).tread == 0
+  expect trial.ground.soil_at(Spot.under(point(10.0, 26.0))) == thick_crust
+  between = spots_around(point(10.0, 24.0), 0.3).map(spot => trial.ground.soil_at(spot))
+  expect between.any(soil => soil.stain > 0) and between.all(soil => soil.tread is none)
 }

@@ -10,6 +10,9 @@ pub table Surface | label: Str {
   stone           | "Stone"
 }
 
+// The way that a tyre was rolling, in twelfths of half a turn.
+pub type Tread = Int where 0 <= it < 12
+
 // Silt that has been packed this hard is firm ground.
 pub const firm_packing = 700
 
@@ -21,6 +24,9 @@ pub data Soil {
   packing: Permille = 0,
   // The kilograms that a crust can bear without cracking.
   strength: Permille = 0,
+  // These two are only for the picture: how wet the car has left it, and the print of a tyre.
+  stain: Permille = 0,
+  tread: Tread? = none,
 }
 
 // The share of a wheel's load that this soil gives back as grip.
