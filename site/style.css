@@ -1,9 +1,45 @@
 @import "stet/look";
 
-@palette { color: #e0a23c; gray: warm }
+@palette { color: #e8b04a; gray: warm }
 
-body { margin: 0; overflow: hidden; background: #2a2119 }
+:root {
+  --font-heading: "Iowan Old Style", "Palatino Linotype", Palatino, Georgia, serif;
+  --cream: #f4e9d2;
+  --faded: #c4b294;
+  --leather: #261c14;
+  --good: #a9d178;
+  --caution: #f0bd55;
+  --trouble: #ff8566;
+}
 
-main { position: fixed; inset: 0 }
+body { margin: 0; overflow: hidden; background: var(--leather) }
 
 .stage { position: absolute; inset: 0; width: 100%; height: 100% }
+
+/* The instruments sit in the corners, over the stage. */
+main {
+  position: fixed;
+  inset: 0;
+  display: grid;
+  grid-template:
+    "progress tools tools" auto
+    ". . ." 1fr
+    "wheels coach levers" auto / auto 1fr auto;
+  gap: 0.6rem;
+  padding: 1rem;
+  color: var(--cream);
+  font-variant-numeric: tabular-nums;
+  -webkit-user-select: none;
+  user-select: none;
+}
+
+.panel {
+  position: relative;
+  border: 1px solid rgb(244 233 210 / 0.16);
+  border-radius: 0.8rem;
+  background: rgb(38 28 20 / 0.92);
+  box-shadow: 0 2px 8px rgb(20 12 6 / 0.35);
+}
+
+.progress { grid-area: progress; place-self: start }
+.wheels { grid-area: wheels; place-self: end start }

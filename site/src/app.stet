@@ -1,8 +1,11 @@
+import ./dashboard { Progress, Wheels }
 import ./input
 import ./stage { Stage }
 
 view Page() {
   <main class="dark" on.keydown={input.press(event)} on.keyup={input.release(event)}>
     <Stage/>
+    <Progress/>
+    <Wheels/>
   </main>
 }

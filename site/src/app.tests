@@ -1,26 +1,7 @@
-import test_tabs { BrowserTab, TestColor, css, open_tab, wait }
+import test_tabs { TestColor, css, wait }
+import ./player { color_near_car, hold, metres_left, number_in, open_game, progress }
 
 with test_tabs
-
-// In a window of this size, a metre is 40 pixels.
-fn open_game() -> BrowserTab {
-  tab = open_tab("/")
-  tab.resize(960, 960)
-  tab.set_frame_rate(10)
-  wait(300ms)
-  tab
-}
-
-fn hold(tab: BrowserTab, key: Str, time: Duration) {
-  tab.key_down(key)
-  wait(time)
-  tab.key_up(key)
-}
-
-// The color of the stage, so many metres east and south of the middle of the car.
-fn color_near_car(tab: BrowserTab, east: F64, south: F64) -> TestColor {
-  tab.color_at(css(".stage"), 394.7 + east * 40.0, 440.0 + south * 40.0)
-}
 
 fn is_car_paint(color: TestColor) -> Bool { color.g > color.r + 50 }
 
@@ -38,4 +19,42 @@ test "the view follows the car into the silt, where it leaves ruts" {
   untouched = color_near_car(tab, -1.2, -3.0)
   expect untouched.r < 125
   expect color_near_car(tab, -4.0, -0.15) != untouched
+}
+
+// The full car weighs 1,280 kg, with 45% of that in front, and crust gives 68% of a load as grip.
+test "the dashboard starts with a full car on crust, and waits for the pedal" {
+  tab = open_game()
+  hold(tab, "left", 2s)
+  expect progress(tab) == ["0:00", "65 m", "400 L", "0"]
+  expect tab.texts(css(".wheels .name")) == ["Front left", "Front right", "Rear left", "Rear right"]
+  expect tab.texts(css(".footing")) == ["Crust", "Crust", "Crust", "Crust"]
+  (front, rear) = ("288 kg · 1921 N grip", "352 kg · 2348 N grip")
+  expect tab.texts(css(".figures")) == [front, front, rear, rear]
+}
+
+test "at full throttle the rear wheels spin and dig themselves in, and the water runs out" {
+  set_time_limit(120s)
+  tab = open_game()
+  hold(tab, "up", 14500ms)
+  expect progress(tab)[0] == "0:14" and 35 < metres_left(tab) < 42
+  expect tab.texts(css(".spinning .name")) == ["Rear left", "Rear right"]
+  expect tab.texts(css(".spinning .footing")).all(text => text.starts_with("Silt 2"))
+  litres = number_in(progress(tab)[2])
+  expect litres < 370 and tab.texts(css(".figures")).sum(number_in) == 880 + litres
+}
+
+test "the down key reverses" {
+  tab = open_game()
+  hold(tab, each("down", "s"), 2s)
+  expect metres_left(tab) > 66
+}
+
+test "a key is let go when the window loses the focus" {
+  tab = open_game()
+  tab.key_down("up")
+  wait(1s)
+  tab.hide()
+  tab.show()
+  wait(4s)
+  expect metres_left(tab) > 59
 }

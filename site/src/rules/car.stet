@@ -18,6 +18,9 @@ const reverse_speed = 3.4
 // The turning parts behind each rear wheel resist a change of speed as this many kilograms would.
 const drivetrain_mass = 55.0
 
+// What slows a spinning wheel, for each metre a second of slip. It keeps a small mistake small.
+const spin_drag = 250.0
+
 // The car's moment of inertia for each kilogram that it weighs.
 pub const inertia = 1.9
 
@@ -44,7 +47,7 @@ pub fn Car.forward_speed(self) -> F64 { @velocity.dot(direction(@pose.heading)) 
 
 pub fn Car.slip(self, wheel: Wheel) -> F64 { @slips[Int(wheel)] }
 
-pub fn Car.is_spinning(self, wheel: Wheel) -> Bool { @slip(wheel).abs() > 0.4 }
+pub fn Car.is_spinning(self, wheel: Wheel) -> Bool { @slip(wheel).abs() > 0.8 }
 
 pub fn Car.is_at_rest(self) -> Bool {
   @velocity == point(0.0, 0.0) and @turn_rate == 0.0 and @slips.all(slip => slip == 0.0)
@@ -109,7 +112,7 @@ fn Car.turn_wheel(edit self, wheel: Wheel, contact: Contact) -> Point {
   tread_speed = velocity.dot(rolling) + @slip(wheel)
   engine = if wheel.is_front { 0.0 } else { drive(@controls.pedal, tread_speed) }
   wanted = Traction {
-    along: newtons(engine + @slip(wheel) * drivetrain_mass / tick),
+    along: newtons(engine + @slip(wheel) * (drivetrain_mass / tick - spin_drag)),
     across: newtons(-rolling.cross(velocity) * F64(contact.load) * 0.6 / tick),
   }
 

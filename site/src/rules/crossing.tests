@@ -1,5 +1,6 @@
 import ./drivers { Driver, Habit }
 import ./grid { point, spots_around }
+import ./handling
 import ./lakes { Lake }
 import ./soil { Soil }
 import ./terrain { Obstacle }
@@ -139,4 +140,22 @@ test "after any driving, a rescue ends where all four last stood firm" (moves: [
 
   crossing.wait_for_tractor()
   expect crossing.car.pose == last_firm and is_firm_all_round(crossing)
+}
+
+// This player floors it until the car is bogged, and from then on taps the keys six times a second,
+// with a heavier foot than is wise.
+test "every lake can be crossed on the keys, after a bad start" (lake: Lake) {
+  var crossing = Crossing(lake.terrain()), driver = Driver { habit: :rock }
+  crossing.hold(Controls { pedal: 1.0 }, 15)
+  while crossing.stage != :out and crossing.seconds() < 200 {
+    wanted = driver.drive(crossing.car, crossing.ground, ramp.pose.at)
+    is_tapped = crossing.car.controls.pedal / wanted.pedal < 1.2
+    for _ in 0..10 {
+      key = if is_tapped { wanted.pedal.sign() } else { 0.0 }
+      crossing.advance(handling.eased(crossing.car.controls, :keys(key), :lever(wanted.steering)))
+      _ = driver.drive(crossing.car, crossing.ground, ramp.pose.at)
+    }
+  }
+
+  expect crossing.stage == :out
 }

@@ -63,6 +63,9 @@ pub fn Tyre.press(self, edit ground: Ground) {
 // How much of the tyre's weight a spot feels, from all of it in the middle to none at the edge.
 fn fade(distance: F64, edge: F64) -> F64 { ((edge - distance.abs()) / 0.11).clamp(0.0, 1.0) }
 
+// The harm that wheelspin does. A little is forgiven, and a lot isn't.
+fn Tyre.fury(self) -> F64 { @slip.abs().powi(3) / 7.0 }
+
 fn Tyre.worked(self, soil: Soil, share: F64) -> Soil {
   match soil.surface {
     :crust => @cracked(soil, share)
@@ -81,7 +84,7 @@ fn Tyre.printed(self, soil: Soil, share: F64) -> Soil {
 // A crust gives way under more than it can bear, and a spinning wheel scours it away.
 fn Tyre.cracked(self, crust: Soil, share: F64) -> Soil {
   overload = if @load > crust.strength { 8.0 + F64(@load - crust.strength) * 0.5 } else { 0.0 }
-  strength = crust.strength - ((overload + @slip.abs() * 5.0) * share).to_int_clamped(0, 1000)
+  strength = crust.strength - ((overload + @fury() * 5.0) * share).to_int_clamped(0, 1000)
   if strength < least_strength { return Soil { surface: :silt, softness: crust.softness } }
   Soil { ..crust, strength }
 }
@@ -89,7 +92,7 @@ fn Tyre.cracked(self, crust: Soil, share: F64) -> Soil {
 // Rolling packs silt, and spinning tears it up again. The wettest silt takes the most passes.
 fn Tyre.packed(self, silt: Soil, share: F64) -> Soil {
   rate = 900.0 - 5.5 * F64(silt.softness)
-  change = (@speed * rate - @slip.abs() * 1100.0) * tick * share
+  change = (@speed * rate - @fury() * 1100.0) * tick * share
   Soil { ..silt, packing: (F64(silt.packing) + change).round().to_int_clamped(0, 1000) }
 }
 
@@ -116,7 +119,7 @@ fn Tyre.churn(self, edit ground: Ground, spot: Spot, local: Point, share: F64) {
   if soil.surface != :silt { return }
   room = (1.0 + ground.height_of(spot) / deepest_hole).clamp(0.0, 1.0)
   rate = 0.03 + 0.0002 * F64(soil.softness)
-  units = units_in(@slip.abs() * rate * room * share * tick)
+  units = units_in(@fury() * rate * room * share * tick)
   if units == 0 { return }
   fan = throws.map(((far, spread)) => @pose.offset(local.x - far.copysign(@slip), local.y * spread))
   pile(edit ground, spot, fan, units)

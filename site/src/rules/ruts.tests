@@ -53,7 +53,8 @@ test "a spinning wheel digs a hole, and heaps the mud behind it" {
 }
 
 test "feathering crosses silt that bogs a car at full throttle" {
-  expect distance_made(72, :floor_it, 20) < 12.0
+  bogged_at = distance_made(72, :floor_it, 20)
+  expect bogged_at < 18.0 and distance_made(72, :floor_it, 40) < bogged_at + 0.1
   expect distance_made(72, :feather, 20) > 25.0
 }
 

@@ -1,0 +1,40 @@
+// The instruments: how the crossing is going, and what's under each wheel.
+import ./game
+import ./rules/chassis { Wheel }
+import ./rules/readings { WheelReading, clock, wheel_reading }
+
+pub view Progress() {
+  <dl class="panel progress">
+    <div><dt>"Time"</dt><dd>{clock(game.crossing.seconds())}</dd></div>
+    <div><dt>"To the ramp"</dt><dd>"{game.crossing.metres_left().to_fixed(0)} m"</dd></div>
+    <div class="water"><dt>"Water"</dt><dd>"{game.crossing.car.flood.litres()} L"</dd></div>
+    <div><dt>"Rescues"</dt><dd>"{game.crossing.rescues.size}"</dd></div>
+  </dl>
+}
+
+pub view Wheels() {
+  live readings = Wheel.all.map(wheel => wheel_reading(game.crossing, wheel))
+
+  <ul class="panel wheels" aria-label="Wheels">
+    for reading in @readings { <WheelGauge reading={reading}/> }
+  </ul>
+}
+
+// A grip of this many newtons fills a tyre's gauge.
+const full_grip = 2400
+
+view WheelGauge(reading: WheelReading) {
+  <li class.soft={not reading.is_firm} class.spinning={reading.is_spinning}>
+    <span class="tyre" aria-hidden="true">
+      <span style.height="{min(100, reading.grip * 100 / full_grip)}%"></span>
+    </span>
+    <div>
+      <span class="name">{reading.wheel.label}</span>
+      <strong class="footing">
+        {reading.footing}
+        if reading.centimetres_sunk > 0 { " {reading.centimetres_sunk} cm" }
+      </strong>
+      <span class="figures">"{reading.load} kg · {reading.grip} N grip"</span>
+    </div>
+  </li>
+}

@@ -1,0 +1,30 @@
+// Steps that the page's tests share.
+import test_tabs { BrowserTab, TestColor, css, open_tab, wait }
+
+// In a window of this size, a metre is 40 pixels.
+pub fn open_game() -> BrowserTab {
+  tab = open_tab("/")
+  tab.resize(960, 960)
+  tab.set_frame_rate(10)
+  wait(300ms)
+  tab
+}
+
+pub fn hold(tab: BrowserTab, key: Str, time: Duration) {
+  tab.key_down(key)
+  wait(time)
+  tab.key_up(key)
+}
+
+// The color of the stage, so many metres east and south of the middle of the car.
+pub fn color_near_car(tab: BrowserTab, east: F64, south: F64) -> TestColor {
+  tab.color_at(css(".stage"), 394.7 + east * 40.0, 440.0 + south * 40.0)
+}
+
+// The time, the distance to the ramp, the water and the rescues.
+pub fn progress(tab: BrowserTab) -> List<Text> { tab.texts(css(".progress dd")) }
+
+// The number that a figure such as "65 m" begins with.
+pub fn number_in(figure: Str) -> Int { figure.cut(' ').0.to_int() else panic("it's no number") }
+
+pub fn metres_left(tab: BrowserTab) -> Int { number_in(progress(tab)[1]) }
