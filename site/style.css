@@ -22,9 +22,9 @@ main {
   inset: 0;
   display: grid;
   grid-template:
-    "progress tools tools" auto
-    ". . ." 1fr
-    "wheels coach levers" auto / auto 1fr auto;
+    "progress tools tools tools" auto
+    ". . . pedal" 1fr
+    "wheels coach steering pedal" auto / auto 1fr auto auto;
   gap: 0.6rem;
   padding: 1rem;
   color: var(--cream);
@@ -43,3 +43,20 @@ main {
 
 .progress { grid-area: progress; place-self: start }
 .wheels { grid-area: wheels; place-self: end start }
+
+/* On a small screen the steering moves to the left, for the other thumb. */
+@media (max-width: 760px), (max-height: 520px) {
+  main {
+    grid-template:
+      "progress progress progress" auto
+      "wheels tools tools" auto
+      ". . pedal" 1fr
+      "coach coach pedal" auto
+      "steering . pedal" auto / auto 1fr auto;
+    gap: 0.4rem;
+    padding: 0.5rem;
+  }
+
+  .progress { justify-self: stretch }
+  .wheels { align-self: start }
+}

@@ -1,5 +1,6 @@
 import ./dashboard { Progress, Wheels }
 import ./input
+import ./levers { Levers }
 import ./stage { Stage }
 
 view Page() {
@@ -7,5 +8,6 @@ view Page() {
     <Stage/>
     <Progress/>
     <Wheels/>
+    <Levers/>
   </main>
 }

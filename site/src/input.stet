@@ -11,9 +11,20 @@ table DrivingKey | codes: [Str; 2] {
 
 var held_codes = Set<Text>()
 
-pub fn pedal() -> Input { :keys(axis(:backward, :forward)) }
+pub type Lever = pedal | steering
 
-pub fn steering() -> Input { :keys(axis(:left, :right)) }
+// Each lever can have a finger of its own on it.
+data Grasp { pointer: Int, position: F64 }
+
+var grasps = Map<Lever, Grasp>()
+
+pub fn pedal() -> Input { input_of(:pedal, axis(:backward, :forward)) }
+
+pub fn steering() -> Input { input_of(:steering, axis(:left, :right)) }
+
+fn input_of(lever: Lever, keys: F64) -> Input {
+  if @grasps.get(lever) is some(grasp) { :lever(grasp.position) } else { :keys(keys) }
+}
 
 fn axis(negative: DrivingKey, positive: DrivingKey) -> F64 { weight(positive) - weight(negative) }
 
@@ -32,7 +43,29 @@ pub fn press(event: KeyEvent) {
 
 pub fn release(event: KeyEvent) { @held_codes.swap_remove(event.code) }
 
-pub fn let_go() { @held_codes = Set<Text>() }
+pub fn grab(lever: Lever, event: PointerEvent) {
+  if event.button == 0 { follow(lever, event) }
+}
+
+pub fn drag(lever: Lever, event: PointerEvent) {
+  if is_holding(lever, event) { follow(lever, event) }
+}
+
+fn follow(lever: Lever, event: PointerEvent) {
+  share = if lever == :pedal { 1.0 - event.y / event.height } else { event.x / event.width }
+  @grasps[lever] = Grasp { pointer: event.id, position: (share * 2.0 - 1.0).clamp(-1.0, 1.0) }
+}
+
+pub fn drop(lever: Lever, event: PointerEvent) {
+  if is_holding(lever, event) { @grasps.swap_remove(lever) }
+}
+
+fn is_holding(lever: Lever, event: PointerEvent) -> Bool { @grasps.get(lever)?.pointer == event.id }
+
+pub fn let_go() {
+  @held_codes = Set<Text>()
+  @grasps = Map<Lever, Grasp>()
+}
 
 // A key that's released in another window is never reported.
 task let_go_on_blur {

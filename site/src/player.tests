@@ -1,11 +1,13 @@
 // Steps that the page's tests share.
-import test_tabs { BrowserTab, TestColor, css, open_tab, wait }
+import test_tabs { BrowserTab, TestColor, css, open_blank_tab, wait }
 
 // In a window of this size, a metre is 40 pixels.
-pub fn open_game() -> BrowserTab {
-  tab = open_tab("/")
+pub fn open_game(has_touch_screen: Bool = false) -> BrowserTab {
+  tab = open_blank_tab()
+  if has_touch_screen { tab.add_touch_screen() }
   tab.resize(960, 960)
   tab.set_frame_rate(10)
+  tab.visit("/")
   wait(300ms)
   tab
 }

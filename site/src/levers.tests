@@ -1,0 +1,55 @@
+import test_tabs { BrowserTab, css, wait }
+import ./player { hold, metres_left, open_game }
+
+with test_tabs
+
+const pedal_track = ".pedal .track"
+const steering_track = ".steering .track"
+
+fn position(tab: BrowserTab, track: Str) -> Text {
+  tab.attribute(css(track), "aria-valuenow") else panic("a lever has no position")
+}
+
+test "the pedal goes where it's dragged, even past its end, and springs back" {
+  tab = open_game()
+  tab.point_at(css(pedal_track), 20.0, 56.0)
+  wait(300ms)
+  expect position(tab, pedal_track) == "0"
+  tab.pointer_down()
+  wait(2s)
+  expect position(tab, pedal_track) == "50" and metres_left(tab) < 64
+  tab.point_at(css(pedal_track), -100.0, 260.0)
+  wait(500ms)
+  expect position(tab, pedal_track) == "-100"
+  tab.pointer_up()
+  wait(1500ms)
+  expect position(tab, pedal_track) == "0"
+}
+
+test "two thumbs work both levers, and an interruption lets go of them" {
+  tab = open_game(has_touch_screen: true)
+  tab.finger_down(css(pedal_track), 20.0, 56.0)
+  tab.finger_down(css(steering_track), 38.0, 20.0, finger: 2)
+  wait(500ms)
+  expect [pedal_track, steering_track].map(track => position(tab, track)) == ["50", "-50"]
+  tab.cancel_touch()
+  wait(1500ms)
+  expect [pedal_track, steering_track].map(track => position(tab, track)) == ["0", "0"]
+}
+
+test "the keys move the levers too" {
+  tab = open_game()
+  hold(tab, each("right", "d"), 600ms)
+  expect position(tab, steering_track) == "100"
+}
+
+test "the pedal's green band shrinks in the silt, and the knob shows when it's past that" {
+  set_time_limit(120s)
+  tab = open_game()
+  expect tab.bounding_box(css(".safe.ahead")).height == 112.0 and tab.count(css(".over")) == 0
+  hold(tab, "up", 12s)
+
+  // A rear wheel has about 330 kg on silt that gives 23%, against the engine's 2,000 N.
+  expect 0.33 < tab.bounding_box(css(".safe.ahead")).height / 112.0 < 0.41
+  expect tab.count(css(".over")) == 1
+}
