@@ -41,6 +41,8 @@ main {
   box-shadow: 0 2px 8px rgb(20 12 6 / 0.35);
 }
 
+.toasts { --toasts-inset: 4.5rem 1rem auto auto }
+
 .progress { grid-area: progress; place-self: start }
 .wheels { grid-area: wheels; place-self: end start }
 

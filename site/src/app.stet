@@ -1,13 +1,17 @@
+import widgets/toasts
+import ./commands
 import ./dashboard { Progress, Wheels }
 import ./input
 import ./levers { Levers }
 import ./stage { Stage }
 
 view Page() {
-  <main class="dark" on.keydown={input.press(event)} on.keyup={input.release(event)}>
+  <main class="dark" on.keydown={commands.press(event)} on.keyup={input.release(event)}>
     <Stage/>
     <Progress/>
+    <commands.Tools/>
     <Wheels/>
     <Levers/>
+    <toasts.ToastList/>
   </main>
 }

@@ -25,6 +25,8 @@ pub fn pass_time(seconds: F64) {
   }
 }
 
+pub fn call_tractor() { @crossing.call_tractor() }
+
 // Frames fall between ticks, so the car is drawn between its last two poses.
 pub fn shown_pose() -> Pose {
   now = @crossing.car.pose

@@ -2,6 +2,7 @@
 import ../rules/car { Car }
 import ../rules/crossing { Crossing }
 import ./relief { Area, Relief }
+import ./rescue
 import ./scenery
 import ./shapes { Pen }
 import ./vehicles
@@ -10,6 +11,13 @@ pub fn draw(pen: Pen, area: Area, crossing: Crossing, car: Car, edit relief: Rel
   relief.draw(pen, area, crossing)
   scenery.draw_low(pen, crossing.terrain, area)
   for board in crossing.boards { scenery.draw_plank(pen, board, "#dcbd7e") }
+  if crossing.can_call_tractor() or crossing.stage is :towed(_) { rescue.draw_refuge(pen, crossing.refuge) }
   scenery.draw_high(pen, crossing.terrain, area)
+  for at in crossing.rescues { rescue.draw_flag(pen, at) }
+  if crossing.stage is :towed(tow) {
+    rescue.draw_chain(pen, tow, car.pose)
+    rescue.draw_tractor(pen, tow.tractor_pose())
+  }
+
   vehicles.draw_car(pen, car)
 }

@@ -26,7 +26,7 @@ pub fn draw_car(pen: Pen, car: Car) {
   })
 }
 
-fn draw_tyre(pen: Pen, length: F64, width: F64) {
+pub fn draw_tyre(pen: Pen, length: F64, width: F64) {
   block(pen, rubber, 0.0, 0.0, length, width, round: 0.09)
   for rib in [-0.3, -0.1, 0.1, 0.3] {
     block(pen, "#5d4a38", rib * length, 0.0, length * 0.08, width)

@@ -109,18 +109,17 @@ pub fn Crossing.call_tractor(edit self) {
 fn Crossing.haul(edit self, tow: Tow) {
   proved require identical(tow.to, @refuge)
 
-  if tow.is_over() {
+  if tow.has_delivered() {
     @car.park(tow.to)
     @boards.append(shore_up(edit @ground, tow.to))
-    @stage = :driving
-    return
+  } else if tow.is_hauling() {
+    pose = tow.car_pose()
+    @car.velocity = (pose.at - @car.pose.at) / tick
+    @car.pose = pose
+    ruts.mark(edit @ground, @car)
   }
 
-  pose = tow.car_pose()
-  @car.velocity = (pose.at - @car.pose.at) / tick
-  @car.pose = pose
-  if tow.is_hauling() { ruts.mark(edit @ground, @car) }
-  @stage = :towed(tow)
+  @stage = if tow.is_over() { :driving } else { :towed(tow) }
 }
 
 // The refuge may have been dug up since the car stood there, and a rescue that left it in a hole

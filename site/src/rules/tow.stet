@@ -17,6 +17,8 @@ fn Tow.hauling_ticks(self) -> Int {
 
 pub fn Tow.is_hauling(self) -> Bool { 0 < @ticks - arriving_ticks <= @hauling_ticks() }
 
+pub fn Tow.has_delivered(self) -> Bool { @ticks > arriving_ticks + @hauling_ticks() }
+
 pub fn Tow.is_over(self) -> Bool { @ticks >= arriving_ticks + @hauling_ticks() + leaving_ticks }
 
 pub fn Tow.car_pose(self) -> Pose { @from.mix(@to, @progress(arriving_ticks, @hauling_ticks())) }

@@ -1,0 +1,8 @@
+.tools { grid-area: tools; place-self: start end; display: flex; flex-wrap: wrap; justify-content: end; gap: 0.4rem }
+button { min-height: 2.75rem; padding-inline: 0.8rem; color: var(--cream) }
+button:hover { background: #463424 }
+.words { display: flex; align-items: center; gap: 0.5rem }
+
+@media (max-width: 1040px), (max-height: 520px) {
+  .words { display: none }
+}

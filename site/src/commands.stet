@@ -1,0 +1,49 @@
+// What the player can do besides driving, by a button or by its key.
+import icons { Icon }
+import widgets/shortcuts
+import widgets/toasts
+import ./game
+import ./input
+
+pub table Command | label: Str | keys: Str {
+  tractor         | "Tractor"  | "t"
+}
+
+live commands = Command.all.map(id => shortcuts.Command { id, label: id.label, keys: id.keys })
+
+var listener = shortcuts.Listener()
+
+pub fn press(event: KeyEvent) {
+  if @listener.press(event, @commands) is some(command) {
+    if not event.repeat { run(command) }
+  } else {
+    input.press(event)
+  }
+}
+
+fn run(command: Command) {
+  match command {
+    :tractor => call_tractor()
+  }
+}
+
+fn call_tractor() {
+  if game.crossing.can_call_tractor() {
+    game.call_tractor()
+  } else if game.crossing.stage is :waiting | :driving {
+    toasts.show("All four wheels are on firm ground already.", duration: 3s)
+  }
+}
+
+pub view Tools() {
+  <nav class="tools" aria-label="Tools">
+    <Tool command={:tractor} icon={icons.tractor}/>
+  </nav>
+}
+
+view Tool(command: Command, icon: icons.Drawing, ...button) {
+  <button class="panel" aria-label={command.label} on.click={run(command)} ...>
+    <Icon name={icon}/>
+    <span class="words">{command.label}<shortcuts.KeyCaps keys={command.keys}/></span>
+  </button>
+}

@@ -1,0 +1,30 @@
+import test_tabs { css, wait }
+import ./player { color_near_car, hold, metres_left, open_game, progress }
+
+with test_tabs
+
+test "the tractor hauls a bogged car to firm ground, once, and adds twenty seconds" {
+  set_time_limit(120s)
+  tab = open_game()
+  hold(tab, "up", 10200ms)
+  bogged_at = metres_left(tab)
+  tab.press("t")
+  wait(1400ms)
+  tab.click("Tractor")
+
+  // The tractor's red bonnet is six metres back along the car's tracks.
+  bonnet = color_near_car(tab, -6.3, 0.95)
+  expect bonnet.r > bonnet.g + 90
+  wait(4500ms)
+  expect progress(tab)[0] == "0:30"
+  expect progress(tab)[3] == "1" and metres_left(tab) > bogged_at + 8
+  expect tab.count(css(".wheels .soft")) == 0
+}
+
+test "the tractor doesn't come to a car on firm ground, and the page says why" {
+  tab = open_game()
+  hold(tab, "up", 500ms)
+  tab.click("Tractor")
+  expect tab.is_visible("All four wheels are on firm ground already.")
+  expect progress(tab)[0] == "0:00" and progress(tab)[3] == "0"
+}
