@@ -44,6 +44,7 @@ main {
 .toasts { --toasts-inset: 4.5rem 1rem auto auto }
 
 .progress { grid-area: progress; place-self: start }
+.advice { grid-area: coach; place-self: end center }
 .wheels { grid-area: wheels; place-self: end start }
 
 /* On a small screen the steering moves to the left, for the other thumb. */

@@ -1,6 +1,6 @@
 import widgets/toasts
 import ./commands
-import ./dashboard { Progress, Wheels }
+import ./dashboard { Advice, Progress, Wheels }
 import ./input
 import ./levers { Levers }
 import ./stage { Stage }
@@ -11,6 +11,7 @@ view Page() {
     <Progress/>
     <commands.Tools/>
     <Wheels/>
+    <Advice/>
     <Levers/>
     <toasts.ToastList/>
   </main>

@@ -39,6 +39,7 @@ test "at full throttle the rear wheels spin and dig themselves in, and the water
   expect progress(tab)[0] == "0:14" and 35 < metres_left(tab) < 42
   expect tab.texts(css(".spinning .name")) == ["Rear left", "Rear right"]
   expect tab.texts(css(".spinning .footing")).all(text => text.starts_with("Silt 2"))
+  expect tab.texts(css(".advice")) == ["Wheelspin is digging you in. Ease off!"]
   litres = number_in(progress(tab)[2])
   expect litres < 370 and tab.texts(css(".figures")).sum(number_in) == 880 + litres
 }

@@ -4,6 +4,9 @@
 .progress dd { margin: 0; font-size: 1.35rem; font-weight: 600; line-height: 1.2; white-space: nowrap }
 .water dd { color: #9fd6d2 }
 
+.advice { max-width: 28rem; margin: 0; padding: 0.6rem 1rem; font: italic 1.05rem/1.3 var(--font-heading); text-align: center; text-wrap: balance }
+.advice.urgent { border-color: var(--trouble); color: #ffd0c2 }
+
 .wheels { display: grid; grid-template-columns: 1fr 1fr; gap: 0.6rem 0.9rem; width: 22.5rem; margin: 0; padding: 0.75rem 0.9rem; list-style: none }
 .wheels li { display: flex; gap: 0.55rem; margin: 0; --tone: var(--good) }
 .wheels li.soft { --tone: var(--caution) }
@@ -21,6 +24,7 @@
 @media (max-width: 760px), (max-height: 520px) {
   .progress { justify-content: space-between; gap: 0.9rem; padding: 0.35rem 0.8rem }
   .progress dd { font-size: 1.05rem }
+  .advice { padding: 0.4rem 0.7rem; font-size: 0.92rem }
   .wheels { width: 14rem; gap: 0.4rem 0.5rem; padding: 0.5rem }
   .wheels li { gap: 0.35rem }
   .tyre { width: 0.8rem }

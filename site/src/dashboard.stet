@@ -12,6 +12,12 @@ pub view Progress() {
   </dl>
 }
 
+pub view Advice() {
+  <p class="panel advice" class.urgent={game.coach.advice is :spinning | :stuck} role="status">
+    {game.coach.advice.words}
+  </p>
+}
+
 pub view Wheels() {
   live readings = Wheel.all.map(wheel => wheel_reading(game.crossing, wheel))
 

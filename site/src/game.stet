@@ -2,6 +2,7 @@
 import ./input
 import ./rules/car { tick }
 import ./rules/chassis { Pose }
+import ./rules/coach { Coach }
 import ./rules/crossing { Crossing }
 import ./rules/handling
 import ./rules/lakes { Lake }
@@ -11,6 +12,7 @@ const longest_frame = 0.1
 
 pub var lake = Lake.pond
 pub var crossing = Crossing(Lake.pond.terrain())
+pub var coach = Coach()
 
 // The seconds that have passed since the last tick, and where the car was before that tick.
 var spare_time = 0.0
@@ -22,6 +24,7 @@ pub fn pass_time(seconds: F64) {
     @spare_time -= tick
     @earlier_pose = @crossing.car.pose
     @crossing.advance(handling.eased(@crossing.car.controls, input.pedal(), input.steering()))
+    @coach.watch(@crossing)
   }
 }
 

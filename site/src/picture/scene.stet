@@ -11,7 +11,10 @@ pub fn draw(pen: Pen, area: Area, crossing: Crossing, car: Car, edit relief: Rel
   relief.draw(pen, area, crossing)
   scenery.draw_low(pen, crossing.terrain, area)
   for board in crossing.boards { scenery.draw_plank(pen, board, "#dcbd7e") }
-  if crossing.can_call_tractor() or crossing.stage is :towed(_) { rescue.draw_refuge(pen, crossing.refuge) }
+  if crossing.can_call_tractor() or crossing.stage is :towed(_) {
+    rescue.draw_refuge(pen, crossing.refuge)
+  }
+
   scenery.draw_high(pen, crossing.terrain, area)
   for at in crossing.rescues { rescue.draw_flag(pen, at) }
   if crossing.stage is :towed(tow) {

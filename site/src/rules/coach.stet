@@ -1,0 +1,59 @@
+// Watches the driving, and picks the one piece of advice that would help most.
+import ./chassis { Wheel }
+import ./crossing { Crossing }
+
+pub table Advice | words: Str {
+  start          | "It starts! Hold ↑ or slide the pedal, and head east for the boat ramp."
+  firm           | "Firm ground. Gather speed before the silt."
+  soft           | "Soft going. Feather the pedal, and keep it in the green."
+  spinning       | "Wheelspin is digging you in. Ease off!"
+  stuck          | "Stuck? Rock it: back up gently, then take a run. Or call the tractor."
+  blocked        | "Something’s in the way. Back up and steer round it."
+  towed          | "The tractor is taking you back to where all four wheels last stood firm."
+  out            | "Out of the lake bed!"
+}
+
+// Advice stays up for at least this many ticks, so that it can be read.
+const reading_ticks = 100
+
+// A car that has crawled for this many ticks is going nowhere.
+const patience = 110
+
+pub type Coach {
+  pub readonly advice: Advice = :start,
+  shown_ticks: Int = 0,
+  stalled_ticks: Int = 0,
+}
+
+pub fn Coach.new() -> Coach { Coach {} }
+
+// Lets one tick pass.
+pub fn Coach.watch(edit self, crossing: Crossing) {
+  is_trying = crossing.can_call_tractor() or crossing.car.controls.pedal.abs() > 0.2
+  @stalled_ticks = if is_trying and crossing.car.speed() < 0.3 { @stalled_ticks + 1 } else { 0 }
+  @shown_ticks += 1
+  best = best_advice(crossing, @stalled_ticks > patience)
+  if best != @advice and (@shown_ticks >= reading_ticks or best is :spinning | :towed | :out) {
+    (@advice, @shown_ticks) = (best, 0)
+  }
+}
+
+fn best_advice(crossing: Crossing, is_stalled: Bool) -> Advice {
+  match crossing.stage {
+    :waiting => :start
+    :towed(_) => :towed
+    :out => :out
+    :driving => {
+      is_spinning = Wheel.all.any(wheel => crossing.car.is_spinning(wheel))
+      while_driving(crossing.can_call_tractor(), is_stalled, is_spinning)
+    }
+  }
+}
+
+table while_driving(is_soft: Bool, is_stalled: Bool, is_spinning: Bool) -> Advice {
+  false | true  | _     => :blocked
+  false | false | _     => :firm
+  true  | _     | true  => :spinning
+  true  | true  | false => :stuck
+  true  | false | false => :soft
+}

@@ -1,0 +1,31 @@
+import ./car { Controls }
+import ./lakes { Lake }
+
+data Lesson { crossing: Crossing, coach: Coach = Coach() }
+
+// Holds the pedal, and returns each new piece of advice that's given.
+fn Lesson.hold(edit self, pedal: F64, seconds: Int) -> List<Advice> {
+  var given = List<Advice>()
+  for _ in 0..seconds * 60 {
+    before = @coach.advice
+    @crossing.advance(Controls { pedal })
+    @coach.watch(@crossing)
+    if @coach.advice != before { given.push(@coach.advice) }
+  }
+
+  given
+}
+
+test "the advice follows a car into trouble and out again" {
+  var lesson = Lesson { crossing: Crossing(Lake.pond.terrain()) }
+  expect lesson.hold(0.0, 3).is_empty() and lesson.coach.advice == :start
+  expect lesson.hold(1.0, 15) == [:firm, :soft, :spinning]
+  expect lesson.hold(0.0, 5) == [:stuck]
+  lesson.crossing.call_tractor()
+  expect lesson.hold(0.0, 12) == [:towed, :firm]
+}
+
+test "a car that's pushing at the bank is told to back up" {
+  var lesson = Lesson { crossing: Crossing(Lake.pond.terrain()) }
+  expect lesson.hold(-0.4, 10).last() == :blocked
+}
