@@ -1,18 +1,28 @@
+// Out of the Lake Bed. The game's rules are in rules/, and its drawing is in picture/.
+import widgets/dialog
 import widgets/toasts
-import ./commands
+import ./commands { Tools }
 import ./dashboard { Advice, Progress, Wheels }
+import ./game
 import ./input
 import ./levers { Levers }
+import ./menu { Menu }
 import ./stage { Stage }
 
 view Page() {
   <main class="dark" on.keydown={commands.press(event)} on.keyup={input.release(event)}>
     <Stage/>
-    <Progress/>
-    <commands.Tools/>
-    <Wheels/>
-    <Advice/>
-    <Levers/>
+    match game.screen {
+      :menu => <Menu/>
+      :driving => {
+        <Progress/>
+        <Tools/>
+        <Wheels/>
+        <Advice/>
+        <Levers/>
+      }
+    }
+    <dialog.ConfirmDialog/>
     <toasts.ToastList/>
   </main>
 }

@@ -7,6 +7,7 @@ import ./input
 
 pub table Command | label: Str | keys: Str {
   tractor         | "Tractor"  | "t"
+  menu            | "Menu"     | "escape"
 }
 
 live commands = Command.all.map(id => shortcuts.Command { id, label: id.label, keys: id.keys })
@@ -24,6 +25,7 @@ pub fn press(event: KeyEvent) {
 fn run(command: Command) {
   match command {
     :tractor => call_tractor()
+    :menu => game.show(:menu)
   }
 }
 
@@ -38,6 +40,7 @@ fn call_tractor() {
 pub view Tools() {
   <nav class="tools" aria-label="Tools">
     <Tool command={:tractor} icon={icons.tractor}/>
+    <Tool command={:menu} icon={icons.menu}/>
   </nav>
 }
 

@@ -10,15 +10,42 @@ import ./rules/lakes { Lake }
 // A slow or hidden tab loses the rest of a gap between frames that's longer than this.
 const longest_frame = 0.1
 
+// Time only passes on the driving screen.
+pub type Screen = menu | driving
+
+pub var screen = Screen.menu
 pub var lake = Lake.pond
 pub var crossing = Crossing(Lake.pond.terrain())
 pub var coach = Coach()
+
+// This goes up each time that the lake bed is replaced by a fresh one.
+pub var attempt = 0
+
+pub live is_under_way = @crossing.stage is :driving | :towed(_)
 
 // The seconds that have passed since the last tick, and where the car was before that tick.
 var spare_time = 0.0
 var earlier_pose: Pose? = none
 
+pub fn show(screen: Screen) {
+  input.let_go()
+  @screen = screen
+}
+
+pub fn start(lake: Lake) {
+  if lake != @lake or @crossing.stage is not :waiting {
+    @lake = lake
+    @crossing = Crossing(lake.terrain())
+    @coach = Coach()
+    @earlier_pose = none
+    @attempt += 1
+  }
+
+  show(:driving)
+}
+
 pub fn pass_time(seconds: F64) {
+  if @screen != :driving { return }
   @spare_time += min(seconds, longest_frame)
   while @spare_time >= tick {
     @spare_time -= tick

@@ -2,13 +2,19 @@
 import test_tabs { BrowserTab, TestColor, css, open_blank_tab, wait }
 
 // In a window of this size, a metre is 40 pixels.
-pub fn open_game(has_touch_screen: Bool = false) -> BrowserTab {
+pub fn open_menu(has_touch_screen: Bool = false) -> BrowserTab {
   tab = open_blank_tab()
   if has_touch_screen { tab.add_touch_screen() }
   tab.resize(960, 960)
   tab.set_frame_rate(10)
   tab.visit("/")
   wait(300ms)
+  tab
+}
+
+pub fn open_game(has_touch_screen: Bool = false) -> BrowserTab {
+  tab = open_menu(has_touch_screen: has_touch_screen)
+  tab.click("Miller’s Pond")
   tab
 }
 

@@ -8,6 +8,7 @@ import ./rules/car { Car }
 import ./rules/grid { point }
 
 var relief = Relief()
+var painted_attempt = 0
 
 fn animate(canvas: HTMLCanvasElement) {
   pen = canvas.get_context("2d", alpha: false) else return
@@ -21,6 +22,11 @@ fn animate(canvas: HTMLCanvasElement) {
 }
 
 fn draw(pen: CanvasRenderingContext2D) {
+  if @painted_attempt != game.attempt {
+    @relief.forget_all()
+    @painted_attempt = game.attempt
+  }
+
   car = Car { ..game.crossing.car, pose: game.shown_pose() }
 
   // Most of what matters is ahead, toward the ramp.

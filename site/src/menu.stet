@@ -1,0 +1,69 @@
+// The first screen, which is also where the game is paused.
+import widgets/dialog
+import widgets/shortcuts { KeyCaps }
+import ./game
+import ./rules/crossing { rescue_seconds }
+import ./rules/lakes { Lake }
+
+pub view Menu() {
+  <dialog.Sheet side={:right} class="menu" aria-labelledby="title" on.close={game.show(:driving)}>
+    <h1 id="title">"Out of the" <br/> "Lake Bed"</h1>
+    <p class="story">
+      "The water has gone, and the car at the bottom starts. Coax it to the old boat ramp, and mind "
+      "your foot: every spin of the wheels digs the ruts that you must deal with next."
+    </p>
+    if game.is_under_way {
+      <button class="primary" autofocus on.click={game.show(:driving)}>"Keep driving"</button>
+    }
+    <ol class="lakes">
+      for lake in Lake.all { <LakeChoice lake={lake}/> }
+    </ol>
+    <HowToDrive/>
+  </dialog.Sheet>
+}
+
+view LakeChoice(lake: Lake) {
+  <li>
+    <button
+      class="plain"
+      aria-label={lake.title}
+      autofocus={lake == game.lake and not game.is_under_way}
+      on.click={await choose(lake)}
+    >
+      <strong>{lake.title}</strong>
+      <span class="best">"Drive →"</span>
+      <small>{lake.blurb}</small>
+    </button>
+  </li>
+}
+
+fn choose(lake: Lake) {
+  if game.is_under_way {
+    is_sure = await dialog.confirm(
+      "Give up this crossing?",
+      detail: "Its ruts and its time will be lost.",
+      accept: "Give up",
+      is_destructive: true,
+    )
+
+    if not is_sure { return }
+  }
+
+  game.start(lake)
+}
+
+view HowToDrive() {
+  <dl class="how">
+    <dt>"Feather"</dt>
+    <dd>
+      "Tap " <KeyCaps keys="up"/> " or slide the pedal, and keep it in the green. Steer with "
+      <KeyCaps keys="left"/> <KeyCaps keys="right"/> "."
+    </dd>
+    <dt>"Rock"</dt>
+    <dd>"Stalled? Back up with " <KeyCaps keys="down"/> ". Each pass packs a firmer track."</dd>
+    <dt>"Look"</dt>
+    <dd>"Pale crust and planks are firm. Dark crust may break, and dark silt is deep."</dd>
+    <dt>"Give in"</dt>
+    <dd>"The tractor hauls you back to firm ground, and adds {rescue_seconds} seconds."</dd>
+  </dl>
+}
