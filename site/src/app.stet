@@ -7,6 +7,7 @@ import ./game
 import ./input
 import ./levers { Levers }
 import ./menu { Menu }
+import ./overhead { Overhead }
 import ./stage { Stage }
 
 view Page() {
@@ -14,6 +15,7 @@ view Page() {
     <Stage/>
     match game.screen {
       :menu => <Menu/>
+      :overhead => <Overhead/>
       :driving => {
         <Progress/>
         <Tools/>

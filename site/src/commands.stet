@@ -7,6 +7,7 @@ import ./input
 
 pub table Command | label: Str | keys: Str {
   tractor         | "Tractor"  | "t"
+  overhead | "Overhead" | "o"
   menu            | "Menu"     | "escape"
 }
 
@@ -25,6 +26,7 @@ pub fn press(event: KeyEvent) {
 fn run(command: Command) {
   match command {
     :tractor => call_tractor()
+    :overhead => game.show(:overhead)
     :menu => game.show(:menu)
   }
 }
@@ -40,6 +42,7 @@ fn call_tractor() {
 pub view Tools() {
   <nav class="tools" aria-label="Tools">
     <Tool command={:tractor} icon={icons.tractor}/>
+    <Tool command={:overhead} icon={icons.camera}/>
     <Tool command={:menu} icon={icons.menu}/>
   </nav>
 }

@@ -2,6 +2,7 @@
 .progress div { display: grid }
 .progress dt, .name { font-size: 0.66rem; letter-spacing: 0.08em; text-transform: uppercase; color: var(--faded); white-space: nowrap }
 .progress dd { margin: 0; font-size: 1.35rem; font-weight: 600; line-height: 1.2; white-space: nowrap }
+.compass { display: inline-grid; margin-left: 0.3rem; vertical-align: -0.12em; color: var(--caution) }
 .water dd { color: #9fd6d2 }
 
 .advice { max-width: 28rem; margin: 0; padding: 0.6rem 1rem; font: italic 1.05rem/1.3 var(--font-heading); text-align: center; text-wrap: balance }

@@ -1,15 +1,33 @@
 // The instruments: how the crossing is going, and what's under each wheel.
+import icons { Icon }
 import ./game
 import ./rules/chassis { Wheel }
-import ./rules/readings { WheelReading, clock, wheel_reading }
+import ./rules/readings { WheelReading, bearing_of_ramp, clock, turn_to_ramp, wheel_reading }
 
 pub view Progress() {
   <dl class="panel progress">
     <div><dt>"Time"</dt><dd>{clock(game.crossing.seconds())}</dd></div>
-    <div><dt>"To the ramp"</dt><dd>"{game.crossing.metres_left().to_fixed(0)} m"</dd></div>
+    <div>
+      <dt>"To the ramp"</dt>
+      <dd>"{game.crossing.metres_left().to_fixed(0)} m" if game.crossing.stage is not :out { <Compass/> }</dd>
+    </div>
     <div class="water"><dt>"Water"</dt><dd>"{game.crossing.car.flood.litres()} L"</dd></div>
     <div><dt>"Rescues"</dt><dd>"{game.crossing.rescues.size}"</dd></div>
   </dl>
+}
+
+view Compass() {
+  live bearing = bearing_of_ramp(game.crossing.car.pose).to_int_clamped(-180, 180)
+  live turn = turn_to_ramp(game.crossing.car.pose)
+
+  <span
+    class="compass"
+    role="img"
+    aria-label="{@turn.abs()} degrees to the car’s {if @turn < 0 { "left" } else { "right" }}"
+    style.rotate="{@bearing}deg"
+  >
+    <Icon name={icons.arrow_right}/>
+  </span>
 }
 
 pub view Advice() {

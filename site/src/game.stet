@@ -11,7 +11,7 @@ import ./rules/lakes { Lake }
 const longest_frame = 0.1
 
 // Time only passes on the driving screen.
-pub type Screen = menu | driving
+pub type Screen = menu | driving | overhead
 
 pub var screen = Screen.menu
 pub var lake = Lake.pond
@@ -53,6 +53,14 @@ pub fn pass_time(seconds: F64) {
     @crossing.advance(handling.eased(@crossing.car.controls, input.pedal(), input.steering()))
     @coach.watch(@crossing)
   }
+}
+
+// The car rolls a little way up the ramp before the picture is taken.
+task celebrate {
+  run while @crossing.stage is :out
+
+  await sleep(1500ms)
+  if @screen == :driving { show(:overhead) }
 }
 
 pub fn call_tractor() { @crossing.call_tractor() }

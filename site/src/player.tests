@@ -36,3 +36,30 @@ pub fn progress(tab: BrowserTab) -> List<Text> { tab.texts(css(".progress dd")) 
 pub fn number_in(figure: Str) -> Int { figure.cut(' ').0.to_int() else panic("it's no number") }
 
 pub fn metres_left(tab: BrowserTab) -> Int { number_in(progress(tab)[1]) }
+
+// Drives to the ramp as the page says to: by the compass, with the pedal in the green, and backing
+// up for another run whenever the car stalls.
+pub fn drive_out(tab: BrowserTab) {
+  for _ in 0..50 {
+    before = metres_left(tab)
+    for _ in 0..10 {
+      if tab.count(css(".compass")) == 0 { return }
+      compass = tab.name_of(css(".compass"))
+      steer = if compass.ends_with("left") { "left" } else { "right" }
+      if number_in(compass) > 3 { tab.key_down(steer) }
+      feather(tab, "up", ".safe.ahead")
+      if number_in(compass) > 3 { tab.key_up(steer) }
+    }
+
+    if metres_left(tab) != before { continue }
+    for _ in 0..12 { feather(tab, "down", ".safe.astern") }
+  }
+
+  panic("the car didn't get out: {tab.screen()}")
+}
+
+fn feather(tab: BrowserTab, key: Str, green: Str) {
+  pedal = number_in(tab.attribute(css(".pedal .track"), "aria-valuenow") else "")
+  is_in_green = F64(pedal.abs()) < tab.bounding_box(css(green)).height / 1.12
+  if is_in_green { hold(tab, key, 200ms) } else { wait(200ms) }
+}

@@ -2,6 +2,7 @@
 import browser
 import ./game
 import ./picture/camera { Camera }
+import ./picture/photograph
 import ./picture/relief { Relief }
 import ./picture/scene
 import ./rules/car { Car }
@@ -22,11 +23,7 @@ fn animate(canvas: HTMLCanvasElement) {
 }
 
 fn draw(pen: CanvasRenderingContext2D) {
-  if @painted_attempt != game.attempt {
-    @relief.forget_all()
-    @painted_attempt = game.attempt
-  }
-
+  forget_old_lake()
   car = Car { ..game.crossing.car, pose: game.shown_pose() }
 
   // Most of what matters is ahead, toward the ramp.
@@ -35,6 +32,19 @@ fn draw(pen: CanvasRenderingContext2D) {
   aim(pen, camera)
   scene.draw(pen, camera.area(), game.crossing, car, edit @relief)
   @relief.paint_ahead(game.crossing)
+}
+
+// Draws the overhead picture, from the same ground that the stage shows.
+pub fn develop(canvas: HTMLCanvasElement, caption: Str) {
+  pen = canvas.get_context("2d") else return
+  forget_old_lake()
+  photograph.draw(pen, game.crossing, edit @relief, game.lake.title, caption)
+}
+
+fn forget_old_lake() {
+  if @painted_attempt == game.attempt { return }
+  @relief.forget_all()
+  @painted_attempt = game.attempt
 }
 
 // Fits the canvas to its place on the screen, and has the pen measure in metres.

@@ -11,6 +11,9 @@ import ./tow { Tow }
 // What a rescue adds to the clock.
 pub const rescue_seconds = 20
 
+// Where the middle of the car is when it has just got all four wheels on the ramp.
+pub const finish = ramp.pose.offset(1.2 - ramp.length / 2.0, 0.0)
+
 pub type Stage = waiting | driving | towed(Tow) | out
 
 pub type Crossing {
@@ -51,10 +54,9 @@ fn stands_firm(pose: Pose, ground: Ground) -> Bool {
 
 pub fn Crossing.seconds(self) -> Int { @ticks / ticks_per_second + @rescues.size * rescue_seconds }
 
-// How far the middle of the car has to go, as the crow flies, to have all four wheels on the ramp.
 pub fn Crossing.metres_left(self) -> F64 {
   if @stage is :out { return 0.0 }
-  (ramp.pose.offset(1.2 - ramp.length / 2.0, 0.0) - @car.pose.at).length()
+  (finish - @car.pose.at).length()
 }
 
 // Lets one tick pass. Nothing starts, not even the clock, until the pedal is touched.

@@ -9,6 +9,8 @@ pub table Lake | title: Str           | blurb: Str {
   valley       | "The Drowned Valley" | "Mire from end to end. Find the planks, or rock."
 }
 
+pub fn Lake.next(self) -> Lake? { Lake.all.get(Int(self) + 1) }
+
 pub fn Lake.terrain(self) -> Terrain {
   match self {
     :pond => millers_pond()

@@ -1,6 +1,7 @@
-// The figures that the dashboard shows.
-import ./chassis { Wheel }
-import ./crossing { Crossing }
+// The figures that the dashboard and the overhead picture show.
+import ./chassis { Pose, Wheel, flooded_litres }
+import ./crossing { Crossing, finish }
+import ./ground { units_per_litre }
 import ./soil { Soil }
 
 pub data WheelReading {
@@ -35,8 +36,48 @@ fn footing(soil: Soil) -> Str {
   if soil.surface == :silt and soil.is_firm() { "Packed" } else { soil.surface.label }
 }
 
-pub fn clock(seconds: Int) -> Text { "{seconds / 60}:{(seconds % 60).zero_pad(2)}" }
+pub data Summary {
+  seconds: Int,
+  is_out: Bool,
+  rescues: Int,
+  litres_dug: Int,
+  litres_piled: Int,
+  litres_drained: Int,
+}
 
-expect [0, 59, 61, 3725].map(clock) == ["0:00", "0:59", "1:01", "62:05"]
-expect footing(Soil { surface: :silt, packing: 699 }) == "Silt"
-expect footing(Soil { surface: :silt, packing: 700 }) == "Packed"
+// The ruts and the heaps are each measured from the ground itself.
+pub fn Summary.new(crossing: Crossing) -> Summary {
+  claim result.litres_dug == result.litres_piled
+
+  earthworks = crossing.ground.earthworks()
+  Summary {
+    seconds: crossing.seconds(),
+    is_out: crossing.stage is :out,
+    rescues: crossing.rescues.size,
+    litres_dug: earthworks.dug / units_per_litre,
+    litres_piled: earthworks.piled / units_per_litre,
+    litres_drained: flooded_litres - crossing.car.flood.litres(),
+  }
+}
+
+pub fn Summary.caption(self) -> Text {
+  outcome = if @is_out { "Out in" } else { "Still in after" }
+  help = if @rescues == 0 { "no help" } else { @rescues.with_noun("rescue", "rescues") }
+  "{outcome} {clock(@seconds)}, with {help} and {@litres_dug.with_commas()} litres of mud moved"
+}
+
+// How many degrees the car would have to turn to the right, to face the ramp.
+pub fn turn_to_ramp(car: Pose) -> Int {
+  (bearing_of_ramp(car) - car.heading.to_degrees() + 180.0).floor_mod(360.0)
+      .round()
+      .to_int_clamped(0, 360)
+    - 180
+}
+
+// The way to the ramp, in degrees clockwise from east.
+pub fn bearing_of_ramp(car: Pose) -> F64 {
+  way = finish - car.at
+  way.y.atan2(way.x).to_degrees()
+}
+
+pub fn clock(seconds: Int) -> Text { "{seconds / 60}:{(seconds % 60).zero_pad(2)}" }

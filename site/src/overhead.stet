@@ -1,0 +1,74 @@
+// The overhead picture, which can be taken at any time, and is shown when the car gets out.
+import browser
+import icons { Icon }
+import extra/zoomable { Zoomable }
+import widgets/dialog
+import widgets/toasts
+import ./game
+import ./picture/photograph
+import ./rules/readings { Summary, clock }
+import ./stage
+
+pub view Overhead() {
+  live summary = Summary(game.crossing)
+
+  <dialog.Dialog
+    class="overhead"
+    aria-labelledby="verdict"
+    on.close={game.show(:driving)}
+    on.keydown={if event.code == "KeyO" and not event.repeat { game.show(:driving) }}
+  >
+    <h2 id="verdict">
+      if game.crossing.stage is :out {
+        "Out of the lake bed in {clock(game.crossing.seconds())}"
+      } else {
+        "The struggle so far"
+      }
+    </h2>
+    <Zoomable label="The overhead picture" wheel_zooms={true} most={4.0}>
+      <canvas
+        id="photograph"
+        width={photograph.width}
+        height={photograph.height}
+        role="img"
+        aria-label="{game.lake.title} from above. {@summary.caption()}"
+        on.mount={stage.develop(element, @summary.caption())}
+      ></canvas>
+    </Zoomable>
+    <div class="below">
+      <dl class="ledger">
+        <div><dt>"Dug from ruts"</dt><dd>"{@summary.litres_dug.with_commas()} L"</dd></div>
+        <div><dt>"Piled beside them"</dt><dd>"{@summary.litres_piled.with_commas()} L"</dd></div>
+        <div><dt>"Water drained"</dt><dd>"{@summary.litres_drained} L"</dd></div>
+        <div><dt>"Rescues"</dt><dd>"{@summary.rescues}"</dd></div>
+      </dl>
+      <Choices/>
+    </div>
+  </dialog.Dialog>
+}
+
+view Choices() {
+  <div class="row">
+    <button on.click={await save()}><Icon name={icons.download}/>"Save picture"</button>
+    if game.crossing.stage is not :out {
+      <button class="primary" autofocus on.click={game.show(:driving)}>"Keep driving"</button>
+    } else {
+      <button on.click={game.start(game.lake)}>"Drive it again"</button>
+      if game.lake.next() is some(next) {
+        <button class="primary" autofocus on.click={game.start(next)}>"On to {next.title}"</button>
+      } else {
+        <button class="primary" autofocus on.click={game.show(:menu)}>"Choose a lake"</button>
+      }
+    }
+  </div>
+}
+
+fn save() {
+  name = "out-of-the-lake-bed-{game.lake.name}.png"
+  canvas = document.element("canvas#photograph")
+  if await canvas.blob("image/png") is some(image) {
+    Files.download(File([image], name, type: "image/png"))
+  } else {
+    toasts.show("This browser wouldn’t save the picture.", kind: :error)
+  }
+}

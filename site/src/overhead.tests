@@ -1,0 +1,62 @@
+import test_tabs { BrowserTab, TestColor, css, wait }
+import ./player { drive_out, hold, number_in, open_game, progress }
+
+with test_tabs
+
+// The print is 2,280 pixels wide, with a border of 40, and 25 to a metre.
+fn color_in_picture(tab: BrowserTab, east: F64, south: F64) -> TestColor {
+  scale = tab.bounding_box(css("#photograph")).width / 2280.0
+  tab.color_at(css("#photograph"), (40.0 + east * 25.0) * scale, (40.0 + south * 25.0) * scale)
+}
+
+fn column_of_picture(tab: BrowserTab, east: F64, from: F64) -> List<TestColor> {
+  var colors = List<TestColor>()
+  for step in 0..12 {
+    colors.push(color_in_picture(tab, east, from + F64(step) * 0.2))
+  }
+
+  colors
+}
+
+fn darkest(colors: [TestColor]) -> Int {
+  colors.map(color => color.r).min() else panic("no colors")
+}
+
+test "the picture keeps the ruts that were dug, and nothing else changes" {
+  set_time_limit(120s)
+  tab = open_game()
+  tab.press("o")
+  expect tab.texts(css(".ledger dd")) == ["0 L", "0 L", "0 L", "0"]
+  (on_route, elsewhere) = (column_of_picture(tab, 31.0, 21.3), column_of_picture(tab, 31.0, 30.0))
+  tab.press("o")
+  hold(tab, "up", 10s)
+  water = number_in(progress(tab)[2])
+  tab.click("Overhead")
+  expect tab.is_visible("The struggle so far")
+  ledger = tab.texts(css(".ledger dd"))
+  expect ledger[0] == ledger[1] and number_in(ledger[0]) > 300 and ledger[2] == "{400 - water} L"
+  expect darkest(column_of_picture(tab, 31.0, 21.3)) < darkest(on_route) - 15
+  expect column_of_picture(tab, 31.0, 30.0) == elsewhere
+}
+
+test "the picture can be saved" {
+  set_time_limit(120s)
+  tab = open_game()
+  tab.click("Overhead")
+  tab.click("Save picture")
+  wait(1s)
+  [file] = tab.downloads() else panic("there should be one download")
+  expect file.name == "out-of-the-lake-bed-pond.png" and file.body[1..4] == "PNG".bytes
+  expect (file.body.be32(16), file.body.be32(20)) == (some(2280), some(1350))
+}
+
+test "reaching the ramp shows the picture, and leads on to the next lake" {
+  set_time_limit(4m)
+  tab = open_game()
+  drive_out(tab)
+  time = progress(tab)[0]
+  wait(2s)
+  expect tab.is_visible("Out of the lake bed in {time}")
+  tab.click("On to Heron Reservoir")
+  expect progress(tab) == ["0:00", "67 m", "400 L", "0"]
+}
