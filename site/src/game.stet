@@ -1,4 +1,5 @@
 // The state of play, and the loop that moves it on.
+import storage
 import ./input
 import ./rules/car { tick }
 import ./rules/chassis { Pose }
@@ -6,6 +7,7 @@ import ./rules/coach { Coach }
 import ./rules/crossing { Crossing }
 import ./rules/handling
 import ./rules/lakes { Lake }
+import ./rules/records { Records }
 
 // A slow or hidden tab loses the rest of a gap between frames that's longer than this.
 const longest_frame = 0.1
@@ -20,6 +22,11 @@ pub var coach = Coach()
 
 // This goes up each time that the lake bed is replaced by a fresh one.
 pub var attempt = 0
+
+pub live records = storage.slot("records", Records {})
+
+// Whether the last crossing to be finished was the quickest of its lake.
+pub var is_record = false
 
 pub live is_under_way = @crossing.stage is :driving | :towed(_)
 
@@ -59,6 +66,8 @@ pub fn pass_time(seconds: F64) {
 task celebrate {
   run while @crossing.stage is :out
 
+  (finished, seconds) = (@lake, @crossing.seconds())
+  @is_record = @records.change(it => it.note(finished, seconds))
   await sleep(1500ms)
   if @screen == :driving { show(:overhead) }
 }

@@ -4,6 +4,7 @@ import widgets/shortcuts { KeyCaps }
 import ./game
 import ./rules/crossing { rescue_seconds }
 import ./rules/lakes { Lake }
+import ./rules/readings { clock }
 
 pub view Menu() {
   <dialog.Sheet side={:right} class="menu" aria-labelledby="title" on.close={game.show(:driving)}>
@@ -31,7 +32,13 @@ view LakeChoice(lake: Lake) {
       on.click={await choose(lake)}
     >
       <strong>{lake.title}</strong>
-      <span class="best">"Drive →"</span>
+      <span class="best">
+        if game.records.value.best_for(lake) is some(best) {
+          "Best {clock(best)} →"
+        } else {
+          "Drive →"
+        }
+      </span>
       <small>{lake.blurb}</small>
     </button>
   </li>

@@ -49,3 +49,12 @@ test "a crossing is only given up after asking, and the next has a fresh lake be
   wait(300ms)
   expect color_near_car(tab, 11.0, -6.0).r > 140 and color_near_car(tab, 9.0, 7.0) == pond_silt
 }
+
+test "best times are shown beside their lakes, and damaged ones are ignored" {
+  tab = open_menu()
+  tab.store(:local, "records", `{"best":{"reservoir":125}}`)
+  expect tab.texts(css(".best")) == ["Drive →", "Best 2:05 →", "Drive →"]
+  tab.store(:local, "records", `{"best":{"reservoir":-1}}`)
+  tab.reload()
+  expect tab.texts(css(".best")) == ["Drive →", "Drive →", "Drive →"]
+}

@@ -4,6 +4,7 @@
 .overhead > * { margin: 0 }
 
 h2 { font: 700 1.7rem/1.1 var(--font-heading) }
+.badge { margin-left: 0.5rem; font-family: var(--font-sans); vertical-align: middle }
 canvas { display: block; width: 100%; height: auto }
 
 .below { display: flex; flex-wrap: wrap; align-items: center; justify-content: space-between; gap: 0.8rem 1.5rem }

@@ -21,6 +21,7 @@ pub view Overhead() {
     <h2 id="verdict">
       if game.crossing.stage is :out {
         "Out of the lake bed in {clock(game.crossing.seconds())}"
+        if game.is_record { " " <span class="badge primary">"Your best"</span> }
       } else {
         "The struggle so far"
       }

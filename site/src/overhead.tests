@@ -50,13 +50,15 @@ test "the picture can be saved" {
   expect (file.body.be32(16), file.body.be32(20)) == (some(2280), some(1350))
 }
 
-test "reaching the ramp shows the picture, and leads on to the next lake" {
-  set_time_limit(4m)
+test "reaching the ramp shows the picture, saves the time, and leads on to the next lake" {
+  set_time_limit(6m)
   tab = open_game()
   drive_out(tab)
   time = progress(tab)[0]
   wait(2s)
-  expect tab.is_visible("Out of the lake bed in {time}")
+  expect tab.texts(css("h2")) == ["Out of the lake bed in {time} Your best"]
   tab.click("On to Heron Reservoir")
   expect progress(tab) == ["0:00", "67 m", "400 L", "0"]
+  tab.reload()
+  expect tab.texts(css(".best")) == ["Best {time} →", "Drive →", "Drive →"]
 }
