@@ -9,9 +9,6 @@ import ./rules/handling
 import ./rules/lakes { Lake }
 import ./rules/records { Records }
 
-// A slow or hidden tab loses the rest of a gap between frames that's longer than this.
-const longest_frame = 0.1
-
 // Time only passes on the driving screen.
 pub type Screen = menu | driving | overhead
 
@@ -53,7 +50,7 @@ pub fn start(lake: Lake) {
 
 pub fn pass_time(seconds: F64) {
   if @screen != :driving { return }
-  @spare_time += min(seconds, longest_frame)
+  @spare_time += seconds
   while @spare_time >= tick {
     @spare_time -= tick
     @earlier_pose = @crossing.car.pose

@@ -5,10 +5,15 @@ import ./picture/camera { Camera }
 import ./picture/photograph
 import ./picture/relief { Relief }
 import ./picture/scene
+import ./picture/spray { Spray }
 import ./rules/car { Car }
 import ./rules/grid { point }
 
+// A slow or hidden tab loses the rest of a gap between frames that's longer than this, in seconds.
+const longest_frame = 0.1
+
 var relief = Relief()
+var spray = Spray()
 var painted_attempt = 0
 
 fn animate(canvas: HTMLCanvasElement) {
@@ -16,8 +21,15 @@ fn animate(canvas: HTMLCanvasElement) {
   var last_frame = await Window.next_frame()
   loop {
     now = await Window.next_frame()
-    game.pass_time((now - last_frame) / 1000.0)
-    draw(pen)
+    seconds = min((now - last_frame) / 1000.0, longest_frame)
+    game.pass_time(seconds)
+
+    // The overhead picture hides most of the stage, so the last frame will do behind it.
+    if game.screen != :overhead {
+      @spray.advance(seconds, game.crossing)
+      draw(pen)
+    }
+
     last_frame = now
   }
 }
@@ -31,6 +43,7 @@ fn draw(pen: CanvasRenderingContext2D) {
   camera = Camera(car.pose.at + point(size.x / 450.0, 1.0), size)
   aim(pen, camera)
   scene.draw(pen, camera.area(), game.crossing, car, edit @relief)
+  @spray.draw(pen)
   @relief.paint_ahead(game.crossing)
 }
 

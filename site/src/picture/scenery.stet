@@ -10,7 +10,7 @@ import ./shapes { Pen, block, disc, placed, polygon, scramble, shade, shadow_of 
 const timbers = ["#a98b62", "#9a7d58", "#b59a72", "#8f7656"]
 
 pub fn draw_plank(pen: Pen, plank: Slab, color: Str) {
-  (length, width) = (plank.length, plank.width - 0.05)
+  (length, width) = (plank.length + 0.14, plank.width + 0.08)
   placed(pen, shadow_of(plank.pose, 0.2), () => block(pen, shade, 0.0, 0.0, length, width))
   placed(pen, plank.pose, () => {
     block(pen, color, 0.0, 0.0, length, width, round: 0.03)

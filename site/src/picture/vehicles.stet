@@ -64,7 +64,7 @@ fn draw_cabin(pen: Pen, fullness: F64) {
   block(pen, "#f3ebd2", -0.36, -0.1, 0.96, 0.5, round: 0.2)
 }
 
-// Years of rust and weed, and the fish that was living on the roof.
+// Years of rust and weed, and a fish that was left on the roof.
 fn draw_neglect(pen: Pen) {
   for (x, y, radius) in [
     (1.3, 0.56, 0.11), (1.14, 0.6, 0.08), (-1.5, -0.2, 0.13), (-1.38, -0.08, 0.07),
@@ -79,7 +79,10 @@ fn draw_neglect(pen: Pen) {
   }
 
   placed(pen, Pose { at: point(-0.16, -0.12), heading: 0.6 }, () => {
-    block(pen, "#d9762b", 0.0, 0.0, 0.34, 0.14, round: 0.07)
-    polygon(pen, "#d9762b", [point(-0.12, 0.0), point(-0.3, -0.1), point(-0.3, 0.1)])
+    polygon(pen, "#4d6f86", [point(-0.14, 0.0), point(-0.36, -0.14), point(-0.36, 0.14)])
+    pen.scale(2.1, 1.0)
+    disc(pen, "#6f93a8", 0.0, 0.0, 0.115)
+    pen.scale(1.0 / 2.1, 1.0)
+    disc(pen, "#14181c", 0.13, -0.025, 0.028)
   })
 }
