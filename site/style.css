@@ -14,7 +14,7 @@
 
 body { margin: 0; overflow: hidden; background: var(--leather) }
 
-.stage { position: absolute; inset: 0; width: 100%; height: 100% }
+.stage { position: absolute; inset: 0; width: 100%; height: 100%; object-fit: cover }
 
 /* The instruments sit in the corners, over the stage. */
 main {
@@ -49,6 +49,16 @@ kbd.shortcut kbd { border: 1px solid #7a6448; background: #463424; color: var(--
 .advice { grid-area: coach; place-self: end center }
 .wheels { grid-area: wheels; place-self: end start }
 
+@media (max-width: 1040px) {
+  main {
+    grid-template:
+      "progress tools tools tools" auto
+      ". . . pedal" 1fr
+      "coach coach coach pedal" auto
+      "wheels . steering pedal" auto / auto 1fr auto auto;
+  }
+}
+
 /* On a small screen the steering moves to the left, for the other thumb. */
 @media (max-width: 760px), (max-height: 520px) {
   main {
@@ -64,4 +74,13 @@ kbd.shortcut kbd { border: 1px solid #7a6448; background: #463424; color: var(--
 
   .progress { justify-self: stretch }
   .wheels { align-self: start }
+}
+
+@media (max-height: 520px) and (orientation: landscape) {
+  main {
+    grid-template:
+      "wheels progress tools tools" auto
+      ". . . pedal" 1fr
+      "steering coach coach pedal" auto / auto auto 1fr auto;
+  }
 }

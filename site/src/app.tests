@@ -59,3 +59,16 @@ test "a key is let go when the window loses the focus" {
   wait(4s)
   expect metres_left(tab) > 59
 }
+
+test "on a phone the instruments fit, and none covers another" {
+  tab = open_game()
+  (width, height) = each((360, 640), (740, 360), (800, 600))
+  tab.resize(width, height)
+  boxes = tab.bounding_boxes(css(".panel"))
+  for i, a in boxes {
+    expect a.x >= 0.0 and a.x + a.width <= F64(width) and a.y + a.height <= F64(height)
+    expect boxes[..i].all(b => {
+      a.x >= b.x + b.width or b.x >= a.x + a.width or a.y >= b.y + b.height or b.y >= a.y + a.height
+    })
+  }
+}

@@ -19,6 +19,7 @@ h1 { font: 700 3rem/1 var(--font-heading); letter-spacing: -0.02em }
 .how dd { margin: 0 }
 
 @media (max-width: 760px) {
-  .menu { padding: 1.2rem }
+  /* The menu fills a phone, so the car shows through it. */
+  .menu { padding: 1.2rem; background: rgb(38 28 20 / 0.88) }
   h1 { font-size: 2.4rem }
 }

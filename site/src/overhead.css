@@ -16,3 +16,11 @@ canvas { display: block; width: 100%; height: auto }
 @media (max-width: 760px) {
   .ledger { display: grid; grid-template-columns: 1fr 1fr; width: 100% }
 }
+
+/* On a phone that's held sideways, the figures go beside the picture. */
+@media (max-height: 520px) and (orientation: landscape) {
+  .overhead { width: min(96vw, (100dvh - 5rem) * 1.69 + 18rem); padding: 0.7rem 1rem }
+  .overhead[open] { grid-template-columns: minmax(0, 1fr) 15.5rem }
+  h2 { grid-column: 1 / -1; font-size: 1.3rem }
+  .ledger { display: grid; grid-template-columns: auto auto; gap: 0.5rem 0.8rem }
+}
