@@ -4,10 +4,12 @@ import widgets/shortcuts
 import widgets/toasts
 import ./game
 import ./input
+import ./sound
 
 pub table Command | label: Str | keys: Str {
   tractor         | "Tractor"  | "t"
-  overhead | "Overhead" | "o"
+  overhead        | "Overhead" | "o"
+  mute            | "Mute"     | "m"
   menu            | "Menu"     | "escape"
 }
 
@@ -27,6 +29,7 @@ fn run(command: Command) {
   match command {
     :tractor => call_tractor()
     :overhead => game.show(:overhead)
+    :mute => sound.toggle()
     :menu => game.show(:menu)
   }
 }
@@ -43,6 +46,11 @@ pub view Tools() {
   <nav class="tools" aria-label="Tools">
     <Tool command={:tractor} icon={icons.tractor}/>
     <Tool command={:overhead} icon={icons.camera}/>
+    <Tool
+      command={:mute}
+      icon={if sound.is_muted.value { icons.volume_x } else { icons.volume_2 }}
+      aria-pressed={sound.is_muted.value}
+    />
     <Tool command={:menu} icon={icons.menu}/>
   </nav>
 }

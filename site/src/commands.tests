@@ -28,3 +28,14 @@ test "the tractor doesn't come to a car on firm ground, and the page says why" {
   expect tab.is_visible("All four wheels are on firm ground already.")
   expect progress(tab)[0] == "0:00" and progress(tab)[3] == "0"
 }
+
+test "muting is remembered, and a key that's held down toggles it only once" {
+  tab = open_game()
+  expect tab.attribute("Mute", "aria-pressed") == "false"
+  tab.key_down("m")
+  tab.key_repeat("m")
+  tab.key_up("m")
+  tab.reload()
+  tab.click("Miller’s Pond")
+  expect tab.attribute("Mute", "aria-pressed") == "true"
+}
