@@ -2,6 +2,7 @@
 import browser
 import ./game
 import ./picture/camera { Camera }
+import ./picture/gauge
 import ./picture/photograph
 import ./picture/relief { Relief }
 import ./picture/scene
@@ -44,6 +45,7 @@ fn draw(pen: CanvasRenderingContext2D) {
   aim(pen, camera)
   scene.draw(pen, camera.area(), game.crossing, car, edit @relief)
   @spray.draw(pen)
+  if game.crossing.can_call_tractor() { gauge.draw(pen, car, game.crossing.ground) }
   @relief.paint_ahead(game.crossing)
 }
 
