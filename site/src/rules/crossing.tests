@@ -14,11 +14,22 @@ fn Crossing.hold(edit self, controls: Controls, seconds: Int) {
   for _ in 0..seconds * ticks_per_second { @advance(controls) }
 }
 
-// Heads straight for the ramp, and gives up after five minutes.
+// The next place to steer for, on a way to the ramp that misses the walls and boulders.
+fn waypoint(lake: Lake, car: Car) -> Point {
+  bends: List<Point> = match lake {
+    :pond => []
+    :reservoir => [point(61.0, 21.0)]
+    :valley => [point(37.0, 21.0), point(46.0, 19.9), point(54.0, 18.4), point(63.0, 19.0)]
+  }
+
+  bends.first_where(bend => bend.x > car.pose.at.x + 3.0) else ramp.pose.at
+}
+
+// Gives up after five minutes.
 fn attempt(lake: Lake, habit: Habit) -> Crossing {
   var crossing = Crossing(lake.terrain()), driver = Driver { habit }
   while crossing.stage != :out and crossing.seconds() < 300 {
-    crossing.advance(driver.drive(crossing.car, crossing.ground, ramp.pose.at))
+    crossing.advance(driver.drive(crossing.car, crossing.ground, waypoint(lake, crossing.car)))
   }
 
   crossing
@@ -148,12 +159,12 @@ test "every lake can be crossed on the keys, after a bad start" (lake: Lake) {
   var crossing = Crossing(lake.terrain()), driver = Driver { habit: :rock }
   crossing.hold(Controls { pedal: 1.0 }, 15)
   while crossing.stage != :out and crossing.seconds() < 200 {
-    wanted = driver.drive(crossing.car, crossing.ground, ramp.pose.at)
+    wanted = driver.drive(crossing.car, crossing.ground, waypoint(lake, crossing.car))
     is_tapped = crossing.car.controls.pedal / wanted.pedal < 1.2
     for _ in 0..10 {
       key = if is_tapped { wanted.pedal.sign() } else { 0.0 }
       crossing.advance(handling.eased(crossing.car.controls, :keys(key), :lever(wanted.steering)))
-      _ = driver.drive(crossing.car, crossing.ground, ramp.pose.at)
+      _ = driver.drive(crossing.car, crossing.ground, waypoint(lake, crossing.car))
     }
   }
 

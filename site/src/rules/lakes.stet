@@ -60,9 +60,11 @@ fn heron_reservoir() -> Terrain {
       + raft(pose(47.0, 30.0, -10.0))
       + runway(pose(26.0, 37.0, 0.0), 6.0)
       + [plank(pose(15.0, 21.0, 70.0), 3.0), plank(pose(67.5, 27.0, -15.0), 4.5)],
-    obstacles: scatter(:boulder, [(34.0, 20.0), (58.0, 31.0), (16.0, 35.0), (59.0, 9.0)])
-      + scatter(:rock, [(35.0, 18.8), (17.3, 35.6), (72.0, 33.0), (8.0, 22.0)])
-      + scatter(:stump, [(35.0, 33.0), (37.0, 10.0), (58.5, 19.0), (17.0, 14.0), (46.0, 38.0)])
+    obstacles: scatter(:boulder, [
+      (34.0, 20.0), (58.0, 31.0), (16.0, 35.0), (59.0, 9.0), (59.5, 24.2),
+    ])
+      + scatter(:rock, [(35.0, 18.8), (17.3, 35.6), (72.0, 33.0), (8.0, 22.0), (60.0, 25.6)])
+      + scatter(:stump, [(35.0, 33.0), (37.0, 10.0), (58.0, 13.5), (17.0, 14.0), (46.0, 38.0)])
       + scatter(:barrel, [(44.0, 19.5), (62.0, 37.0)])
       + jetty_posts(),
   }
@@ -88,6 +90,7 @@ fn drowned_valley() -> Terrain {
       + [plank(pose(25.0, 17.0, -20.0), 4.5), plank(pose(69.0, 21.0, 20.0), 4.0)],
     obstacles: wall((35.0, 15.0), (41.0, 14.0))
       + wall((41.0, 14.0), (41.6, 17.5))
+      + wall((43.5, 22.6), (44.0, 27.5))
       + wall((37.0, 32.5), (43.0, 31.5))
       + scatter(:boulder, [(13.0, 15.0), (64.5, 29.0)])
       + scatter(:stump, [(22.0, 11.0), (31.0, 36.0), (48.0, 10.0), (60.0, 36.0), (12.0, 31.0)])

@@ -2,6 +2,7 @@ import ./car { Controls, ticks_per_second }
 import ./drivers { Driver, Habit }
 import ./grid { point }
 import ./ground { level }
+import ./terrain { Slab, lay_plank }
 
 const thick_crust = Soil { surface: :crust, strength: 1000 }
 
@@ -118,4 +119,15 @@ test "even thick crust keeps the tyres' prints, and a line of drips between them
   expect trial.ground.soil_at(Spot.under(point(10.0, 26.0))) == thick_crust
   between = spots_around(point(10.0, 24.0), 0.3).map(spot => trial.ground.soil_at(spot))
   expect between.any(soil => soil.stain > 0) and between.all(soil => soil.tread is none)
+}
+
+test "planks carry a car over silt that would stop it" {
+  var trial = Trial(silt(100))
+  for side in [23.3, 24.7] {
+    plank = Slab { pose: Pose { at: point(22.0, side) }, length: 14.0, width: 0.62 }
+    lay_plank(edit trial.ground, plank)
+  }
+
+  trial.run(:feather, 8)
+  expect trial.car.pose.at.x > 28.0 and distance_made(100, :feather, 8) < 6.0
 }
