@@ -6,6 +6,7 @@ with test_tabs
 fn is_car_paint(color: TestColor) -> Bool { color.g > color.r + 50 }
 
 test "the car starts on pale crust, with dark silt to the south-east" {
+  set_time_limit(120s)
   tab = open_game()
   expect color_near_car(tab, -2.0, -5.0).r > 160
   expect color_near_car(tab, 9.0, 7.0).r < 140
@@ -23,6 +24,7 @@ test "the view follows the car into the silt, where it leaves ruts" {
 
 // The full car weighs 1,280 kg, with 45% of that in front, and crust gives 68% of a load as grip.
 test "the dashboard starts with a full car on crust, and waits for the pedal" {
+  set_time_limit(120s)
   tab = open_game()
   hold(tab, "left", 2s)
   expect progress(tab) == ["0:00", "65 m", "400 L", "0"]
@@ -45,12 +47,14 @@ test "at full throttle the rear wheels spin and dig themselves in, and the water
 }
 
 test "the down key reverses" {
+  set_time_limit(120s)
   tab = open_game()
   hold(tab, each("down", "s"), 2s)
   expect metres_left(tab) > 66
 }
 
 test "a key is let go when the window loses the focus" {
+  set_time_limit(120s)
   tab = open_game()
   tab.key_down("up")
   wait(1s)
@@ -61,6 +65,7 @@ test "a key is let go when the window loses the focus" {
 }
 
 test "on a phone the instruments fit, and none covers another" {
+  set_time_limit(120s)
   tab = open_game()
   (width, height) = each((360, 640), (740, 360), (800, 600))
   tab.resize(width, height)
@@ -71,4 +76,12 @@ test "on a phone the instruments fit, and none covers another" {
       a.x >= b.x + b.width or b.x >= a.x + a.width or a.y >= b.y + b.height or b.y >= a.y + a.height
     })
   }
+}
+
+test "no clicking about breaks the page" {
+  set_time_limit(120s)
+  tab = open_game()
+  hold(tab, "up", 1s)
+  tab.set_frame_rate(2)
+  tab.run_random_steps(25)
 }

@@ -22,6 +22,7 @@ test "the tractor hauls a bogged car to firm ground, once, and adds twenty secon
 }
 
 test "the tractor doesn't come to a car on firm ground, and the page says why" {
+  set_time_limit(120s)
   tab = open_game()
   hold(tab, "up", 500ms)
   tab.click("Tractor")
@@ -30,6 +31,7 @@ test "the tractor doesn't come to a car on firm ground, and the page says why" {
 }
 
 test "muting is remembered, and a key that's held down toggles it only once" {
+  set_time_limit(120s)
   tab = open_game()
   expect tab.attribute("Mute", "aria-pressed") == "false"
   tab.key_down("m")

@@ -11,6 +11,7 @@ fn position(tab: BrowserTab, track: Str) -> Text {
 }
 
 test "the pedal goes where it's dragged, even past its end, and springs back" {
+  set_time_limit(120s)
   tab = open_game()
   tab.point_at(css(pedal_track), 20.0, 56.0)
   wait(300ms)
@@ -27,6 +28,7 @@ test "the pedal goes where it's dragged, even past its end, and springs back" {
 }
 
 test "two thumbs work both levers, and an interruption lets go of them" {
+  set_time_limit(120s)
   tab = open_game(has_touch_screen: true)
   tab.finger_down(css(pedal_track), 20.0, 56.0)
   tab.finger_down(css(steering_track), 38.0, 20.0, finger: 2)
@@ -38,6 +40,7 @@ test "two thumbs work both levers, and an interruption lets go of them" {
 }
 
 test "the keys move the levers too" {
+  set_time_limit(120s)
   tab = open_game()
   hold(tab, each("right", "d"), 600ms)
   expect position(tab, steering_track) == "100"

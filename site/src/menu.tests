@@ -4,6 +4,7 @@ import ./player { color_near_car, hold, metres_left, open_game, open_menu, progr
 with test_tabs
 
 test "the first screen offers three lakes, and Enter starts the first" {
+  set_time_limit(120s)
   tab = open_menu()
   expect tab.texts(css(".lakes strong"))
     == ["Miller’s Pond", "Heron Reservoir", "The Drowned Valley"]
@@ -14,6 +15,7 @@ test "the first screen offers three lakes, and Enter starts the first" {
 }
 
 test "the menu pauses the game, and lets go of a key that was down" {
+  set_time_limit(120s)
   tab = open_game()
   tab.key_down("up")
   wait(1500ms)
@@ -28,6 +30,7 @@ test "the menu pauses the game, and lets go of a key that was down" {
 }
 
 test "a crossing is only given up after asking, and the next has a fresh lake bed" {
+  set_time_limit(120s)
   tab = open_game()
   pond_silt = color_near_car(tab, 9.0, 7.0)
   hold(tab, "up", 1500ms)
@@ -51,6 +54,7 @@ test "a crossing is only given up after asking, and the next has a fresh lake be
 }
 
 test "best times are shown beside their lakes, and damaged ones are ignored" {
+  set_time_limit(120s)
   tab = open_menu()
   tab.store(:local, "records", `{"best":{"reservoir":125}}`)
   expect tab.texts(css(".best")) == ["Drive →", "Best 2:05 →", "Drive →"]

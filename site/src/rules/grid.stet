@@ -10,7 +10,7 @@ pub const spots_per_metre = 8.0
 pub const width = F64(columns) / spots_per_metre
 pub const height = F64(rows) / spots_per_metre
 
-// Two spots are near each other if they're no more than a metre apart each way.
+// How many spots mud can fly, each way.
 const reach = 8
 
 pub type Column = Int where 0 <= it < columns
@@ -36,8 +36,9 @@ pub fn Spot.clamped(column: Int, row: Int) -> Spot {
 
 pub fn Spot.centre(self) -> Point { point(F64(@column) + 0.5, F64(@row) + 0.5) / spots_per_metre }
 
-pub fn Spot.is_near(self, other: Spot) -> Bool {
-  (@column - other.column).abs() <= reach and (@row - other.row).abs() <= reach
+// What the rules mean by "nearby": no more than a metre apart, east to west or north to south.
+pub spec fn Spot.is_near(self, other: Spot) -> Bool {
+  -8 <= @column - other.column <= 8 and -8 <= @row - other.row <= 8
 }
 
 // Of the spots near this one, the closest to `target`.
