@@ -41,7 +41,12 @@ main {
   box-shadow: 0 2px 8px rgb(20 12 6 / 0.35);
 }
 
-kbd.shortcut kbd { border: 1px solid #7a6448; background: #463424; color: var(--cream); font-weight: 700 }
+kbd.shortcut kbd {
+  border: 1px solid #7a6448;
+  background: #463424;
+  color: var(--cream);
+  font-weight: 700;
+}
 
 .toasts { --toasts-inset: 4.5rem 1rem auto auto }
 

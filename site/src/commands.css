@@ -1,4 +1,12 @@
-.tools { grid-area: tools; place-self: start end; display: flex; flex-wrap: wrap; justify-content: end; gap: 0.4rem }
+.tools {
+  grid-area: tools;
+  place-self: start end;
+  display: flex;
+  flex-wrap: wrap;
+  justify-content: end;
+  gap: 0.4rem;
+}
+
 button { min-height: 2.75rem; padding-inline: 0.8rem; color: var(--cream) }
 button:hover { background: #463424 }
 .words { display: flex; align-items: center; gap: 0.5rem }

@@ -19,6 +19,9 @@ test "the tractor hauls a bogged car to firm ground, once, and adds twenty secon
   expect progress(tab)[0] == "0:30"
   expect progress(tab)[3] == "1" and metres_left(tab) > bogged_at + 8
   expect tab.count(css(".wheels .soft")) == 0
+  tab.click("Overhead")
+  expect tab.texts(css(".ledger dd"))[3] == "1"
+  expect tab.name_of(css("#photograph")).contains("Still in after 0:30, with 1 rescue and")
 }
 
 test "the tractor doesn't come to a car on firm ground, and the page says why" {

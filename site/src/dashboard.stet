@@ -9,7 +9,10 @@ pub view Progress() {
     <div><dt>"Time"</dt><dd>{clock(game.crossing.seconds())}</dd></div>
     <div>
       <dt>"To the ramp"</dt>
-      <dd>"{game.crossing.metres_left().to_fixed(0)} m" if game.crossing.stage is not :out { <Compass/> }</dd>
+      <dd>
+        "{game.crossing.metres_left().to_fixed(0)} m"
+        if game.crossing.stage is not :out { <Compass/> }
+      </dd>
     </div>
     <div class="water"><dt>"Water"</dt><dd>"{game.crossing.car.flood.litres()} L"</dd></div>
     <div><dt>"Rescues"</dt><dd>"{game.crossing.rescues.size}"</dd></div>

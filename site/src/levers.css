@@ -1,7 +1,13 @@
 .steering, .pedal { display: grid; gap: 0.7rem; justify-items: center; align-self: end }
 .steering { grid-area: steering; gap: 0.3rem; padding: 0.8rem 1.3rem 0.4rem }
 .pedal { grid-area: pedal; padding: 0.5rem 0.7rem }
-.caption { font-size: 0.66rem; letter-spacing: 0.08em; text-transform: uppercase; color: var(--faded) }
+
+.caption {
+  font-size: 0.66rem;
+  letter-spacing: 0.08em;
+  text-transform: uppercase;
+  color: var(--faded);
+}
 
 .track { position: relative; border-radius: 0.4rem; cursor: grab; touch-action: none }
 .track > span { position: absolute; pointer-events: none }
@@ -9,8 +15,17 @@
 /* This lets a thumb that lands just outside the track take hold of it. */
 .track::before { content: ""; position: absolute; inset: -0.7rem }
 
-.steering .track { width: 9.5rem; height: 3rem; background: linear-gradient(var(--faded) 0 0) center / 2px 50% no-repeat, #0e0a07 }
-.pedal .track { width: 3.2rem; height: 14rem; background: repeating-linear-gradient(135deg, #7a3220 0 6px, #5e2618 6px 12px) }
+.steering .track {
+  width: 9.5rem;
+  height: 3rem;
+  background: linear-gradient(var(--faded) 0 0) center / 2px 50% no-repeat, #0e0a07;
+}
+
+.pedal .track {
+  width: 3.2rem;
+  height: 14rem;
+  background: repeating-linear-gradient(135deg, #7a3220 0 6px, #5e2618 6px 12px);
+}
 
 /* Each half of the pedal's track is green as far as the tyres will grip. */
 .safe { inset-inline: 0; background: #5d8a3f; transition: height 0.12s linear }

@@ -1,4 +1,13 @@
-.menu { width: min(29rem, 100vw); max-width: none; padding: 2rem; align-content: safe center; gap: 1.1rem; color: var(--cream); background: var(--leather) }
+.menu {
+  width: min(29rem, 100vw);
+  max-width: none;
+  padding: 2rem;
+  align-content: safe center;
+  gap: 1.1rem;
+  color: var(--cream);
+  background: var(--leather);
+}
+
 .menu[open] { display: grid }
 .menu > * { margin: 0 }
 .menu::backdrop { background: none; backdrop-filter: none }
@@ -8,7 +17,20 @@ h1 { font: 700 3rem/1 var(--font-heading); letter-spacing: -0.02em }
 
 .lakes { display: grid; gap: 0.5rem; padding: 0; list-style: none }
 .lakes li { margin: 0 }
-.lakes button { display: grid; grid-template-columns: 1fr auto; align-items: baseline; gap: 0.1rem 1rem; width: 100%; padding: 0.7rem 0.9rem; border: 1px solid #5a4630; border-radius: 0.6rem; background: #35281c; text-align: left }
+
+.lakes button {
+  display: grid;
+  grid-template-columns: 1fr auto;
+  align-items: baseline;
+  gap: 0.1rem 1rem;
+  width: 100%;
+  padding: 0.7rem 0.9rem;
+  border: 1px solid #5a4630;
+  border-radius: 0.6rem;
+  background: #35281c;
+  text-align: left;
+}
+
 .lakes button:hover { border-color: var(--caution); background: #463424 }
 .lakes strong { font: 700 1.2rem var(--font-heading) }
 .lakes small { grid-column: 1 / -1; color: var(--faded) }

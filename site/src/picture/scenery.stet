@@ -15,15 +15,8 @@ pub fn draw_plank(pen: Pen, plank: Slab, color: Str) {
   placed(pen, plank.pose, () => {
     block(pen, color, 0.0, 0.0, length, width, round: 0.03)
     for grain in [-0.3, -0.08, 0.12, 0.32] {
-      chance = scramble(plank.pose.at.y + grain)
-      block(
-        pen,
-        "rgb(60 38 18 / 0.22)",
-        (chance - 0.5) * length * 0.3,
-        grain * width,
-        length * 0.66,
-        0.025,
-      )
+      along = (scramble(plank.pose.at.y + grain) - 0.5) * length * 0.3
+      block(pen, "rgb(60 38 18 / 0.22)", along, grain * width, length * 0.66, 0.025)
     }
 
     for end in [-1.0, 1.0] {
@@ -50,6 +43,7 @@ pub fn draw_high(pen: Pen, terrain: Terrain, area: Area) {
     if area.is_near(obstacle.at, 2.0) { draw_obstacle(pen, obstacle) }
   }
 
+  // A tree stands in each three-metre square that's well up the bank.
   for row in 0..=16 {
     for column in 0..=29 {
       seed = F64(row * 30 + column)
@@ -84,27 +78,29 @@ fn draw_obstacle(pen: Pen, obstacle: Obstacle) {
   (x, y, radius) = (obstacle.at.x, obstacle.at.y, obstacle.kind.radius)
   disc(pen, shade, x + 0.16, y + 0.16, radius * 1.02)
   match obstacle.kind {
-    :boulder | :rock => {
-      polygon(pen, "#6f6b63", outline(obstacle.at, radius * 1.15, x + y))
-      polygon(
-        pen,
-        "#939086",
-        outline(obstacle.at - point(0.12, 0.12) * radius, radius * 0.9, x + y),
-      )
-      polygon(pen, "#b0aca0", outline(obstacle.at - point(0.28, 0.26) * radius, radius * 0.48, x))
-    }
-    :stump => {
-      for root in 0..5 {
-        way = direction(F64(root) * tau / 5.0 + scramble(x + F64(root)))
-        base = way.perpendicular() * 0.17
-        polygon(pen, "#54402e", [obstacle.at + base, obstacle.at + way * 0.95, obstacle.at - base])
-      }
-
-      draw_rings(pen, obstacle, ["#463424", "#a88a60", "#8b6f4b", "#b4976c", "#6b5238"])
-    }
+    :boulder | :rock => draw_stone(pen, obstacle.at, radius)
+    :stump => draw_stump(pen, obstacle)
     :barrel => draw_rings(pen, obstacle, ["#5a2f1e", "#a5532c", "#8a4526", "#8a4526", "#8a4526"])
     :post => draw_rings(pen, obstacle, ["#463424", "#9c825e"])
   }
+}
+
+// Each smaller facet is lighter, and nearer the sun.
+fn draw_stone(pen: Pen, at: Point, radius: F64) {
+  sunward = point(-radius, -radius)
+  polygon(pen, "#6f6b63", outline(at, radius * 1.15, at.x + at.y))
+  polygon(pen, "#939086", outline(at + sunward * 0.12, radius * 0.9, at.x + at.y))
+  polygon(pen, "#b0aca0", outline(at + sunward * 0.27, radius * 0.48, at.x))
+}
+
+fn draw_stump(pen: Pen, stump: Obstacle) {
+  for root in 0..5 {
+    way = direction(F64(root) * tau / 5.0 + scramble(stump.at.x + F64(root)))
+    base = way.perpendicular() * 0.17
+    polygon(pen, "#54402e", [stump.at + base, stump.at + way * 0.95, stump.at - base])
+  }
+
+  draw_rings(pen, stump, ["#463424", "#a88a60", "#8b6f4b", "#b4976c", "#6b5238"])
 }
 
 fn draw_rings(pen: Pen, obstacle: Obstacle, colors: [Str]) {
@@ -113,6 +109,7 @@ fn draw_rings(pen: Pen, obstacle: Obstacle, colors: [Str]) {
   }
 }
 
+// The corners of a rough circle.
 fn outline(centre: Point, radius: F64, seed: F64) -> List<Point> {
   List.filled_by(8, i => {
     centre + direction(F64(i) * tau / 8.0 + seed) * radius * (0.78 + 0.26 * scramble(seed + F64(i)))
@@ -126,20 +123,10 @@ fn draw_tree(pen: Pen, at: Point, seed: F64) {
   disc(pen, shade, at.x + 0.5, at.y + 0.5, radius)
   for layer, color in leaves {
     size = radius * (1.0 - F64(layer) * 0.27)
-    for tuft in outline(
-      at - point(0.14, 0.14) * radius * F64(layer),
-      size * 0.65,
-      seed + F64(layer),
-    ) {
+    crown = at - point(0.14, 0.14) * radius * F64(layer)
+    disc(pen, color, crown.x, crown.y, size * 0.5)
+    for tuft in outline(crown, size * 0.65, seed + F64(layer)) {
       disc(pen, color, tuft.x, tuft.y, size * 0.46)
     }
-
-    disc(
-      pen,
-      color,
-      at.x - 0.14 * radius * F64(layer),
-      at.y - 0.14 * radius * F64(layer),
-      size * 0.5,
-    )
   }
 }
