@@ -1,4 +1,4 @@
-import test_tabs { BrowserTab, TestColor, css, wait }
+import test_tabs { BrowserTab, TestColor, becomes_true, css, wait }
 import ./player { drive_out, hold, number_in, open_game, progress }
 
 with test_tabs
@@ -44,7 +44,9 @@ test "the picture can be saved" {
   tab = open_game()
   tab.click("Overhead")
   tab.click("Save picture")
-  wait(1s)
+
+  // The browser encodes the picture in real time, while the test's clock runs far faster than that.
+  expect becomes_true(30m, () => not tab.downloads().is_empty())
   [file] = tab.downloads() else panic("there should be one download")
   expect file.name == "out-of-the-lake-bed-pond.png" and file.body[1..4] == "PNG".bytes
   expect (file.body.be32(16), file.body.be32(20)) == (some(2280), some(1350))
