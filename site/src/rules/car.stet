@@ -1,5 +1,5 @@
 // How the car moves. Speeds are in metres a second, and forces are in newtons.
-import ./chassis { Pose, Wheel, load_on }
+import ./chassis { Pose, Wheel, dry_weight, load_on }
 import ./contact { Contact, Traction }
 import ./flood { Flood }
 import ./grid { Point, Spot, direction, point }
@@ -78,20 +78,51 @@ pub fn Car.safe_pedal(self, ground: Ground, is_reverse: Bool) -> F64 {
 
 // Moves the car on by one tick.
 pub fn Car.roll(edit self, controls: Controls, ground: Ground) {
+  // The four wheels' pushes are all that move the car, and they move what it weighs now.
+  spec steered = Car { ..old self, controls }
+  spec total = steered.pushes(Wheel.all, ground)
+  spec weight = F64(dry_weight + old @flood.litres())
+  claim identical(@velocity, old @velocity + total.0 * (tick / weight))
+  claim identical(@turn_rate, old @turn_rate + total.1 * tick / (weight * inertia))
+
+  // Whether a wheel spins depends on its own ground and load too.
+  claim every wheel: Wheel {
+    identical(@slip(wheel), steered.turn_wheel(wheel, steered.contact(wheel, ground)).slip)
+  }
+
   @controls = controls
-  var force = point(0.0, 0.0), torque = 0.0
-  for wheel in Wheel.all {
+  var force = point(0.0, 0.0), torque = 0.0, slips = [0.0; 4]
+  for done, wheel in Wheel.all {
+    invariant identical((force, torque), @pushes(Wheel.all[..done], ground))
+    invariant every earlier: Wheel {
+      Int(earlier) >= done
+        or identical(slips[Int(earlier)], @turn_wheel(earlier, @contact(earlier, ground)).slip)
+    }
+
     contact = @contact(wheel, ground)
-    push = @turn_wheel(wheel, contact) + @ground_force(wheel, contact, ground)
+    turning = @turn_wheel(wheel, contact)
+    slips[Int(wheel)] = turning.slip
+    push = turning.traction + @ground_force(wheel, contact, ground)
     force += push
     torque += (@pose.place_of(wheel) - @pose.at).cross(push)
   }
 
   mass = F64(@flood.car_weight())
+  @slips = slips
   @velocity += force * (tick / mass)
   @turn_rate += torque * tick / (mass * inertia)
   @pose = Pose { at: @pose.at + @velocity * tick, heading: @pose.heading + @turn_rate * tick }
   @flood.drain((force / mass).rotate(direction(-@pose.heading)), @speed())
+}
+
+// The sum of the forces on some wheels, and the sum of their moments about the car's middle. Each
+// force comes from that wheel's own contact.
+spec fn Car.pushes(self, wheels: [Wheel], ground: Ground) -> (Point, F64) {
+  wheel = wheels.last() else return (point(0.0, 0.0), 0.0)
+  (force, torque) = @pushes(wheels[..wheels.size - 1], ground)
+  own = @contact(wheel, ground)
+  push = @turn_wheel(wheel, own).traction + @ground_force(wheel, own, ground)
+  (force + push, torque + (@pose.place_of(wheel) - @pose.at).cross(push))
 }
 
 pub fn Car.velocity_of(self, wheel: Wheel) -> Point {
@@ -104,9 +135,18 @@ fn drive(pedal: F64, tread_speed: F64) -> F64 {
   pedal * engine_push * (1.0 - revs * revs * revs)
 }
 
-// Returns the tyre's traction. Whatever the engine gives that the ground can't take goes into
-// spinning the wheel.
-fn Car.turn_wheel(edit self, wheel: Wheel, contact: Contact) -> Point {
+// What one tick does at a tyre: the force that it gets from the ground, and the slip that's left.
+data Turning { traction: Point, slip: F64 }
+
+// Whatever the engine gives that the ground can't take goes into spinning the wheel.
+fn Car.turn_wheel(self, wheel: Wheel, contact: Contact) -> Turning {
+  // The force that reaches the car is within this contact's grip, along the tyre and across it.
+  claim last Contact.traction(contact) returned given
+    and identical(
+      result.traction,
+      point(F64(given.along), F64(given.across)).rotate(direction(@wheel_pose(wheel).heading)),
+    )
+
   rolling = direction(@wheel_pose(wheel).heading)
   velocity = @velocity_of(wheel)
   tread_speed = velocity.dot(rolling) + @slip(wheel)
@@ -117,8 +157,10 @@ fn Car.turn_wheel(edit self, wheel: Wheel, contact: Contact) -> Point {
   }
 
   traction = contact.traction(wanted, @is_spinning(wheel))
-  @slips[Int(wheel)] = F64(wanted.along - traction.along) * tick / drivetrain_mass
-  point(F64(traction.along), F64(traction.across)).rotate(rolling)
+  Turning {
+    traction: point(F64(traction.along), F64(traction.across)).rotate(rolling),
+    slip: F64(wanted.along - traction.along) * tick / drivetrain_mass,
+  }
 }
 
 fn newtons(force: F64) -> Int { force.round().to_int_clamped(-100_000, 100_000) }

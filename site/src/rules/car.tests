@@ -1,3 +1,4 @@
+import ./drivers { drained_to }
 import ./soil { Soil }
 
 const crust = Soil { surface: :crust, strength: 1000 }
@@ -57,4 +58,34 @@ test "pulling away throws weight onto the rear wheels" {
   ground = Ground(_ => crust)
   car = driven(ground, Controls { pedal: 0.9 }, 1)
   expect car.contact(:rear_left, ground).load > parked().contact(:rear_left, ground).load + 15
+}
+
+// A tyre that slides sideways is held back by all of its grip, and by drag. At 2 m/s with the pedal
+// up, drag is 9.5% of the load on crust and 22% on slime.
+table skid_force(is_front: Bool, is_on_slime: Bool) -> F64 {
+  true  | false => 1921.0 + 0.095 * 288.0 * 9.81
+  true  | true  => 565.0 + 0.22 * 288.0 * 9.81
+  false | false => 2348.0 + 0.095 * 352.0 * 9.81
+  false | true  => 690.0 + 0.22 * 352.0 * 9.81
+}
+
+test "a skid is slowed by each wheel's own grip, whichever one is on slime" {
+  slimy = each(Wheel.front_left, :front_right, :rear_left, :rear_right)
+  puddle = parked().pose.place_of(slimy)
+  ground = Ground(spot => if (spot.centre() - puddle).length() < 0.3 { slime } else { crust })
+  var car = Car { ..parked(), velocity: point(0.0, 2.0) }
+  car.roll(Controls {}, ground)
+  front = skid_force(true, slimy == :front_left) + skid_force(true, slimy == :front_right)
+  rear = skid_force(false, slimy == :rear_left) + skid_force(false, slimy == :rear_right)
+  expect car.velocity.y.is_near(2.0 - (front + rear) / 1280.0 / 60.0, 1e-9)
+  expect car.turn_rate.is_near((rear - front) * 1.2 / (1280.0 * 1.9) / 60.0, 1e-9)
+}
+
+// Half a pedal is 1,000 N at each rear wheel, which crust can give even to an empty car.
+test "the same push moves a drained car faster" {
+  (litres, kilograms) = each((400, 1280.0), (150, 1030.0), (0, 880.0))
+  var car = Car { ..parked(), flood: drained_to(litres) }
+  car.roll(Controls { pedal: 0.5 }, Ground(_ => crust))
+  expect car.forward_speed().is_near(2000.0 / kilograms / 60.0, 1e-12)
+  expect car.pose.at.x.is_near(20.0 + 2000.0 / kilograms / 3600.0, 1e-12)
 }

@@ -1,6 +1,7 @@
 // Drivers for the tests, each with one of the habits that a player might have.
 import ./car { Car, Controls }
-import ./grid { Point, direction }
+import ./flood { Flood }
+import ./grid { Point, direction, point }
 import ./ground { Ground }
 
 // The first keeps the pedal on the floor. The second keeps it just short of wheelspin. The third
@@ -25,4 +26,11 @@ fn Driver.choose_gear(edit self, car: Car) {
     @backing_from = if @backing_from is none { car.pose.at } else { none }
     @stalled_ticks = 0
   }
+}
+
+// What's left in a car that has been driven, without any sloshing, until it holds so many litres.
+pub fn drained_to(litres: Int) -> Flood {
+  var flood = Flood()
+  while flood.litres() > litres { flood.drain(point(0.0, 0.0), 4.0) }
+  flood
 }
