@@ -89,3 +89,17 @@ test "the same push moves a drained car faster" {
   expect car.forward_speed().is_near(2000.0 / kilograms / 60.0, 1e-12)
   expect car.pose.at.x.is_near(20.0 + 2000.0 / kilograms / 3600.0, 1e-12)
 }
+
+test "a bend loads the outer wheels, whichever way the car is facing" {
+  ground = Ground(_ => crust)
+  var car = Car { pose: Pose { ..parked().pose, heading: each(0.0, 1.5, 3.0, -2.0) } }
+  (steering, outer, inner) = each(
+    (1.0, [Wheel.front_left, :rear_left], [Wheel.front_right, :rear_right]),
+    (-1.0, [Wheel.front_right, :rear_right], [Wheel.front_left, :rear_left]),
+  )
+
+  for _ in 0..4 * ticks_per_second { car.roll(Controls { pedal: 0.7, steering }, ground) }
+  for axle in 0..2 {
+    expect car.contact(outer[axle], ground).load > car.contact(inner[axle], ground).load + 50
+  }
+}

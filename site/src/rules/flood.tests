@@ -1,0 +1,14 @@
+import ./drivers { drained_to }
+
+fn swung(take flood: Flood, acceleration: Point) -> Lean {
+  for _ in 0..60 { flood.drain(acceleration, 0.0) }
+  flood.lean()
+}
+
+test "a full car leans away from a hard push by a tenth of its weight, and a dry one by half that" {
+  expect swung(Flood(), point(0.0, 0.0)) == Lean {}
+  expect swung(Flood(), point(3.0, 0.0)) == Lean { ahead: -10 }
+  expect swung(Flood(), point(0.0, 3.0)) == Lean { right: -10 }
+  expect swung(Flood(), point(-1.0, -3.0)) == Lean { ahead: 4, right: 10 }
+  expect swung(drained_to(0), point(-3.0, 3.0)) == Lean { ahead: 5, right: -5 }
+}
