@@ -41,6 +41,11 @@ pub spec fn Spot.is_near(self, other: Spot) -> Bool {
   -8 <= @column - other.column <= 8 and -8 <= @row - other.row <= 8
 }
 
+// How a spot looks depends on the spots that are up to two away from it.
+pub spec fn Spot.is_beside(self, other: Spot) -> Bool {
+  -2 <= @column - other.column <= 2 and -2 <= @row - other.row <= 2
+}
+
 // Of the spots near this one, the closest to `target`.
 pub fn Spot.toward(self, target: Spot) -> Spot {
   claim @is_near(result)

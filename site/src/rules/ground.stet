@@ -21,6 +21,26 @@ pub type Ground { mud: List<List<Int>>, soil: List<List<Soil>>, revisions: List<
   }
   // Only digging moves mud.
   claim every method except [dig] { @mud == old @mud }
+  // Digging changes no soil.
+  claim every method except [set_soil] { @soil == old @soil }
+  // The picture only repaints a tile when its revision changes, so no change may go unannounced.
+  claim @revisions.size == tiles_across * tiles_down
+  claim every method { announces(old self, self) }
+
+// No revision goes back, and each tile that could show a changed spot has a later one.
+spec fn announces(before: Ground, after: Ground) -> Bool {
+  every seen: Spot {
+    (was, now) = (before.revisions[seen.tile()], after.revisions[seen.tile()])
+    now > was
+      or (now == was and every spot: Spot {
+        not seen.is_beside(spot) or is_unchanged(spot, before, after)
+      })
+  }
+}
+
+spec fn is_unchanged(spot: Spot, before: Ground, after: Ground) -> Bool {
+  after.mud_at(spot) == before.mud_at(spot) and after.soil_at(spot) == before.soil_at(spot)
+}
 
 // A level lake bed that nothing has driven on.
 pub fn Ground.new(soil_of: fn(Spot) -> Soil) -> Ground {
@@ -39,6 +59,11 @@ pub fn Ground.mud_at(self, spot: Spot) -> Int { @mud[spot.row][spot.column] }
 pub fn Ground.soil_at(self, spot: Spot) -> Soil { @soil[spot.row][spot.column] }
 
 pub fn Ground.set_soil(edit self, spot: Spot, soil: Soil) {
+  claim @soil_at(spot) == soil
+  claim every other: Spot {
+    other == spot or @soil_at(other) == (old self).soil_at(other)
+  }
+
   if @soil_at(spot) == soil { return }
   @soil[spot.row][spot.column] = soil
   revise(edit @revisions, spot)
@@ -48,6 +73,13 @@ pub fn Ground.set_soil(edit self, spot: Spot, soil: Soil) {
 pub fn Ground.revision_of(self, tile: Int) -> Int { @revisions[tile] }
 
 fn revise(edit revisions: List<Int>, spot: Spot) {
+  proved require revisions.size == tiles_across * tiles_down
+  claim revisions.size == old revisions.size
+  claim every tile in 0..revisions.size { revisions[tile] >= (old revisions)[tile] }
+  claim every seen: Spot {
+    not seen.is_beside(spot) or revisions[seen.tile()] > (old revisions)[seen.tile()]
+  }
+
   for across in [-2, 2] {
     for down in [-2, 2] {
       revisions[Spot.clamped(spot.column + across, spot.row + down).tile()] += 1
@@ -97,15 +129,24 @@ fn blend(from: F64, to: F64, share: F64) -> F64 { from + (to - from) * share }
 // The mud that's missing from all the ruts, and the mud that stands in all the heaps.
 pub data Earthworks { dug: Int, piled: Int }
 
+// How far below its first level each spot is, added up over the whole lake bed.
+pub spec fn Ground.missing_mud(self) -> Int { @mud.sum(row => row.sum(shortfall)) }
+
+spec fn shortfall(units: Int) -> Int { max(0, level - units) }
+
 pub fn Ground.earthworks(self) -> Earthworks {
   claim result.dug == result.piled
+  claim result.dug == @missing_mud()
 
   var dug = 0, piled = 0
   for done, row in @mud {
+    invariant dug == @mud[..done].sum(earlier => earlier.sum(shortfall))
     invariant piled - dug == @mud[..done].sum(earlier => earlier.sum()) - level * columns * done
 
     spec before = piled - dug
+    spec dug_before = dug
     for column, units in row {
+      invariant dug == dug_before + row[..column].sum(shortfall)
       invariant piled - dug == before + row[..column].sum() - level * column
 
       if units < level { dug += level - units } else { piled += units - level }

@@ -47,3 +47,10 @@ test "a change revises its own tile and one that it borders, and no other" {
   revised = List.filled_by(88 * 48, tile => tile).filter(tile => ground.revision_of(tile) > 0)
   expect revised == [0, 1]
 }
+
+test "new soil in the corner of a tile revises the four tiles that meet there" {
+  var ground = silt_bed()
+  ground.set_soil(Spot { column: 9, row: 14 }, Soil { surface: :plank })
+  revised = List.filled_by(88 * 48, tile => tile).filter(tile => ground.revision_of(tile) > 0)
+  expect revised == [88, 89, 176, 177]
+}

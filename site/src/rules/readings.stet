@@ -48,6 +48,7 @@ pub data Summary {
 // The ruts and the heaps are each measured from the ground itself.
 pub fn Summary.new(crossing: Crossing) -> Summary {
   claim result.litres_dug == result.litres_piled
+  claim result.litres_dug == crossing.ground.missing_mud() / 640
 
   earthworks = crossing.ground.earthworks()
   Summary {
