@@ -2,7 +2,7 @@
 // if it spins, digs a hole. All the mud that it moves goes through `Ground.dig`.
 import math { pi }
 import ./car { Car, tick }
-import ./chassis { Load, Pose, Wheel, flooded_litres }
+import ./chassis { Load, Pose, Wheel, flooded_litres, load_on }
 import ./grid { Point, Spot, direction, spots_around }
 import ./ground { Ground, units_per_metre }
 import ./soil { Soil }
@@ -25,7 +25,19 @@ pub data Tyre { pose: Pose, load: Load, speed: F64, slip: F64 }
 
 // Leaves one tick's marks under all four wheels.
 pub fn mark(edit ground: Ground, car: Car) {
-  for wheel in Wheel.all {
+  // Each wheel presses once, where it is, and with its own load, speed and slip.
+  claim Tyre.press.calls.size == 4
+  claim before Tyre.press(tyre, _) {
+    Wheel.all.get(Tyre.press.calls.size) is some(wheel) and is_tyre_of(car, wheel, tyre)
+  }
+
+  // No ground gives way if it can bear each of the four.
+  claim car_spares(car, old ground, ground)
+
+  for done, wheel in Wheel.all {
+    invariant Tyre.press.calls.size == done
+    invariant car_spares(car, old ground, ground)
+
     tyre = Tyre {
       pose: car.wheel_pose(wheel),
       load: car.contact(wheel, ground).load,
@@ -39,6 +51,42 @@ pub fn mark(edit ground: Ground, car: Car) {
   drip(edit ground, car)
 }
 
+spec fn is_tyre_of(car: Car, wheel: Wheel, tyre: Tyre) -> Bool {
+  identical(tyre.pose.at, car.pose.place_of(wheel))
+    and tyre.load == load_on(wheel, car.flood.car_weight(), car.flood.lean())
+    and identical(tyre.speed, car.velocity_of(wheel).length())
+    and identical(tyre.slip, car.slip(wheel))
+}
+
+// Wood and stone bear any wheel. A crust bears one that's within its strength, and isn't slipping.
+spec fn bears(soil: Soil, load: Int, slip: F64) -> Bool {
+  match soil.surface {
+    :plank | :stone => true
+    :crust => soil.strength >= max(load, least_strength) and slip == 0.0
+    :silt => false
+  }
+}
+
+spec fn is_intact(before: Soil, after: Soil) -> Bool {
+  after.surface == before.surface and after.strength == before.strength
+}
+
+spec fn Tyre.spares(self, before: Ground, after: Ground) -> Bool {
+  every spot: Spot {
+    soil = before.soil_at(spot)
+    is_intact(soil, after.soil_at(spot)) or not bears(soil, @load, @slip)
+  }
+}
+
+spec fn car_spares(car: Car, before: Ground, after: Ground) -> Bool {
+  every spot: Spot {
+    soil = before.soil_at(spot)
+    is_intact(soil, after.soil_at(spot)) or any wheel: Wheel {
+      not bears(soil, load_on(wheel, car.flood.car_weight(), car.flood.lean()), car.slip(wheel))
+    }
+  }
+}
+
 // The water that runs out leaves a wandering line, which fades as the car empties.
 fn drip(edit ground: Ground, car: Car) {
   wander = (car.pose.at.x * 2.3).sin() * (car.pose.at.x + car.pose.at.y * 3.0).sin() * 0.25
@@ -49,8 +97,12 @@ fn drip(edit ground: Ground, car: Car) {
 }
 
 pub fn Tyre.press(self, edit ground: Ground) {
+  claim @spares(old ground, ground)
+
   to_local = direction(-@pose.heading)
   for spot in spots_around(@pose.at, half_length) {
+    invariant @spares(old ground, ground)
+
     local = (spot.centre() - @pose.at).rotate(to_local)
     share = fade(local.x, half_length) * fade(local.y, half_width)
     if share == 0.0 { continue }
@@ -67,6 +119,8 @@ fn fade(distance: F64, edge: F64) -> F64 { ((edge - distance.abs()) / 0.11).clam
 fn Tyre.fury(self) -> F64 { @slip.abs().powi(3) / 7.0 }
 
 fn Tyre.worked(self, soil: Soil, share: F64) -> Soil {
+  claim if bears(soil, @load, @slip) { result == soil }
+
   match soil.surface {
     :crust => @cracked(soil, share)
     :silt => @packed(soil, share)

@@ -1,7 +1,8 @@
 import ./car { Controls, ticks_per_second }
-import ./drivers { Driver, Habit }
+import ./drivers { Driver, Habit, drained_to }
 import ./grid { point }
 import ./ground { level }
+import ./lakes { Lake }
 import ./terrain { Slab, lay_plank }
 
 const thick_crust = Soil { surface: :crust, strength: 1000 }
@@ -88,6 +89,36 @@ test "a thin crust breaks under a heavy wheel, and bears a light one" {
   }
 
   expect ground.soil_at(Spot.under(at)).surface == :silt and ground.earthworks().dug > 0
+}
+
+test "each lake's thin crusts break under a full car, and bear a drained one" {
+  strengths = each(Lake.pond, :reservoir, :valley).terrain().mires.filter_map(mire => mire.crust)
+  expect not strengths.is_empty()
+  for strength in strengths {
+    crust = Soil { surface: :crust, softness: 76, strength }
+    var full = Trial(crust), drained = Trial(crust)
+    drained.car.flood = drained_to(0)
+    full.run(:feather, 7)
+    drained.run(:feather, 7)
+    track = Spot.under(point(16.0, 24.7))
+    expect full.ground.soil_at(track).surface == :silt and full.ground.earthworks().dug > 0
+    expect drained.car.pose.at.x > 20.0 and drained.ground.soil_at(track).tread == 0
+    expect unmarked(drained.ground.soil_at(track)) == crust and drained.ground.earthworks().dug == 0
+  }
+}
+
+// Silt that's half wet lets a 300 kg wheel down 6.625 cm. A full car has 288 kg on each front wheel
+// and 352 kg on each rear one, and an empty car has 198 and 242.
+test "each wheel of a standing car sinks by its own load" {
+  (litres, loads) = each((400, [288.0, 288.0, 352.0, 352.0]), (0, [198.0, 198.0, 242.0, 242.0]))
+  car = Car { pose: Pose { at: point(20.0, 24.0) }, flood: drained_to(litres) }
+  var ground = Ground(_ => silt(50))
+  for _ in 0..3 * ticks_per_second { mark(edit ground, car) }
+  for wheel in Wheel.all {
+    // The last millimetre and a half is too slow to make a whole unit in a tick.
+    depth = -ground.height_of(Spot.under(car.pose.place_of(wheel))) + 0.0015
+    expect depth.is_near(0.06625 * loads[Int(wheel)] / 300.0, 0.0002)
+  }
 }
 
 test "no wheel digs a plank or a stone" {
