@@ -5,7 +5,7 @@ import ./chassis { Pose, Wheel }
 import ./grid { Point, Spot }
 import ./ground { Ground }
 import ./ruts
-import ./terrain { Slab, Terrain, lay_plank, ramp }
+import ./terrain { Slab, Terrain, lay_plank, only_boards, ramp }
 import ./tow { Tow }
 
 // What a rescue adds to the clock.
@@ -38,6 +38,20 @@ pub type Crossing {
   claim if @stage is :driving and stands_firm(@car.pose, @ground) { identical(@refuge, @car.pose) }
   // The tractor is only ever headed for the refuge.
   claim if @stage is :towed(tow) { identical(tow.to, @refuge) }
+  // A rescue only ends with the car at rest at the refuge, and with all four wheels firm there.
+  claim every method {
+    old @stage is not :towed(_)
+      or @stage is :towed(_)
+      or (@stage is :driving
+        and identical(@car.pose, old @refuge)
+        and @car.is_at_rest()
+        and stands_firm(@car.pose, @ground))
+  }
+  // It does end. It never lasts nine seconds, nothing sets it back, and `advance` moves it on.
+  claim if @stage is :towed(tow) { 0 <= tow.ticks < 9 * ticks_per_second }
+  claim every method {
+    if old @stage is :towed(was) and @stage is :towed(now) { now.ticks >= was.ticks }
+  }
   // Nothing lets water back in, not even a rescue.
   claim every method { @car.flood.litres() <= old @car.flood.litres() }
 
@@ -61,12 +75,9 @@ pub fn Crossing.metres_left(self) -> F64 {
 
 // Lets one tick pass. Nothing starts, not even the clock, until the pedal is touched.
 pub fn Crossing.advance(edit self, controls: Controls) {
-  // A rescue only ends with the car at rest, just where all four wheels last stood firm.
-  claim if old @stage is :towed(_) and @stage is not :towed(_) {
-    @stage is :driving and identical(@car.pose, old @refuge) and @car.is_at_rest()
-  }
-
   claim if old @stage is :towed(_) { identical(@refuge, old @refuge) }
+  claim if old @stage is :towed(was) and @stage is :towed(now) { now.ticks == was.ticks + 1 }
+  claim terminates
 
   match @stage {
     :waiting if controls.pedal == 0.0 => @car.controls = controls
@@ -77,6 +88,8 @@ pub fn Crossing.advance(edit self, controls: Controls) {
 }
 
 fn Crossing.drive(edit self, controls: Controls) {
+  proved require @stage is :waiting | :driving
+
   move(edit @car, edit @ground, @terrain, controls)
   @ticks += 1
   if stands_firm(@car.pose, @ground) { @refuge = @car.pose }
@@ -95,6 +108,9 @@ fn is_on_ramp(car: Car) -> Bool {
 
 // A car that stands firm is already where the tractor would take it.
 pub fn Crossing.can_call_tractor(self) -> Bool {
+  claim result
+    == (@stage is :driving and any wheel: Wheel { not @car.contact(wheel, @ground).soil.is_firm() })
+
   @stage is :driving and not stands_firm(@car.pose, @ground)
 }
 
@@ -110,6 +126,7 @@ pub fn Crossing.call_tractor(edit self) {
 // The car's wheels go on marking the mud as it's dragged.
 fn Crossing.haul(edit self, tow: Tow) {
   proved require identical(tow.to, @refuge)
+  proved require @stage is :towed(was) and tow.ticks == was.ticks + 1
 
   if tow.has_delivered() {
     @car.park(tow.to)
@@ -127,8 +144,24 @@ fn Crossing.haul(edit self, tow: Tow) {
 // The refuge may have been dug up since the car stood there, and a rescue that left it in a hole
 // would be no rescue. So a board goes under each wheel whose ground is no longer firm.
 fn shore_up(edit ground: Ground, refuge: Pose) -> List<Slab> {
+  claim stands_firm(refuge, ground)
+  claim only_boards(old ground, ground)
+  claim result.is_empty() == stands_firm(refuge, old ground)
+  claim if result.is_empty() { identical(ground, old ground) }
+
   var boards = List<Slab>()
-  for wheel in Wheel.all {
+  for done, wheel in Wheel.all {
+    invariant every earlier: Wheel {
+      Int(earlier) >= done or ground.soil_at(Spot.under(refuge.place_of(earlier))).is_firm()
+    }
+
+    invariant only_boards(old ground, ground)
+    invariant if boards.is_empty() {
+      identical(ground, old ground)
+    } else {
+      not stands_firm(refuge, old ground)
+    }
+
     at = refuge.place_of(wheel)
     if ground.soil_at(Spot.under(at)).is_firm() { continue }
     board = Slab { pose: Pose { ..refuge, at }, length: 2.0, width: 0.5 }

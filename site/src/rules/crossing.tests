@@ -135,6 +135,16 @@ test "a refuge that has been dug up is boarded, so the car can leave it" {
   expect crossing.car.pose.at.x > 23.0
 }
 
+test "only the wheel whose ground has gone gets a board, even at the edge of the grid" {
+  refuge = Pose { at: each(point(20.0, 24.0), point(-3.0, 24.0)), heading: each(0.0, 0.8, -2.0) }
+  wheel = each(Wheel.front_left, :front_right, :rear_left, :rear_right)
+  hole = Spot.under(refuge.place_of(wheel))
+  var ground = Ground(spot => Soil { surface: if spot == hole { :silt } else { :crust } })
+  boards = shore_up(edit ground, refuge)
+  expect boards.size == 1 and ground.soil_at(hole).surface == :plank
+  expect Spot.under(boards[0].pose.at) == hole
+}
+
 // Each move is a pedal and a steering position, held for a second and a half.
 test "after any driving, a rescue ends where all four last stood firm" (moves: [(u8, i8); 10]) {
   var crossing =

@@ -42,8 +42,24 @@ pub fn Slab.margin(self, at: Point) -> F64 {
 }
 
 pub fn lay_plank(edit ground: Ground, plank: Slab) {
+  claim ground.soil_at(Spot.under(plank.pose.at)).surface == :plank
+  claim only_boards(old ground, ground)
+
+  // Its middle is always covered, even at the very edge of the grid.
+  ground.set_soil(Spot.under(plank.pose.at), Soil { surface: :plank })
   for spot in spots_around(plank.pose.at, (plank.length + plank.width) / 2.0) {
+    invariant ground.soil_at(Spot.under(plank.pose.at)).surface == :plank
+    invariant only_boards(old ground, ground)
+
     if plank.margin(spot.centre()) >= 0.0 { ground.set_soil(spot, Soil { surface: :plank }) }
+  }
+}
+
+// The only change is that some spots have been covered with wood. No mud has moved.
+pub spec fn only_boards(before: Ground, after: Ground) -> Bool {
+  every spot: Spot {
+    after.mud_at(spot) == before.mud_at(spot)
+      and (after.soil_at(spot) == before.soil_at(spot) or after.soil_at(spot).surface == :plank)
   }
 }
 
