@@ -52,12 +52,26 @@ pub type Crossing {
   claim every method {
     if old @stage is :towed(was) and @stage is :towed(now) { now.ticks >= was.ticks }
   }
+  // The lake bed keeps the whole struggle. Only boards and the car's own marks ever change it.
+  claim every method {
+    only_boards(old @ground, @ground) or identical(@ground, marked(old @ground, @car))
+  }
   // Nothing lets water back in, not even a rescue.
   claim every method { @car.flood.litres() <= old @car.flood.litres() }
 
 pub fn Crossing.new(take terrain: Terrain) -> Crossing {
+  claim result.stage is :waiting and result.seconds() == 0
+  claim identical(result.refuge, result.car.pose)
+
   start = terrain.start
   Crossing { ground: terrain.untouched_ground(), car: Car { pose: start }, refuge: start, terrain }
+}
+
+// The ground with one more tick of the car's marks on it.
+spec fn marked(ground: Ground, car: Car) -> Ground {
+  var after = ground
+  ruts.mark(edit after, car)
+  after
 }
 
 fn stands_firm(pose: Pose, ground: Ground) -> Bool {
@@ -78,6 +92,16 @@ pub fn Crossing.advance(edit self, controls: Controls) {
   claim if old @stage is :towed(_) { identical(@refuge, old @refuge) }
   claim if old @stage is :towed(was) and @stage is :towed(now) { now.ticks == was.ticks + 1 }
   claim terminates
+
+  // Whether it's driven, hauled or coasting up the ramp, the car marks the mud wherever it goes.
+  spec is_driven = old @stage is :driving or (old @stage is :waiting and controls.pedal != 0.0)
+  claim if is_driven or old @stage is :out { identical(@ground, marked(old @ground, @car)) }
+  claim if @stage is :towed(tow) and tow.is_hauling() {
+    identical(@car.pose, tow.car_pose()) and identical(@ground, marked(old @ground, @car))
+  }
+
+  // The clock only runs while it's driven.
+  claim @ticks == old @ticks + (if is_driven { 1 } else { 0 }) and identical(@rescues, old @rescues)
 
   match @stage {
     :waiting if controls.pedal == 0.0 => @car.controls = controls
@@ -116,6 +140,7 @@ pub fn Crossing.can_call_tractor(self) -> Bool {
 
 pub fn Crossing.call_tractor(edit self) {
   claim if old @can_call_tractor() { @stage is :towed(_) } else { identical(self, old self) }
+  claim if old @can_call_tractor() { @seconds() == old @seconds() + 20 }
 
   if not @can_call_tractor() { return }
   @rescues.push(@car.pose.at)

@@ -107,6 +107,25 @@ test "the tractor takes a bogged car back to the edge of the silt, for twenty se
   expect crossing.ground.earthworks().dug > dug * 9 / 10
 }
 
+test "a hauled car leaves ruts and tread marks on the way back" {
+  var crossing = Crossing(dry_bed(Pose { at: point(20.0, 24.0) }))
+  crossing.hold(Controls { pedal: 0.01 }, 1)
+
+  // The car is stood at the far side of some silt, so that only the haul can mark what's between.
+  for spot in spots_around(point(28.0, 24.0), 5.0) {
+    crossing.ground.set_soil(spot, Soil { surface: :silt, softness: 80 })
+  }
+
+  crossing.car.park(Pose { at: point(31.0, 24.0) })
+  crossing.wait_for_tractor()
+  for track in [point(26.0, 23.3), point(26.0, 24.7)] {
+    soil = crossing.ground.soil_at(Spot.under(track))
+    expect crossing.ground.height_at(track) < -0.03 and soil.packing > 0 and soil.tread == 0
+  }
+
+  expect crossing.ground.height_at(point(26.0, 26.0)) == 0.0
+}
+
 test "the tractor doesn't come for a car that stands firm, or come twice" {
   var crossing = Crossing(Lake.pond.terrain())
   crossing.call_tractor()
