@@ -141,7 +141,7 @@ data Turning { traction: Point, slip: F64 }
 // Whatever the engine gives that the ground can't take goes into spinning the wheel.
 fn Car.turn_wheel(self, wheel: Wheel, contact: Contact) -> Turning {
   // The force that reaches the car is within this contact's grip, along the tyre and across it.
-  claim last Contact.traction(contact) returned given
+  claim last Contact.traction(contact, is_spinning: @is_spinning(wheel)) returned given
     and identical(
       result.traction,
       point(F64(given.along), F64(given.across)).rotate(direction(@wheel_pose(wheel).heading)),

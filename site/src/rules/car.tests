@@ -1,10 +1,17 @@
 import ./drivers { drained_to }
+import ./grid { spots_around }
 import ./soil { Soil }
 
 const crust = Soil { surface: :crust, strength: 1000 }
 const slime = Soil { surface: :silt, softness: 100 }
 
 fn parked() -> Car { Car { pose: Pose { at: point(20.0, 24.0) } } }
+
+// Crust, with a puddle of slime under one wheel of the parked car.
+fn slime_under(wheel: Wheel) -> Ground {
+  puddle = parked().pose.place_of(wheel)
+  Ground(spot => if (spot.centre() - puddle).length() < 0.3 { slime } else { crust })
+}
 
 fn driven(ground: Ground, controls: Controls, seconds: Int) -> Car {
   var car = parked()
@@ -45,6 +52,17 @@ test "the safe pedal is just where the wheels start to slip" (is_reverse: Bool) 
   expect gentle.slip(:rear_left) == 0.0 and rough.slip(:rear_left) != 0.0
 }
 
+test "the safe pedal goes by whichever rear wheel has less grip" {
+  (weaker, stronger) = each((Wheel.rear_left, Wheel.rear_right), (:rear_right, :rear_left))
+  ground = slime_under(weaker)
+  safe = parked().safe_pedal(ground, false)
+  expect safe == 690.0 / 2000.0
+  var gentle = parked(), rough = parked()
+  gentle.roll(Controls { pedal: safe }, ground)
+  rough.roll(Controls { pedal: safe * 1.01 }, ground)
+  expect gentle.slips == [0.0; 4] and rough.slip(weaker) > 0.0 and rough.slip(stronger) == 0.0
+}
+
 test "water drains faster on the move, and takes its weight off the wheels" {
   ground = Ground(_ => crust)
   standing = driven(ground, Controls {}, 10)
@@ -71,8 +89,7 @@ table skid_force(is_front: Bool, is_on_slime: Bool) -> F64 {
 
 test "a skid is slowed by each wheel's own grip, whichever one is on slime" {
   slimy = each(Wheel.front_left, :front_right, :rear_left, :rear_right)
-  puddle = parked().pose.place_of(slimy)
-  ground = Ground(spot => if (spot.centre() - puddle).length() < 0.3 { slime } else { crust })
+  ground = slime_under(slimy)
   var car = Car { ..parked(), velocity: point(0.0, 2.0) }
   car.roll(Controls {}, ground)
   front = skid_force(true, slimy == :front_left) + skid_force(true, slimy == :front_right)
@@ -102,4 +119,33 @@ test "a bend loads the outer wheels, whichever way the car is facing" {
   for axle in 0..2 {
     expect car.contact(outer[axle], ground).load > car.contact(inner[axle], ground).load + 50
   }
+}
+
+// At a centimetre a second, a tyre asks for 0.36 N a kilogram, which is well within its grip.
+test "a tyre resists a slow slide in proportion to its own load" {
+  car = Car { ..parked(), velocity: point(0.0, 0.01) }
+  ground = Ground(_ => crust)
+  forces = Wheel.all.map(wheel => car.turn_wheel(wheel, car.contact(wheel, ground)).traction.y)
+  expect forces == [-104.0, -104.0, -127.0, -127.0]
+}
+
+test "a slope is felt the same way, whichever way the wheel is facing" {
+  var ground = Ground(_ => crust)
+
+  // Each spot gives its mud to one a metre away, which leaves a bank that rises to the south-east.
+  for spot in spots_around(point(20.0, 20.0), 0.45) {
+    rise = (spot.column - 160) * 125 + (spot.row - 160) * 250
+    ground.dig(spot, Spot { ..spot, column: spot.column + 8 }, 2000 - rise)
+  }
+
+  // Across the tyre, a slope only counts for three fifths.
+  (heading, felt) = each(
+    (0.0, point(0.1, 0.12)),
+    (90.0, point(0.06, 0.2)),
+    (180.0, point(0.1, 0.12)),
+    (-90.0, point(0.06, 0.2)),
+  )
+
+  wheel = Pose { at: point(20.0, 20.0), heading: heading.to_radians() }
+  expect (slope_under(wheel, ground) - felt).length() < 1e-9
 }

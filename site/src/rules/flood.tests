@@ -5,6 +5,11 @@ fn swung(take flood: Flood, acceleration: Point) -> Lean {
   flood.lean()
 }
 
+test "the last drop still counts as a litre, and an empty car weighs 880 kg" {
+  left = [400_000, 399_001, 1, 0].map(millilitres => Flood { millilitres, slosh: point(0.0, 0.0) })
+  expect left.map(flood => flood.car_weight()) == [1280, 1280, 881, 880]
+}
+
 test "a full car leans away from a hard push by a tenth of its weight, and a dry one by half that" {
   expect swung(Flood(), point(0.0, 0.0)) == Lean {}
   expect swung(Flood(), point(3.0, 0.0)) == Lean { ahead: -10 }
