@@ -52,7 +52,8 @@ pub fn mark(edit ground: Ground, car: Car) {
 }
 
 spec fn is_tyre_of(car: Car, wheel: Wheel, tyre: Tyre) -> Bool {
-  identical(tyre.pose.at, car.pose.place_of(wheel))
+  identical(tyre.pose, car.wheel_pose(wheel))
+    and identical(tyre.pose.at, car.pose.place_of(wheel))
     and tyre.load == load_on(wheel, car.flood.car_weight(), car.flood.lean())
     and identical(tyre.speed, car.velocity_of(wheel).length())
     and identical(tyre.slip, car.slip(wheel))
@@ -137,6 +138,10 @@ fn Tyre.printed(self, soil: Soil, share: F64) -> Soil {
 
 // A crust gives way under more than it can bear, and a spinning wheel scours it away.
 fn Tyre.cracked(self, crust: Soil, share: F64) -> Soil {
+  // What a broken crust uncovers is loose silt, as wet as it lay underneath.
+  claim result == Soil { ..crust, strength: result.strength }
+    or result == Soil { surface: :silt, softness: crust.softness }
+
   overload = if @load > crust.strength { 8.0 + F64(@load - crust.strength) * 0.5 } else { 0.0 }
   strength = crust.strength - ((overload + @fury() * 5.0) * share).to_int_clamped(0, 1000)
   if strength < least_strength { return Soil { surface: :silt, softness: crust.softness } }

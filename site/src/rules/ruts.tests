@@ -54,6 +54,89 @@ test "a spinning wheel digs a hole, and heaps the mud behind it" {
   expect ground.height_at(point(20.7, 20.0)) == 0.0
 }
 
+// The mud that stands above the old lake bed, as metres ahead of a pose and to its right.
+fn heaps_around(pose: Pose, ground: Ground) -> List<Point> {
+  spots_around(pose.at, 2.0)
+    .filter(spot => ground.mud_at(spot) > level)
+    .map(spot => (spot.centre() - pose.at).rotate(direction(-pose.heading)))
+}
+
+test "flung mud lands behind a wheel that spins forward, and ahead of one in reverse" {
+  pose = Pose { at: point(20.0, 20.0), heading: each(0.0, 0.8, 2.0, -2.5) }
+  way = each(1.0, -1.0)
+  var ground = Ground(_ => silt(80))
+
+  // With no load, the wheel squeezes out no ridges.
+  for _ in 0..120 {
+    Tyre { pose, load: 0, speed: 0.0, slip: 3.0 * way }.press(edit ground)
+  }
+
+  heaps = heaps_around(pose, ground)
+  expect heaps.size > 10 and heaps.all(heap => heap.x * way < -0.2)
+}
+
+test "a sinking wheel's ridges lie close along both of its sides" {
+  pose = Pose { at: point(20.0, 20.0), heading: each(0.0, 0.8, 2.0, -2.5) }
+  var ground = Ground(_ => silt(100))
+  for _ in 0..120 {
+    Tyre { pose, load: 400, speed: 0.0, slip: 0.0 }.press(edit ground)
+  }
+
+  heaps = heaps_around(pose, ground)
+  expect heaps.any(heap => heap.y < 0.0) and heaps.any(heap => heap.y > 0.0)
+  expect heaps.all(heap => heap.x.abs() < 0.37 and 0.18 < heap.y.abs() < 0.6)
+}
+
+test "mud is squeezed out to the side of the tyre that it was under" {
+  side = each(1.0, -1.0)
+  tyre = Tyre { pose: Pose { at: point(20.0, 20.0) }, load: 300, speed: 0.0, slip: 0.0 }
+  local = point(0.0625, 0.0625 * side)
+  var ground = Ground(_ => silt(100))
+  tyre.sink(edit ground, Spot.under(tyre.pose.at + local), local, 1.0)
+  expect heaps_around(tyre.pose, ground) == [point(0.0625, 0.3125 * side)]
+}
+
+test "a tyre's print is long and narrow, and turns with the steering" {
+  car = Car {
+    pose: Pose { at: point(20.0, 24.0), heading: 0.2 },
+    controls: Controls { steering: 1.0 },
+  }
+
+  var ground = Ground(_ => thick_crust)
+  mark(edit ground, car)
+
+  // The front wheels face 45 degrees and the rear ones 11, and a tread goes in steps of 15.
+  for (wheel, tread) in [(Wheel.front_left, 3), (Wheel.rear_right, 1)] {
+    pose = car.wheel_pose(wheel)
+    for spot in spots_around(pose.at, 0.5) {
+      local = (spot.centre() - pose.at).rotate(direction(-pose.heading)).abs()
+      if local.x < 0.22 and local.y < 0.09 { expect ground.soil_at(spot).tread == tread }
+      if local.x > 0.23 or local.y > 0.15 { expect ground.soil_at(spot).tread is none }
+    }
+  }
+}
+
+test "a spinning wheel scours a crust away, and only then digs the loose silt under it" {
+  at = point(20.0, 20.0)
+  var ground = Ground(_ => Soil { ..thick_crust, softness: 76, tread: 3 })
+  tyre = Tyre { pose: Pose { at }, load: 80, speed: 0.0, slip: 3.0 }
+
+  // This load never overloads the crust. The slip takes 19 kg a tick, and it's gone below 80.
+  for _ in 0..48 { tyre.press(edit ground) }
+  expect ground.soil_at(Spot.under(at)).strength == 88 and ground.earthworks().dug == 0
+  expect ground.soil_at(Spot.under(at)).tread is none
+  tyre.press(edit ground)
+  expect unmarked(ground.soil_at(Spot.under(at))) == silt(76) and ground.earthworks().dug > 0
+}
+
+test "fresh mud loosens a packed track that it lands on" {
+  var ground = Ground(_ => Soil { ..silt(80), packing: 720, tread: 0 })
+  (rut, track) = (point(20.0, 20.0), point(19.4, 20.0))
+  pile(edit ground, Spot.under(rut), [track], 100)
+  expect ground.mud_at(Spot.under(track)) == level + 100
+  expect ground.soil_at(Spot.under(track)) == Soil { ..silt(80), packing: 670 }
+}
+
 test "feathering crosses silt that bogs a car at full throttle" {
   bogged_at = distance_made(72, :floor_it, 20)
   expect bogged_at < 18.0 and distance_made(72, :floor_it, 40) < bogged_at + 0.1
@@ -150,6 +233,14 @@ test "even thick crust keeps the tyres' prints, and a line of drips between them
   expect trial.ground.soil_at(Spot.under(point(10.0, 26.0))) == thick_crust
   between = spots_around(point(10.0, 24.0), 0.3).map(spot => trial.ground.soil_at(spot))
   expect between.any(soil => soil.stain > 0) and between.all(soil => soil.tread is none)
+}
+
+test "an empty car doesn't drip" {
+  var trial = Trial(thick_crust)
+  trial.car.flood = drained_to(0)
+  trial.run(:feather, 5)
+  expect trial.car.pose.at.x > 12.0
+  expect spots_around(point(10.0, 24.0), 0.3).all(spot => trial.ground.soil_at(spot) == thick_crust)
 }
 
 test "planks carry a car over silt that would stop it" {
