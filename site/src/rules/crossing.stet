@@ -140,7 +140,8 @@ pub fn Crossing.can_call_tractor(self) -> Bool {
 
 pub fn Crossing.call_tractor(edit self) {
   claim if old @can_call_tractor() { @stage is :towed(_) } else { identical(self, old self) }
-  claim if old @can_call_tractor() { @seconds() == old @seconds() + 20 }
+  claim if old @can_call_tractor() { @seconds() == old @seconds() + 20 and @car.is_at_rest() }
+  claim identical(@car.pose, old @car.pose)
 
   if not @can_call_tractor() { return }
   @rescues.push(@car.pose.at)

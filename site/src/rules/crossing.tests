@@ -3,7 +3,7 @@ import ./grid { point, spots_around }
 import ./handling
 import ./lakes { Lake }
 import ./soil { Soil }
-import ./terrain { Obstacle }
+import ./terrain { Obstacle, ObstacleKind }
 
 // A lake bed that's all thick crust.
 fn dry_bed(start: Pose) -> Terrain {
@@ -48,7 +48,7 @@ test "the car is out only once all four wheels are on the ramp, and then the clo
   var crossing = Crossing(dry_bed(Pose { at: point(70.0, 24.0) }))
   expect crossing.metres_left().is_near(8.2, 1e-9)
   while crossing.stage != :out { crossing.advance(Controls { pedal: 0.5 }) }
-  expect 78.2 <= crossing.car.pose.at.x < 78.3
+  expect 78.2 <= crossing.car.pose.at.x < 78.3 and crossing.metres_left() == 0.0
   seconds = crossing.seconds()
   crossing.hold(Controls { pedal: -1.0 }, 10)
   expect crossing.seconds() == seconds and crossing.stage == :out and crossing.car.pose.at.x > 78.3
@@ -60,6 +60,19 @@ test "a boulder stops the car" {
     Crossing(Terrain { ..dry_bed(Pose { at: point(20.0, 24.0) }), obstacles: [boulder] })
   crossing.hold(Controls { pedal: 0.6 }, 8)
   expect crossing.car.pose.at.x.is_near(30.0 - 0.85 - 1.9, 0.05)
+}
+
+test "every kind of obstacle turns aside a car that clips it" (kind: ObstacleKind) {
+  side = each(1.0, -1.0)
+  obstacle = Obstacle { kind, at: point(30.0, 24.0 + (0.5 + kind.radius) * side) }
+  var crossing =
+    Crossing(Terrain { ..dry_bed(Pose { at: point(20.0, 24.0) }), obstacles: [obstacle] })
+  while crossing.car.pose.at.x < 29.5 and crossing.seconds() < 8 {
+    crossing.advance(Controls { pedal: 0.6 })
+  }
+
+  expect crossing.car.pose.heading * side < -0.05
+  expect (crossing.car.pose.at - obstacle.at).length() > 0.8 + kind.radius
 }
 
 test "the car can't climb the bank" {
@@ -161,7 +174,7 @@ test "only the wheel whose ground has gone gets a board, even at the edge of the
   var ground = Ground(spot => Soil { surface: if spot == hole { :silt } else { :crust } })
   boards = shore_up(edit ground, refuge)
   expect boards.size == 1 and ground.soil_at(hole).surface == :plank
-  expect Spot.under(boards[0].pose.at) == hole
+  expect Spot.under(boards[0].pose.at) == hole and boards[0].pose.heading == refuge.heading
 }
 
 // Each move is a pedal and a steering position, held for a second and a half.

@@ -2,6 +2,8 @@ import ./chassis { Wheel }
 import ./grid { Spot }
 import ./terrain { ramp }
 
+expect Lake.all.map(lake => lake.next()) == [some(Lake.reservoir), some(Lake.valley), none]
+
 test "every lake starts with the car on thick crust, and ends at a stone ramp" (lake: Lake) {
   terrain = lake.terrain()
   ground = terrain.untouched_ground()

@@ -17,7 +17,8 @@ pub data WheelReading {
 pub fn wheel_reading(crossing: Crossing, wheel: Wheel) -> WheelReading {
   spec actual = crossing.car.contact(wheel, crossing.ground)
   claim result.load == actual.load and result.grip == actual.grip
-  claim result.is_firm == actual.soil.is_firm()
+  claim result.is_firm == actual.soil.is_firm() and result.footing == footing(actual.soil)
+  claim result.wheel == wheel and result.is_spinning == crossing.car.is_spinning(wheel)
 
   contact = crossing.car.contact(wheel, crossing.ground)
   height = crossing.ground.height_at(crossing.car.pose.place_of(wheel))
@@ -49,6 +50,7 @@ pub data Summary {
 pub fn Summary.new(crossing: Crossing) -> Summary {
   claim result.litres_dug == result.litres_piled
   claim result.litres_dug == crossing.ground.missing_mud() / 640
+  claim result.is_out == (crossing.stage is :out) and result.seconds == crossing.seconds()
 
   earthworks = crossing.ground.earthworks()
   Summary {

@@ -11,6 +11,7 @@ pub fn Records.best_for(self, lake: Lake) -> Int? { @best.get(lake.name) }
 
 // Returns true if this is the best time yet.
 pub fn Records.note(edit self, lake: Lake, seconds: Seconds) -> Bool {
+  claim result == (seconds < (old @best_for(lake) else seconds + 1))
   claim @best_for(lake) == min(seconds, old @best_for(lake) else seconds)
   claim every other: Lake {
     other == lake or @best_for(other) == (old self).best_for(other)
