@@ -39,6 +39,19 @@ test "the picture keeps the ruts that were dug, and nothing else changes" {
   expect column_of_picture(tab, 31.0, 30.0) == elsewhere
 }
 
+test "the picture stops the clock and the car, and the tractor can't be called behind it" {
+  set_time_limit(120s)
+  tab = open_game()
+  hold(tab, "up", 9500ms)
+  before = progress(tab)
+  expect before[0] == "0:09" and tab.count(css(".wheels .soft")) > 0
+  tab.press("o")
+  tab.press("t")
+  wait(3s)
+  tab.click("Keep driving")
+  expect progress(tab) == before
+}
+
 test "the picture can be saved" {
   set_time_limit(120s)
   tab = open_game()
