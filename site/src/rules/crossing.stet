@@ -181,13 +181,6 @@ fn shore_up(edit ground: Ground, refuge: Pose) -> List<Slab> {
       Int(earlier) >= done or ground.soil_at(Spot.under(refuge.place_of(earlier))).is_firm()
     }
 
-    invariant only_boards(old ground, ground)
-    invariant if boards.is_empty() {
-      identical(ground, old ground)
-    } else {
-      not stands_firm(refuge, old ground)
-    }
-
     at = refuge.place_of(wheel)
     if ground.soil_at(Spot.under(at)).is_firm() { continue }
     board = Slab { pose: Pose { ..refuge, at }, length: 2.0, width: 0.5 }

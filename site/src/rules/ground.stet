@@ -140,6 +140,7 @@ pub fn Ground.earthworks(self) -> Earthworks {
 
   var dug = 0, piled = 0
   for done, row in @mud {
+    // The ruts are counted a row at a time, and the heaps differ from them by the rows' surplus.
     invariant dug == @mud[..done].sum(earlier => earlier.sum(shortfall))
     invariant piled - dug == @mud[..done].sum(earlier => earlier.sum()) - level * columns * done
 

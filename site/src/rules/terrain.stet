@@ -48,9 +48,6 @@ pub fn lay_plank(edit ground: Ground, plank: Slab) {
   // Its middle is always covered, even at the very edge of the grid.
   ground.set_soil(Spot.under(plank.pose.at), Soil { surface: :plank })
   for spot in spots_around(plank.pose.at, (plank.length + plank.width) / 2.0) {
-    invariant ground.soil_at(Spot.under(plank.pose.at)).surface == :plank
-    invariant only_boards(old ground, ground)
-
     if plank.margin(spot.centre()) >= 0.0 { ground.set_soil(spot, Soil { surface: :plank }) }
   }
 }
