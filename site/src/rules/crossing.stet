@@ -100,6 +100,12 @@ pub fn Crossing.advance(edit self, controls: Controls) {
     identical(@car.pose, tow.car_pose()) and identical(@ground, marked(old @ground, @car))
   }
 
+  // A driven car rolls once, from where it was, over this lake bed as the last tick left it.
+  claim if is_driven { Car.roll.calls.size == 1 }
+  claim before Car.roll(car, _, ground) {
+    identical(car, old @car) and identical(ground, old @ground)
+  }
+
   // The clock only runs while it's driven.
   claim @ticks == old @ticks + (if is_driven { 1 } else { 0 }) and identical(@rescues, old @rescues)
 
