@@ -38,6 +38,10 @@ pub type Crossing {
   claim if @stage is :driving and stands_firm(@car.pose, @ground) { identical(@refuge, @car.pose) }
   // The tractor is only ever headed for the refuge.
   claim if @stage is :towed(tow) { identical(tow.to, @refuge) }
+  // From the moment that the car is set down, it's there, with all four wheels on firm ground.
+  claim if @stage is :towed(tow) and tow.has_delivered() {
+    identical(@car.pose, @refuge) and stands_firm(@car.pose, @ground)
+  }
   // A rescue only ends with the car at rest at the refuge, and with all four wheels firm there.
   claim every method {
     old @stage is not :towed(_)
