@@ -95,6 +95,7 @@ pub fn Crossing.metres_left(self) -> F64 {
 pub fn Crossing.advance(edit self, controls: Controls) {
   claim if old @stage is :towed(_) { identical(@refuge, old @refuge) }
   claim if old @stage is :towed(was) and @stage is :towed(now) { now.ticks == was.ticks + 1 }
+  claim if stands_firm(old @refuge, old @ground) { lay_plank never called }
   claim terminates
 
   // Whether it's driven, hauled or coasting up the ramp, the car marks the mud wherever it goes.

@@ -31,6 +31,9 @@ pub fn mark(edit ground: Ground, car: Car) {
     Wheel.all.get(Tyre.press.calls.size) is some(wheel) and is_tyre_of(car, wheel, tyre)
   }
 
+  // Nothing else digs.
+  claim never uses Ground.dig except [Tyre.press]
+
   // No ground gives way if it can bear each of the four.
   claim car_spares(car, old ground, ground)
 
