@@ -1,0 +1,39 @@
+#!/usr/bin/env node
+// A browser wipes every canvas when its graphics process restarts, as it may on waking from sleep.
+import { enter, letter, withPage } from "./chromium.mjs";
+
+// These give the canvases a GPU to lose, even on a machine that has none.
+const flags = [
+  "--enable-gpu",
+  "--enable-unsafe-swiftshader",
+  "--ignore-gpu-blocklist",
+  "--use-angle=swiftshader",
+];
+
+async function wipe(page) {
+  await page.run(() => {
+    window.isRestored = false;
+    document.querySelector(".stage").oncontextrestored = () => (window.isRestored = true);
+  });
+
+  await page.call("Browser.crashGpuProcess");
+  await page.until("the canvases have been wiped", () => window.isRestored);
+}
+
+// Whatever has been wiped is black, and nothing in the game is. This reads a copy, since a canvas
+// that's read often is moved off the GPU.
+function isWhole(target) {
+  const pen = new OffscreenCanvas(200, 120).getContext("2d");
+  pen.drawImage(document.querySelector(target), 0, 0, 200, 120);
+  const { data } = pen.getImageData(0, 0, 200, 120);
+  return data.every((red, i) => i % 4 !== 0 || red > 0);
+}
+
+await withPage({ flags }, async page => {
+  await page.press(enter);
+  await page.until("the ground is first drawn", isWhole, ".stage");
+  await wipe(page);
+  await page.press(letter("o"));
+  await page.shows("#photograph");
+  await page.until("the picture has all its ground", isWhole, "#photograph");
+});
