@@ -29,11 +29,19 @@ function isWhole(target) {
   return data.every((red, i) => i % 4 !== 0 || red > 0);
 }
 
-await withPage({ flags }, async page => {
-  await page.press(enter);
-  await page.until("the ground is first drawn", isWhole, ".stage");
-  await wipe(page);
-  await page.press(letter("o"));
-  await page.shows("#photograph");
-  await page.until("the picture has all its ground", isWhole, "#photograph");
-});
+// The wipe may come on any screen, and all that's seen afterward has to be whole.
+const screens = { menu: [], driving: [enter], overhead: [enter, letter("o")] };
+for (const [screen, keys] of Object.entries(screens)) {
+  await withPage({ flags }, async page => {
+    for (const key of keys) await page.press(key);
+    const shown = screen === "overhead" ? "#photograph" : ".stage";
+    await page.shows(shown);
+    await page.until(`the ${screen} screen is first drawn`, isWhole, shown);
+    await wipe(page);
+    await page.until(`the ${screen} screen is whole again`, isWhole, shown);
+
+    for (const key of screens.overhead.slice(keys.length)) await page.press(key);
+    await page.shows("#photograph");
+    await page.until("the picture has all its ground", isWhole, "#photograph");
+  });
+}
