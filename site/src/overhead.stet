@@ -33,7 +33,7 @@ pub view Overhead() {
         height={photograph.height}
         role="img"
         aria-label="{game.lake.title} from above. {@summary.caption()}"
-        on.mount={stage.develop(element, @summary.caption())}
+        on.mount={await stage.develop(element, @summary.caption())}
       ></canvas>
     </Zoomable>
     <div class="below">

@@ -17,8 +17,17 @@ var relief = Relief()
 var spray = Spray()
 var painted_attempt = 0
 
+// How many times the browser has wiped a canvas, as it does when its graphics are restarted.
+var wipes = 0
+
+fn note_wipe() {
+  @relief.forget_all()
+  @wipes += 1
+}
+
 fn animate(canvas: HTMLCanvasElement) {
   pen = canvas.get_context("2d", alpha: false) else return
+  for sheet in @relief.canvases() { sheet.on_contextrestored(_ => note_wipe()) }
   var last_frame = await Window.next_frame()
   loop {
     now = await Window.next_frame()
@@ -49,11 +58,19 @@ fn draw(pen: CanvasRenderingContext2D) {
   @relief.paint_ahead(game.crossing)
 }
 
-// Draws the overhead picture, from the same ground that the stage shows.
+// Draws the overhead picture, from the same ground that the stage shows, and again after a wipe.
 pub fn develop(canvas: HTMLCanvasElement, caption: Str) {
   pen = canvas.get_context("2d") else return
+  canvas.on_contextrestored(_ => note_wipe())
   forget_old_lake()
-  photograph.draw(pen, game.crossing, edit @relief, game.lake.title, caption)
+  loop {
+    photograph.draw(pen, game.crossing, edit @relief, game.lake.title, caption)
+    drawn_after = @wipes
+    await until @wipes != drawn_after
+
+    // The canvases come back one at a time, so this waits for the rest of them.
+    _ = await Window.next_frame()
+  }
 }
 
 fn forget_old_lake() {

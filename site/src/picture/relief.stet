@@ -36,6 +36,8 @@ pub fn Relief.new() -> Relief {
   Relief { sheets, textures: Textures() }
 }
 
+pub fn Relief.canvases(self) -> List<HTMLCanvasElement> { @sheets.map(sheet => sheet.canvas) }
+
 pub fn Relief.forget_all(edit self) { @painted.fill(never_painted) }
 
 // Paints a few tiles that nobody has looked at yet, so that the overhead picture is ready sooner.
