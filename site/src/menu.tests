@@ -1,5 +1,5 @@
 import test_tabs { css, wait }
-import ./player { color_near_car, hold, metres_left, open_game, open_menu, progress }
+import ./player { color_near_car, drive_out, hold, metres_left, open_game, open_menu, progress }
 
 with test_tabs
 
@@ -51,6 +51,27 @@ test "a crossing is only given up after asking, and the next has a fresh lake be
   tab.click("Miller’s Pond")
   wait(300ms)
   expect color_near_car(tab, 11.0, -6.0).r > 140 and color_near_car(tab, 9.0, 7.0) == pond_silt
+}
+
+test "a finished crossing's picture is only left behind after asking, and the menu leads to it" {
+  set_time_limit(6m)
+  tab = open_game()
+  drive_out(tab)
+  time = progress(tab)[0]
+
+  // The menu is opened before the picture has come up.
+  tab.click("Menu")
+  wait(2s)
+  tab.click("Heron Reservoir")
+  tab.click("Cancel")
+  tab.click("See the picture")
+  expect tab.texts(css("h2")) == ["Out of the lake bed in {time} Your best"]
+
+  tab.press("escape")
+  tab.click("Menu")
+  tab.click("Heron Reservoir")
+  tab.click("Leave it")
+  expect progress(tab) == ["0:00", "67 m", "400 L", "0"]
 }
 
 test "best times are shown beside their lakes, and damaged ones are ignored" {
