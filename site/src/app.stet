@@ -10,6 +10,11 @@ import ./menu { Menu }
 import ./overhead { Overhead }
 import ./stage { Stage }
 
+// No button, now or later, may wipe out the player's struggle by surprise.
+claim before game.start(_) {
+  game.has_something_to_lose returned false or dialog.confirm returned true
+}
+
 view Page() {
   <main class="dark" on.keydown={commands.press(event)} on.keyup={input.release(event)}>
     <Stage/>

@@ -36,6 +36,16 @@ pub fn show(screen: Screen) {
   @screen = screen
 }
 
+// Whether a fresh lake bed would take the player by surprise. It wouldn't if nothing has driven on
+// this one, or if its finished picture is showing, with the button that saves it.
+pub fn has_something_to_lose() -> Bool {
+  match @crossing.stage {
+    :waiting => false
+    :driving | :towed(_) => true
+    :out => @screen != :overhead
+  }
+}
+
 pub fn start(lake: Lake) {
   if lake != @lake or @crossing.stage is not :waiting {
     @lake = lake
