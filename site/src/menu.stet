@@ -15,6 +15,8 @@ pub view Menu() {
     </p>
     if game.is_under_way {
       <button class="primary" autofocus on.click={game.show(:driving)}>"Keep driving"</button>
+    } else if game.crossing.stage is :out {
+      <button on.click={game.show(:overhead)}>"See the picture"</button>
     }
     <ol class="lakes">
       for lake in Lake.all { <LakeChoice lake={lake}/> }
@@ -44,15 +46,15 @@ view LakeChoice(lake: Lake) {
   </li>
 }
 
-fn choose(lake: Lake) {
-  if game.is_under_way {
-    is_sure = await dialog.confirm(
-      "Give up this crossing?",
-      detail: "Its ruts and its time will be lost.",
-      accept: "Give up",
-      is_destructive: true,
-    )
+pub fn choose(lake: Lake) {
+  if game.has_something_to_lose() {
+    (question, detail, accept) = if game.is_under_way {
+      ("Give up this crossing?", "Its ruts and its time will be lost.", "Give up")
+    } else {
+      ("Leave this lake?", "Its picture will be lost, unless you’ve saved it.", "Leave it")
+    }
 
+    is_sure = await dialog.confirm(question, detail: detail, accept: accept, is_destructive: true)
     if not is_sure { return }
   }
 

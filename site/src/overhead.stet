@@ -5,6 +5,7 @@ import extra/zoomable { Zoomable }
 import widgets/dialog
 import widgets/toasts
 import ./game
+import ./menu
 import ./picture/photograph
 import ./rules/readings { Summary, clock }
 import ./stage
@@ -54,9 +55,11 @@ view Choices() {
     if game.crossing.stage is not :out {
       <button class="primary" autofocus on.click={game.show(:driving)}>"Keep driving"</button>
     } else {
-      <button on.click={game.start(game.lake)}>"Drive it again"</button>
+      <button on.click={await menu.choose(game.lake)}>"Drive it again"</button>
       if game.lake.next() is some(next) {
-        <button class="primary" autofocus on.click={game.start(next)}>"On to {next.title}"</button>
+        <button class="primary" autofocus on.click={await menu.choose(next)}>
+          "On to {next.title}"
+        </button>
       } else {
         <button class="primary" autofocus on.click={game.show(:menu)}>"Choose a lake"</button>
       }
