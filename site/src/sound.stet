@@ -13,7 +13,6 @@ data Rig { context: AudioContext, pitch: AudioParam, engine: AudioParam, hiss: A
 
 var rig: Rig? = none
 
-// A browser allows sound only after a click or a key press, and leaving the menu takes one.
 task play {
   run while game.screen == :driving and not @is_muted.value
 
@@ -23,6 +22,23 @@ task play {
     _ = await Window.next_frame()
     playing.follow(game.crossing.car)
   }
+}
+
+// A browser holds sound back until a click or a key press, which Escape doesn't count as, and it
+// may stop it again later. So each one is a chance to start it.
+task wake_on_input {
+  loop {
+    await Window.wait_for(["keydown", "pointerdown", "pointerup"])
+    if @rig is some(rig) and rig.context.state != :running { wake(rig.context) }
+  }
+}
+
+// A browser that still won't allow sound doesn't answer, so the next try takes this one's place.
+action wake(context: AudioContext) {
+  restart if running
+
+  // The game can be played without sound.
+  await context.resume() catch _ {}
 }
 
 fn Rig.new(context: AudioContext) -> Rig {
