@@ -17,12 +17,18 @@ live commands = Command.all.map(id => shortcuts.Command { id, label: id.label, k
 
 var listener = shortcuts.Listener()
 
+// Commands go by the letter that's typed, and some layouts put one of those on a driving key.
+// Driving comes first, since a command also has its button.
 pub fn press(event: KeyEvent) {
-  if @listener.press(event, @commands) is some(command) {
+  if not input.is_driving_key(event) and @listener.press(event, @commands) is some(command) {
     if not event.repeat { run(command) }
   } else {
     input.press(event)
   }
+}
+
+pub fn Command.is_typed(self, event: KeyEvent) -> Bool {
+  not event.repeat and shortcuts.keys_of(event) is some(keys) and keys == @keys
 }
 
 fn run(command: Command) {

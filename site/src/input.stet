@@ -32,11 +32,15 @@ fn weight(key: DrivingKey) -> F64 {
   if key.codes.any(code => @held_codes.has(code)) { 1.0 } else { 0.0 }
 }
 
+pub fn is_driving_key(event: KeyEvent) -> Bool {
+  DrivingKey.all.any(key => key.codes.has(event.code))
+}
+
 pub fn press(event: KeyEvent) {
   // A Mac reports no key's release while Command is down, so a key would stick.
   if event.meta { let_go() }
   if event.meta or event.ctrl or event.alt { return }
-  if not DrivingKey.all.any(key => key.codes.has(event.code)) { return }
+  if not is_driving_key(event) { return }
   event.prevent_default()
   @held_codes.add(event.code)
 }
