@@ -29,6 +29,18 @@ test "the menu pauses the game, and lets go of a key that was down" {
   expect tab.attribute(css(".pedal .track"), "aria-valuenow") == "0"
 }
 
+test "the game stays paused if Escape is held down" {
+  set_time_limit(120s)
+  tab = open_game()
+  hold(tab, "up", 1500ms)
+  tab.key_down("escape")
+  tab.key_repeat("escape")
+  tab.key_up("escape")
+  wait(3s)
+  tab.click("Keep driving")
+  expect progress(tab)[0] == "0:01"
+}
+
 test "a crossing is only given up after asking, and the next has a fresh lake bed" {
   set_time_limit(120s)
   tab = open_game()
