@@ -44,3 +44,21 @@ test "muting is remembered, and a key that's held down toggles it only once" {
   tab.click("Miller’s Pond")
   expect tab.attribute("Mute", "aria-pressed") == "true"
 }
+
+test "on every screen, holding a command's key down does no more than pressing it" {
+  set_time_limit(120s)
+  tab = open_game()
+  hold(tab, "up", 500ms)
+  clicks: List<Text> = each([], ["Overhead"], ["Menu"], ["Menu", "Heron Reservoir"])
+  for target in clicks { tab.click(target) }
+  for command in Command.all {
+    tab.key_down(command.keys)
+    after_press = tab.screen()
+    for _ in 0..2 {
+      tab.key_repeat(command.keys)
+      expect tab.screen() == after_press
+    }
+
+    tab.key_up(command.keys)
+  }
+}
