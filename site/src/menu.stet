@@ -7,7 +7,14 @@ import ./rules/lakes { Lake }
 import ./rules/readings { clock }
 
 pub view Menu() {
-  <dialog.Sheet side={:right} class="menu" aria-labelledby="title" on.close={game.show(:driving)}>
+  <dialog.Sheet
+    side={:right}
+    class="menu"
+    aria-labelledby="title"
+    on.close={game.show(:driving)}
+    // The Escape that opened the menu may still be down.
+    on.keydown.escape={if event.repeat { event.prevent_default() }}
+  >
     <h1 id="title">"Out of the" <br/> "Lake Bed"</h1>
     <p class="story">
       "The water has gone, and the car at the bottom starts. Coax it to the old boat ramp, and mind "
