@@ -63,6 +63,21 @@ test "the safe pedal goes by whichever rear wheel has less grip" {
   expect gentle.slips == [0.0; 4] and rough.slip(weaker) > 0.0 and rough.slip(stronger) == 0.0
 }
 
+test "a spin dies away once the pedal is back in the green" {
+  ground = Ground(_ => Soil { surface: :silt, softness: 80, packing: 800 })
+  var car = Car { ..parked(), flood: drained_to(100) }
+  for done in 0..3 * ticks_per_second {
+    if done == ticks_per_second { expect car.is_spinning(:rear_left) }
+    pedal = if done < ticks_per_second { 1.0 } else { car.safe_pedal(ground, false) * 0.98 }
+    car.roll(Controls { pedal }, ground)
+
+    // The car is held where it is, as it would be by the end of a rut.
+    car.velocity = point(0.0, 0.0)
+  }
+
+  expect car.slips == [0.0; 4]
+}
+
 test "water drains faster on the move, and takes its weight off the wheels" {
   ground = Ground(_ => crust)
   standing = driven(ground, Controls {}, 10)
