@@ -78,6 +78,31 @@ test "a spin dies away once the pedal is back in the green" {
   expect car.slips == [0.0; 4]
 }
 
+// Each runs from -128 to 127, and is scaled to a little more than a car can reach in play.
+data Motion { ahead: i8, sideways: i8, turning: i8, left_slip: i8, right_slip: i8 }
+
+test "in the green, no slip begins and any slip shrinks, whatever the car is doing" (
+  left: Soil,
+  right: Soil,
+  motion: Motion,
+  is_reverse: Bool,
+) {
+  ground = Ground(spot => if spot.centre().y < 24.0 { left } else { right })
+  before = Car {
+    ..parked(),
+    velocity: point(F64(motion.ahead) / 28.0, F64(motion.sideways) / 64.0),
+    turn_rate: F64(motion.turning) / 100.0,
+    slips: [0.0, 0.0, F64(motion.left_slip) / 32.0, F64(motion.right_slip) / 32.0],
+  }
+
+  var car = copy before
+  pedal = car.safe_pedal(ground, is_reverse) * (if is_reverse { -1.0 } else { 1.0 })
+  car.roll(Controls { pedal }, ground)
+  for wheel in Wheel.all {
+    expect car.slip(wheel).abs() <= before.slip(wheel).abs() * 0.95
+  }
+}
+
 test "water drains faster on the move, and takes its weight off the wheels" {
   ground = Ground(_ => crust)
   standing = driven(ground, Controls {}, 10)
