@@ -52,11 +52,12 @@ test "the pedal's green band shrinks in the silt, and the knob shows when it's p
   expect tab.bounding_box(css(".safe.ahead")).height == 112.0 and tab.count(css(".over")) == 0
   hold(tab, "up", 12s)
 
-  // A rear wheel has about 330 kg on silt that gives 23%, against the engine's 2,000 N.
-  expect 0.33 < tab.bounding_box(css(".safe.ahead")).height / 112.0 < 0.41
+  // A rear wheel has about 330 kg on silt that gives 23%, less a quarter since it's spinning,
+  // against the engine's 2,000 N.
+  expect 0.25 < tab.bounding_box(css(".safe.ahead")).height / 112.0 < 0.31
   expect tab.count(css(".over")) == 1
 
-  // The gauge below the car is 2.6 m long, so it turns from green to red 0.3 m left of its middle.
-  (green, red) = (color_near_car(tab, -0.5, 2.6), color_near_car(tab, -0.15, 2.6))
+  // The gauge below the car is 2.6 m long, so it turns from green to red 0.6 m left of its middle.
+  (green, red) = (color_near_car(tab, -0.75, 2.6), color_near_car(tab, -0.4, 2.6))
   expect green.g > green.r + 40 and red.r > red.g + 40
 }

@@ -42,9 +42,6 @@ pub data Car {
 
 pub fn Car.speed(self) -> F64 { @velocity.length() }
 
-// This is negative while the car is rolling backward.
-pub fn Car.forward_speed(self) -> F64 { @velocity.dot(direction(@pose.heading)) }
-
 pub fn Car.slip(self, wheel: Wheel) -> F64 { @slips[Int(wheel)] }
 
 pub fn Car.is_spinning(self, wheel: Wheel) -> Bool { @slip(wheel).abs() > 0.8 }
@@ -69,11 +66,21 @@ pub fn Car.contact(self, wheel: Wheel, ground: Ground) -> Contact {
   Contact(soil, load_on(wheel, @flood.car_weight(), @flood.lean()))
 }
 
-// How far the pedal can go down, forward or in reverse, before a rear wheel starts to spin.
+// How far the pedal can go down, forward or in reverse, before a rear wheel starts to spin or is
+// kept spinning.
 pub fn Car.safe_pedal(self, ground: Ground, is_reverse: Bool) -> F64 {
-  grip = min(@contact(:rear_left, ground).grip, @contact(:rear_right, ground).grip)
-  full_push = drive(if is_reverse { -1.0 } else { 1.0 }, @forward_speed()).abs()
-  if F64(grip) >= full_push { 1.0 } else { F64(grip) / full_push }
+  min(
+    @safe_pedal_for(:rear_left, ground, is_reverse),
+    @safe_pedal_for(:rear_right, ground, is_reverse),
+  )
+}
+
+// In a bend the inner wheel is the slower, and so the engine pushes it harder.
+fn Car.safe_pedal_for(self, wheel: Wheel, ground: Ground, is_reverse: Bool) -> F64 {
+  most = F64(@contact(wheel, ground).most_along(@is_spinning(wheel)))
+  speed = @velocity_of(wheel).dot(direction(@pose.heading))
+  full_push = drive(if is_reverse { -1.0 } else { 1.0 }, speed).abs()
+  if most >= full_push { 1.0 } else { most / full_push }
 }
 
 // Moves the car on by one tick.

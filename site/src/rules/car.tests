@@ -143,7 +143,7 @@ test "the same push moves a drained car faster" {
   (litres, kilograms) = each((400, 1280.0), (150, 1030.0), (0, 880.0))
   var car = Car { ..parked(), flood: drained_to(litres) }
   car.roll(Controls { pedal: 0.5 }, Ground(_ => crust))
-  expect car.forward_speed().is_near(2000.0 / kilograms / 60.0, 1e-12)
+  expect car.velocity.x.is_near(2000.0 / kilograms / 60.0, 1e-12)
   expect car.pose.at.x.is_near(20.0 + 2000.0 / kilograms / 3600.0, 1e-12)
 }
 
