@@ -29,3 +29,13 @@ test "a car that's pushing at the bank is told to back up" {
   var lesson = Lesson { crossing: Crossing(Lake.pond.terrain()) }
   expect lesson.hold(-0.4, 10).last() == :blocked
 }
+
+test "a car that's stalled in ruts that it has packed isn't told that something's in the way" {
+  var lesson = Lesson { crossing: Crossing(Lake.pond.terrain()) }
+  _ = lesson.hold(1.0, 15)
+
+  // Gentle rocking packs the holes that it has dug, without getting it out of them.
+  for pedal in [-0.3, 0.3, -0.3, 0.3, -0.3, 0.3] { _ = lesson.hold(pedal, 3) }
+  expect not lesson.crossing.can_call_tractor() and lesson.crossing.car.speed() < 0.1
+  expect lesson.coach.advice.words.contains("Rock it")
+}
