@@ -20,6 +20,16 @@ pub fn keep_clear(edit car: Car, terrain: Terrain) {
   }
 }
 
+// Whether the car is within a hand's breadth of an obstacle or the bank.
+pub fn is_up_against_something(car: Car, terrain: Terrain) -> Bool {
+  reach = radius + 0.1
+  circles.any(ahead => {
+    centre = car.pose.offset(ahead, 0.0)
+    room_at(centre, terrain) < reach
+      or terrain.obstacles.any(it => (centre - it.at).length() < reach + it.kind.radius)
+  })
+}
+
 // How far a point is from ground that's too steep to drive on. The ramp is the only way up.
 fn room_at(at: Point, terrain: Terrain) -> F64 { max(terrain.shore_gap(at), ramp.margin(at)) }
 

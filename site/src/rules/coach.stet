@@ -1,4 +1,5 @@
 // Watches the driving, and picks the one piece of advice that would help most.
+import ./bumps { is_up_against_something }
 import ./chassis { Wheel }
 import ./crossing { Crossing }
 
@@ -39,6 +40,10 @@ pub fn Coach.watch(edit self, crossing: Crossing) {
 }
 
 fn best_advice(crossing: Crossing, is_stalled: Bool) -> Advice {
+  // Advice never names an obstacle that isn't there, or offers a tractor that wouldn't come.
+  claim if result is :blocked { is_up_against_something(crossing.car, crossing.terrain) }
+  claim if result is :stuck { crossing.can_call_tractor() }
+
   match crossing.stage {
     :waiting => :start
     :towed(_) => :towed
