@@ -34,7 +34,7 @@ view Compass() {
 }
 
 pub view Advice() {
-  <p class="panel advice" class.urgent={game.coach.advice is :spinning | :stuck} role="status">
+  <p class="panel advice" class.urgent={game.coach.advice is :spinning | :stuck | :rutted} role="status">
     {game.coach.advice.words}
   </p>
 }

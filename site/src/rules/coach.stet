@@ -9,6 +9,7 @@ pub table Advice | words: Str {
   soft           | "Soft going. Feather the pedal, and keep it in the green."
   spinning       | "Wheelspin is digging you in. Ease off!"
   stuck          | "Stuck? Rock it: back up gently, then take a run. Or call the tractor."
+  rutted         | "Caught in your own ruts? Rock it: back up gently, then take a run."
   blocked        | "Something’s in the way. Back up and steer round it."
   towed          | "The tractor is taking you back to where all four wheels last stood firm."
   out            | "Out of the lake bed!"
@@ -50,15 +51,22 @@ fn best_advice(crossing: Crossing, is_stalled: Bool) -> Advice {
     :out => :out
     :driving => {
       is_spinning = Wheel.all.any(wheel => crossing.car.is_spinning(wheel))
-      while_driving(crossing.can_call_tractor(), is_stalled, is_spinning)
+      is_blocked = is_up_against_something(crossing.car, crossing.terrain)
+      while_driving(crossing.can_call_tractor(), is_stalled, is_spinning, is_blocked)
     }
   }
 }
 
-table while_driving(is_soft: Bool, is_stalled: Bool, is_spinning: Bool) -> Advice {
-  false | true  | _     => :blocked
-  false | false | _     => :firm
-  true  | _     | true  => :spinning
-  true  | true  | false => :stuck
-  true  | false | false => :soft
+table while_driving(
+  is_soft: Bool,
+  is_stalled: Bool,
+  is_spinning: Bool,
+  is_blocked: Bool,
+) -> Advice {
+  false | true  | _     | true  => :blocked
+  false | true  | _     | false => :rutted
+  false | false | _     | _     => :firm
+  true  | _     | true  | _     => :spinning
+  true  | true  | false | _     => :stuck
+  true  | false | false | _     => :soft
 }

@@ -1,5 +1,8 @@
 import ./car { Controls }
+import ./chassis { Pose }
+import ./grid { point }
 import ./lakes { Lake }
+import ./terrain { Terrain }
 
 data Lesson { crossing: Crossing, coach: Coach = Coach() }
 
@@ -28,6 +31,14 @@ test "the advice follows a car into trouble and out again" {
 test "a car that's pushing at the bank is told to back up" {
   var lesson = Lesson { crossing: Crossing(Lake.pond.terrain()) }
   expect lesson.hold(-0.4, 10).last() == :blocked
+}
+
+// The pond has a boulder at (24, 15), on thick crust.
+test "so is one that's pushing at a boulder, with its nose or its tail" {
+  (heading, pedal) = each((0.0, 0.4), (180.0, -0.4))
+  start = Pose { at: point(20.0, 15.0), heading: heading.to_radians() }
+  var lesson = Lesson { crossing: Crossing(Terrain { ..Lake.pond.terrain(), start }) }
+  expect lesson.hold(pedal, 6).last() == :blocked
 }
 
 test "a car that's stalled in ruts that it has packed isn't told that something's in the way" {
