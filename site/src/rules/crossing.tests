@@ -139,6 +139,23 @@ test "a hauled car leaves ruts and tread marks on the way back" {
   expect crossing.ground.height_at(point(26.0, 26.0)) == 0.0
 }
 
+test "a car that has wandered in a circle is hauled round the short way" {
+  var crossing = Crossing(Lake.pond.terrain()), driver = Driver { habit: :rock }
+  crossing.hold(Controls { pedal: 0.9 }, 5)
+  while (crossing.car.pose.heading - crossing.refuge.heading).abs().to_degrees() < 330.0 {
+    pedal = driver.drive(crossing.car, crossing.ground, finish).pedal
+    crossing.advance(Controls { pedal, steering: -pedal.sign() })
+    expect crossing.seconds() < 300
+  }
+
+  // It's now facing just 30 degrees away from how it stood at the refuge.
+  crossing.call_tractor()
+  while crossing.stage is :towed(_) {
+    crossing.advance(Controls {})
+    expect (crossing.car.pose.heading - crossing.refuge.heading).cos() > 0.85
+  }
+}
+
 test "the tractor doesn't come for a car that stands firm, or come twice" {
   var crossing = Crossing(Lake.pond.terrain())
   crossing.call_tractor()
