@@ -1,4 +1,5 @@
 // The shape of the car, and how its weight falls on its wheels.
+import math { pi, tau }
 import ./grid { Point, direction, point }
 
 // `ahead` and `right` are metres from the middle of the car. The rear wheels drive it.
@@ -18,8 +19,10 @@ pub fn Pose.offset(self, ahead: F64, right: F64) -> Point {
 
 pub fn Pose.place_of(self, wheel: Wheel) -> Point { @offset(wheel.ahead, wheel.right) }
 
+// A heading counts every circle that the car has turned, so this takes the short way round.
 pub fn Pose.mix(self, other: Pose, share: F64) -> Pose {
-  Pose { at: @at.mix(other.at, share), heading: @heading + (other.heading - @heading) * share }
+  turn = (other.heading - @heading + pi).floor_mod(tau) - pi
+  Pose { at: @at.mix(other.at, share), heading: @heading + turn * share }
 }
 
 // Weights are in kilograms, and a litre of water weighs one.
