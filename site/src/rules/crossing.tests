@@ -194,6 +194,18 @@ test "only the wheel whose ground has gone gets a board, even at the edge of the
   expect Spot.under(boards[0].pose.at) == hole and boards[0].pose.heading == refuge.heading
 }
 
+test "a board reaches a metre ahead of its wheel and behind it, and covers nothing else" {
+  refuge = Pose { at: point(20.0, 24.0) }
+  wheel = refuge.place_of(:rear_left)
+  var ground =
+    Ground(spot => Soil { surface: if spot == Spot.under(wheel) { :silt } else { :crust } })
+  _ = shore_up(edit ground, refuge)
+  for spot in spots_around(wheel, 100.0) {
+    away = (spot.centre() - wheel).abs()
+    expect (ground.soil_at(spot).surface == :plank) == (away.x <= 1.0 and away.y <= 0.25)
+  }
+}
+
 // Each move is a pedal and a steering position, held for a second and a half.
 test "after any driving, a rescue ends where all four last stood firm" (moves: [(u8, i8); 10]) {
   var crossing =
