@@ -34,7 +34,11 @@ view Compass() {
 }
 
 pub view Advice() {
-  <p class="panel advice" class.urgent={game.coach.advice is :spinning | :stuck | :rutted} role="status">
+  <p
+    class="panel advice"
+    class.urgent={game.coach.advice is :spinning | :stuck | :rutted}
+    role="status"
+  >
     {game.coach.advice.words}
   </p>
 }
