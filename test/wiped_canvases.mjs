@@ -10,11 +10,12 @@ const flags = [
   "--use-angle=swiftshader",
 ];
 
-async function wipe(page) {
-  await page.run(() => {
+// Only a canvas that has been drawn on has anything to lose, so this watches the one that's shown.
+async function wipe(page, shown) {
+  await page.run(target => {
     window.isRestored = false;
-    document.querySelector(".stage").oncontextrestored = () => (window.isRestored = true);
-  });
+    document.querySelector(target).oncontextrestored = () => (window.isRestored = true);
+  }, shown);
 
   await page.call("Browser.crashGpuProcess");
   await page.until("the canvases have been wiped", () => window.isRestored);
@@ -37,7 +38,7 @@ for (const [screen, keys] of Object.entries(screens)) {
     const shown = screen === "overhead" ? "#photograph" : ".stage";
     await page.shows(shown);
     await page.until(`the ${screen} screen is first drawn`, isWhole, shown);
-    await wipe(page);
+    await wipe(page, shown);
     await page.until(`the ${screen} screen is whole again`, isWhole, shown);
 
     for (const key of screens.overhead.slice(keys.length)) await page.press(key);
