@@ -1,5 +1,6 @@
 import ./drivers { Driver, Habit }
 import ./grid { point, spots_around }
+import ./ground { units_per_litre }
 import ./handling
 import ./lakes { Lake }
 import ./soil { Soil }
@@ -87,6 +88,16 @@ test "the car can't climb the bank" {
 test "every lake can be crossed by rocking, and none by keeping the pedal down" (lake: Lake) {
   expect attempt(lake, :rock).stage == :out
   expect attempt(lake, :floor_it).stage == :driving
+}
+
+// A slight change to the handling or the mud would grow into other figures by the ramp.
+test "a crossing with no rescue takes a known time, and moves a known amount of mud" {
+  (lake, ticks, litres) =
+    each((Lake.pond, 2161, 2266), (:reservoir, 2526, 2735), (:valley, 3882, 3573))
+  crossing = attempt(lake, :rock)
+  earthworks = crossing.ground.earthworks()
+  expect crossing.ticks == ticks
+  expect earthworks.dug / units_per_litre == litres and earthworks.piled / units_per_litre == litres
 }
 
 test "a light foot is enough for the pond, but not for the valley" {
