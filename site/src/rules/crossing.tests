@@ -131,6 +131,29 @@ test "the tractor takes a bogged car back to the edge of the silt, for twenty se
   expect crossing.ground.earthworks().dug > dug * 9 / 10
 }
 
+// Calls the tractor, and touches nothing until it lets go.
+fn Crossing.be_rescued(edit self) {
+  @call_tractor()
+  while @stage is :towed(_) { @advance(Controls {}) }
+}
+
+test "a rescued car stays where it's set down until the pedal is touched" {
+  var crossing = Crossing(Lake.reservoir.terrain())
+  crossing.hold(Controls { pedal: 1.0 }, 30)
+  crossing.be_rescued()
+  set_down = crossing.car
+  crossing.hold(Controls {}, 10)
+  expect crossing.car.pose == set_down.pose and is_firm_all_round(crossing)
+  expect crossing.seconds() == 60 and crossing.car.flood.litres() < set_down.flood.litres()
+
+  crossing.hold(Controls { steering: 1.0 }, 2)
+  expect crossing.car.pose == set_down.pose and crossing.car.controls.steering == 1.0
+  crossing.call_tractor()
+  expect crossing.rescues.size == 1
+  crossing.advance(Controls { pedal: -0.2 })
+  expect crossing.car.pose != set_down.pose
+}
+
 test "a hauled car leaves ruts and tread marks on the way back" {
   var crossing = Crossing(dry_bed(Pose { at: point(20.0, 24.0) }))
   crossing.hold(Controls { pedal: 0.01 }, 1)
