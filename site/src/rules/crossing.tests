@@ -258,6 +258,34 @@ test "after any driving, a rescue ends where all four last stood firm" (moves: [
   expect crossing.car.pose == last_firm and is_firm_all_round(crossing)
 }
 
+// The car is driven hard for so many seconds, on each of three turns of the steering.
+fn after_a_wild_drive(lake: Lake, turns: [(u8, i8); 3]) -> Crossing {
+  var crossing = Crossing(lake.terrain())
+  for (seconds, steering) in turns {
+    crossing.hold(Controls { pedal: 1.0, steering: F64(steering) / 128.0 }, 3 + seconds % 8)
+  }
+
+  crossing
+}
+
+test "after any rescue, nothing but the pedal moves the car or the ground" (
+  lake: Lake,
+  turns: [(u8, i8); 3],
+  steering: [i8; 5],
+) {
+  var crossing = after_a_wild_drive(lake, turns)
+  if not crossing.can_call_tractor() { return }
+  crossing.be_rescued()
+  set_down = crossing
+  for position in steering {
+    crossing.hold(Controls { steering: F64(position) / 128.0 }, 1)
+  }
+
+  expect crossing.car.pose == set_down.car.pose and is_firm_all_round(crossing)
+  expect crossing.ground == set_down.ground
+  expect crossing.seconds() == set_down.seconds() + 5
+}
+
 // This player floors it until the car is bogged, and from then on taps the keys six times a second,
 // with a heavier foot than is wise.
 test "every lake can be crossed on the keys, after a bad start" (lake: Lake) {
