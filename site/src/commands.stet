@@ -43,7 +43,7 @@ fn run(command: Command) {
 fn call_tractor() {
   if game.crossing.can_call_tractor() {
     game.call_tractor()
-  } else if game.crossing.stage is :waiting | :driving {
+  } else if game.crossing.stage is :waiting | :driving | :parked {
     toasts.show("All four wheels are on firm ground already.", duration: 3s)
   }
 }

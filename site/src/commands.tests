@@ -1,5 +1,5 @@
 import test_tabs { css, wait }
-import ./player { color_near_car, hold, metres_left, open_game, progress }
+import ./player { color_near_car, hold, metres_left, number_in, open_game, progress }
 
 with test_tabs
 
@@ -22,6 +22,29 @@ test "the tractor hauls a bogged car to firm ground, once, and adds twenty secon
   tab.click("Overhead")
   expect tab.texts(css(".ledger dd"))[3] == "1"
   expect tab.name_of(css("#photograph")).contains("Still in after 0:30, with 1 rescue and")
+}
+
+test "a rescued car waits for the pedal, with the clock running and the crossing under way" {
+  set_time_limit(120s)
+  tab = open_game()
+  hold(tab, "up", 10200ms)
+  tab.press("t")
+  wait(7s)
+  (set_down, ground) = (progress(tab), color_near_car(tab, 0.0, -3.0))
+  hold(tab, "right", 3s)
+  expect tab.attribute(css(".steering .track"), "aria-valuenow") == "100"
+  expect color_near_car(tab, 0.0, -3.0) == ground and tab.count(css(".wheels .soft")) == 0
+  expect (set_down[0], progress(tab)[0]) == ("0:30", "0:33")
+
+  tab.press("t")
+  expect tab.is_visible("All four wheels are on firm ground already.") and progress(tab)[3] == "1"
+  tab.click("Menu")
+  tab.click("Heron Reservoir")
+  expect tab.is_visible("Give up this crossing?")
+  tab.click("Cancel")
+  tab.click("Keep driving")
+  hold(tab, "down", 3s)
+  expect metres_left(tab) > number_in(set_down[1])
 }
 
 test "the tractor doesn't come to a car on firm ground, and the page says why" {

@@ -25,7 +25,7 @@ pub live records = storage.slot("records", Records {})
 // Whether the last crossing to be finished was the quickest of its lake.
 pub var is_record = false
 
-pub live is_under_way = @crossing.stage is :driving | :towed(_)
+pub live is_under_way = @crossing.stage is :driving | :towed(_) | :parked
 
 // The seconds that have passed since the last tick, and where the car was before that tick.
 var spare_time = 0.0
@@ -41,7 +41,7 @@ pub fn show(screen: Screen) {
 pub fn has_something_to_lose() -> Bool {
   match @crossing.stage {
     :waiting => false
-    :driving | :towed(_) => true
+    :driving | :towed(_) | :parked => true
     :out => @screen != :overhead
   }
 }

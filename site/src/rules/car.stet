@@ -53,6 +53,12 @@ pub fn Car.is_at_rest(self) -> Bool {
 // Stands the car at `pose`, with whatever water it has left.
 pub fn Car.park(edit self, pose: Pose) { self = Car { pose, flood: @flood } }
 
+// Lets one tick pass for a car that's held still.
+pub fn Car.idle(edit self, controls: Controls) {
+  @controls = controls
+  @flood.drain(point(0.0, 0.0), 0.0)
+}
+
 pub fn Car.wheel_pose(self, wheel: Wheel) -> Pose {
   turn = if wheel.is_front { @controls.steering * steering_lock } else { 0.0 }
   Pose { at: @pose.place_of(wheel), heading: @pose.heading + turn }

@@ -49,7 +49,7 @@ fn best_advice(crossing: Crossing, is_stalled: Bool) -> Advice {
     :waiting => :start
     :towed(_) => :towed
     :out => :out
-    :driving => {
+    :driving | :parked => {
       is_spinning = Wheel.all.any(wheel => crossing.car.is_spinning(wheel))
       is_blocked = is_up_against_something(crossing.car, crossing.terrain)
       while_driving(crossing.can_call_tractor(), is_stalled, is_spinning, is_blocked)

@@ -2,6 +2,7 @@
 import ./bumps
 import ./car { Car, Controls, tick, ticks_per_second }
 import ./chassis { Pose, Wheel }
+import ./flood { Flood }
 import ./grid { Point, Spot }
 import ./ground { Ground }
 import ./ruts
@@ -14,7 +15,8 @@ pub const rescue_seconds = 20
 // Where the middle of the car is when it has just got all four wheels on the ramp.
 pub const finish = ramp.pose.offset(1.2 - ramp.length / 2.0, 0.0)
 
-pub type Stage = waiting | driving | towed(Tow) | out
+// A car is `parked` from when the tractor lets go until the pedal is touched.
+pub type Stage = waiting | driving | towed(Tow) | parked | out
 
 pub type Crossing {
   pub readonly terrain: Terrain,
@@ -42,16 +44,23 @@ pub type Crossing {
   claim if @stage is :towed(tow) and tow.has_delivered() {
     identical(@car.pose, @refuge) and stands_firm(@car.pose, @ground)
   }
-  // A rescue only ends with the car at rest at the refuge, and with all four wheels firm there.
+  // A rescue only ends with the car parked at the refuge.
   claim every method {
     old @stage is not :towed(_)
       or @stage is :towed(_)
-      or (@stage is :driving
-        and identical(@car.pose, old @refuge)
-        and @car.is_at_rest()
-        and stands_firm(@car.pose, @ground))
+      or (@stage is :parked and identical(@car.pose, old @refuge))
   }
-  // It does end. It never lasts nine seconds, nothing sets it back, and `advance` moves it on.
+  // A parked car is at rest there with all four wheels firm, and neither it nor the ground moves.
+  claim if @stage is :parked {
+    identical(@car.pose, @refuge) and @car.is_at_rest() and stands_firm(@car.pose, @ground)
+  }
+  claim every method {
+    if old @stage is :parked and @stage is :parked {
+      identical(@car.pose, old @car.pose) and identical(@ground, old @ground)
+    }
+  }
+  // A rescue does end. It never lasts nine seconds, nothing sets it back, and `advance` moves it
+  // on.
   claim if @stage is :towed(tow) { 0 <= tow.ticks < 9 * ticks_per_second }
   claim every method {
     if old @stage is :towed(was) and @stage is :towed(now) { now.ticks >= was.ticks }
@@ -98,8 +107,16 @@ pub fn Crossing.advance(edit self, controls: Controls) {
   claim if stands_firm(old @refuge, old @ground) { lay_plank never called }
   claim terminates
 
+  // Only the pedal ends a rescued car's wait. Meanwhile the steering turns, and the water drains.
+  claim if old @stage is :parked { (@stage is :parked) == (controls.pedal == 0.0) }
+  spec is_left_parked = old @stage is :parked and controls.pedal == 0.0
+  claim if is_left_parked {
+    identical(@car.controls, controls) and Flood.drain.calls.size == 1
+  }
+
   // Whether it's driven, hauled or coasting up the ramp, the car marks the mud wherever it goes.
-  spec is_driven = old @stage is :driving or (old @stage is :waiting and controls.pedal != 0.0)
+  spec is_driven =
+    old @stage is :driving or (old @stage is :waiting | :parked and controls.pedal != 0.0)
   claim if is_driven or old @stage is :out { identical(@ground, marked(old @ground, @car)) }
   claim if @stage is :towed(tow) and tow.is_hauling() {
     identical(@car.pose, tow.car_pose()) and identical(@ground, marked(old @ground, @car))
@@ -111,19 +128,24 @@ pub fn Crossing.advance(edit self, controls: Controls) {
     identical(car, old @car) and identical(ground, old @ground)
   }
 
-  // The clock only runs while it's driven.
-  claim @ticks == old @ticks + (if is_driven { 1 } else { 0 }) and identical(@rescues, old @rescues)
+  // The clock only runs while it's driven or parked.
+  claim @ticks == old @ticks + (if is_driven or is_left_parked { 1 } else { 0 })
+  claim identical(@rescues, old @rescues)
 
   match @stage {
     :waiting if controls.pedal == 0.0 => @car.controls = controls
-    :waiting | :driving => @drive(controls)
+    :parked if controls.pedal == 0.0 => {
+      @car.idle(controls)
+      @ticks += 1
+    }
+    :waiting | :parked | :driving => @drive(controls)
     :towed(tow) => @haul(Tow { ..tow, ticks: tow.ticks + 1 })
     :out => move(edit @car, edit @ground, @terrain, Controls {})
   }
 }
 
 fn Crossing.drive(edit self, controls: Controls) {
-  proved require @stage is :waiting | :driving
+  proved require @stage is :waiting | :parked | :driving
 
   move(edit @car, edit @ground, @terrain, controls)
   @ticks += 1
@@ -175,7 +197,7 @@ fn Crossing.haul(edit self, tow: Tow) {
     ruts.mark(edit @ground, @car)
   }
 
-  @stage = if tow.is_over() { :driving } else { :towed(tow) }
+  @stage = if tow.is_over() { :parked } else { :towed(tow) }
 }
 
 // The refuge may have been dug up since the car stood there, and a rescue that left it in a hole

@@ -109,7 +109,7 @@ test "a light foot is enough for the pond, but not for the valley" {
 fn Crossing.wait_for_tractor(edit self) {
   @call_tractor()
   for _ in 0..10 * ticks_per_second {
-    if @stage is :driving { return }
+    if @stage is not :towed(_) { return }
     @advance(Controls { pedal: 1.0, steering: 1.0 })
   }
 
@@ -152,6 +152,14 @@ test "a rescued car stays where it's set down until the pedal is touched" {
   expect crossing.rescues.size == 1
   crossing.advance(Controls { pedal: -0.2 })
   expect crossing.car.pose != set_down.pose
+}
+
+test "a pedal that's already down drives off as soon as the tractor lets go" {
+  var crossing = Crossing(Lake.pond.terrain())
+  crossing.hold(Controls { pedal: 1.0 }, 15)
+  crossing.wait_for_tractor()
+  crossing.advance(Controls { pedal: 1.0 })
+  expect crossing.stage == :driving and crossing.car.speed() > 0.0
 }
 
 test "a hauled car leaves ruts and tread marks on the way back" {
