@@ -181,6 +181,51 @@ test "a hauled car leaves ruts and tread marks on the way back" {
   expect crossing.ground.height_at(point(26.0, 26.0)) == 0.0
 }
 
+// How many metres the car is inside an obstacle or the bank. It's three circles, 1.6 m wide.
+fn depth_in_anything(pose: Pose, terrain: Terrain) -> F64 {
+  var depth = 0.0
+  for ahead in [-1.1, 0.0, 1.1] {
+    at = pose.offset(ahead, 0.0)
+    depth = max(depth, 0.8 - max(terrain.shore_gap(at), ramp.margin(at)))
+    for it in terrain.obstacles {
+      depth = max(depth, 0.8 + it.kind.radius - (at - it.at).length())
+    }
+  }
+
+  depth
+}
+
+// Calls the tractor, and returns where the car is then and after each tick until it's let go.
+fn Crossing.watch_rescue(edit self) -> List<Pose> {
+  var poses: List<Pose> = [@car.pose]
+  @call_tractor()
+  while @stage is :towed(_) {
+    @advance(Controls {})
+    poses.push(@car.pose)
+  }
+
+  poses
+}
+
+test "the tractor hauls the car round a boulder or a rock that's in the way" {
+  (lake, steering, refuge) =
+    each((Lake.valley, -1.0, point(14.1, 19.7)), (Lake.pond, 1.0, point(16.6, 27.5)))
+  var crossing = Crossing(lake.terrain())
+  crossing.hold(Controls { pedal: 1.0, steering }, 8)
+  poses = crossing.watch_rescue()
+  for pose in poses { expect depth_in_anything(pose, crossing.terrain) < 0.01 }
+  expect (crossing.car.pose.at - refuge).length() < 0.1 and poses.size < 9 * ticks_per_second
+}
+
+test "with nothing in the way, the haul is straight" {
+  var crossing = Crossing(Lake.pond.terrain())
+  crossing.hold(Controls { pedal: 1.0 }, 15)
+  (from, way) = (crossing.car.pose.at, crossing.refuge.at - crossing.car.pose.at)
+  poses = crossing.watch_rescue()
+  expect way.length().is_near(12.2, 0.05) and poses.size == 1 + 400
+  expect poses.all(pose => way.cross(pose.at - from).abs() < 1e-9)
+}
+
 test "a car that has wandered in a circle is hauled round the short way" {
   var crossing = Crossing(Lake.pond.terrain()), driver = Driver { habit: :rock }
   crossing.hold(Controls { pedal: 0.9 }, 5)
