@@ -1,10 +1,11 @@
+import random
 import ./drivers { Driver, Habit }
 import ./grid { point, spots_around }
 import ./ground { units_per_litre }
 import ./handling
 import ./lakes { Lake }
 import ./soil { Soil }
-import ./terrain { Obstacle, ObstacleKind }
+import ./terrain { Mire, Obstacle, ObstacleKind }
 
 // A lake bed that's all thick crust.
 fn dry_bed(start: Pose) -> Terrain {
@@ -337,6 +338,57 @@ test "after any rescue, nothing but the pedal moves the car or the ground" (
   expect crossing.car.pose == set_down.car.pose and is_firm_all_round(crossing)
   expect crossing.ground == set_down.ground
   expect crossing.seconds() == set_down.seconds() + 5
+}
+
+// Shallow silt from shore to shore, which a car can wander far in. The only firm ground is the ramp
+// and a raft at the start, and obstacles are strewn about.
+fn littered_bed(start: Point, seed: u64) -> Terrain {
+  var rng = random.new(seed), obstacles = List<Obstacle>()
+  for _ in 0..12 {
+    for kind in ObstacleKind.all {
+      at = start + point(rng.float() - 0.5, rng.float() - 0.5) * 36.0
+      if (at - start).length() > 3.5 { obstacles.push(Obstacle { kind, at }) }
+    }
+  }
+
+  pose = Pose { at: start, heading: rng.float() * 7.0 }
+  Terrain {
+    seed: 3,
+    start: pose,
+    mires: [Mire { from: point(0.0, 24.0), to: point(88.0, 24.0), radius: 40.0, wetness: 45 }],
+    planks: [Slab { pose, length: 4.0, width: 3.0 }],
+    obstacles,
+  }
+}
+
+// The starts are in the open, in a bay of the bank, and beside the ramp.
+test "a haul keeps out of everything, without a jump, and is straight if it can be" (seed: u64) {
+  start = [point(43.0, 24.0), point(34.0, 7.0), point(77.0, 18.5)][Int(seed % 3)]
+  var crossing = Crossing(littered_bed(start, seed)), rng = random.new(seed), driven_depth = 0.0
+  for _ in 0..4 + rng.below(12) {
+    pedal = if rng.below(4) == 0 { -0.4 } else { 0.45 }
+    controls = Controls { pedal, steering: rng.float() * 2.0 - 1.0 }
+    for _ in 0..180 {
+      crossing.advance(controls)
+      driven_depth = max(driven_depth, depth_in_anything(crossing.car.pose, crossing.terrain))
+    }
+  }
+
+  if not crossing.can_call_tractor() { return }
+  (from, to) = (crossing.car.pose, crossing.refuge)
+  poses = crossing.watch_rescue()
+  expect crossing.car.pose == to and poses.size < 9 * ticks_per_second
+  for i in 1..poses.size {
+    expect depth_in_anything(poses[i], crossing.terrain) <= max(0.01, driven_depth)
+    for wheel in Wheel.all {
+      expect (poses[i].place_of(wheel) - poses[i - 1].place_of(wheel)).length() < 0.3
+    }
+  }
+
+  straight = List.filled_by(1001, i => from.mix(to, F64(i) / 1000.0))
+  if straight.all(pose => depth_in_anything(pose, crossing.terrain) == 0.0) {
+    expect poses.all(pose => (to.at - from.at).cross(pose.at - from.at).abs() < 1e-9)
+  }
 }
 
 // This player floors it until the car is bogged, and from then on taps the keys six times a second,
