@@ -20,9 +20,20 @@ pub fn Pose.offset(self, ahead: F64, right: F64) -> Point {
 pub fn Pose.place_of(self, wheel: Wheel) -> Point { @offset(wheel.ahead, wheel.right) }
 
 // A heading counts every circle that the car has turned, so this takes the short way round.
+fn Pose.turn_to(self, other: Pose) -> F64 { (other.heading - @heading + pi).floor_mod(tau) - pi }
+
 pub fn Pose.mix(self, other: Pose, share: F64) -> Pose {
-  turn = (other.heading - @heading + pi).floor_mod(tau) - pi
-  Pose { at: @at.mix(other.at, share), heading: @heading + turn * share }
+  Pose { at: @at.mix(other.at, share), heading: @heading + @turn_to(other) * share }
+}
+
+// The most that a wheel travels as this pose becomes the other. Each is 1.4 m from the middle.
+pub fn Pose.travel_to(self, other: Pose) -> F64 {
+  (other.at - @at).length() + @turn_to(other).abs() * 1.4
+}
+
+// How many steps that takes, if none is more than `stride` metres.
+pub fn Pose.steps_to(self, other: Pose, stride: F64) -> Int {
+  (@travel_to(other) / stride).ceil().to_int() else panic("a pose isn't a number")
 }
 
 // Weights are in kilograms, and a litre of water weighs one.

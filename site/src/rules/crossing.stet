@@ -8,6 +8,7 @@ import ./ground { Ground }
 import ./ruts
 import ./terrain { Slab, Terrain, lay_plank, only_boards, ramp }
 import ./tow { Tow }
+import ./trail { Trail }
 
 // What a rescue adds to the clock.
 pub const rescue_seconds = 20
@@ -29,6 +30,7 @@ pub type Crossing {
   pub readonly rescues: List<Point> = [],
   // The boards that the tractor's driver has left.
   pub readonly boards: List<Slab> = [],
+  trail: Trail,
   ticks: Int = 0,
 }
   // The refuge only ever moves to where the car is, and only if all four wheels are firm there.
@@ -38,6 +40,9 @@ pub type Crossing {
   }
   // While the car is driven, no such place is missed.
   claim if @stage is :driving and stands_firm(@car.pose, @ground) { identical(@refuge, @car.pose) }
+  // The trail leads from there to the car, ready for the tractor to follow back.
+  claim if @stage is :waiting | :driving | :parked { @trail.joins(@refuge, @car.pose) }
+  claim if @stage is :towed(_) { @trail.joins(@refuge, @refuge) }
   // The tractor is only ever headed for the refuge.
   claim if @stage is :towed(tow) { identical(tow.to, @refuge) }
   // From the moment that the car is set down, it's there, with all four wheels on firm ground.
@@ -77,7 +82,13 @@ pub fn Crossing.new(take terrain: Terrain) -> Crossing {
   claim identical(result.refuge, result.car.pose)
 
   start = terrain.start
-  Crossing { ground: terrain.untouched_ground(), car: Car { pose: start }, refuge: start, terrain }
+  Crossing {
+    ground: terrain.untouched_ground(),
+    car: Car { pose: start },
+    refuge: start,
+    trail: Trail(start),
+    terrain,
+  }
 }
 
 // The ground with one more tick of the car's marks on it.
@@ -149,7 +160,12 @@ fn Crossing.drive(edit self, controls: Controls) {
 
   move(edit @car, edit @ground, @terrain, controls)
   @ticks += 1
-  if stands_firm(@car.pose, @ground) { @refuge = @car.pose }
+  if stands_firm(@car.pose, @ground) {
+    (@refuge, @trail) = (@car.pose, Trail(@car.pose))
+  } else {
+    @trail.extend(@car.pose, @terrain)
+  }
+
   @stage = if is_on_ramp(@car) { :out } else { :driving }
 }
 
@@ -179,7 +195,8 @@ pub fn Crossing.call_tractor(edit self) {
   if not @can_call_tractor() { return }
   @rescues.push(@car.pose.at)
   @car.park(@car.pose)
-  @stage = :towed(Tow { from: @car.pose, to: @refuge })
+  @stage = :towed(Tow { from: @car.pose, bends: @trail.bends_back(@terrain), to: @refuge })
+  @trail = Trail(@refuge)
 }
 
 // The car's wheels go on marking the mud as it's dragged.

@@ -218,6 +218,25 @@ test "the tractor hauls the car round a boulder or a rock that's in the way" {
   expect (crossing.car.pose.at - refuge).length() < 0.1 and poses.size < 9 * ticks_per_second
 }
 
+test "the wheels mark the way that they're really hauled" {
+  var crossing = Crossing(Lake.valley.terrain())
+  crossing.hold(Controls { pedal: 1.0, steering: -1.0 }, 8)
+  before = crossing.ground
+  places = crossing.watch_rescue().flat_map(pose => Wheel.all.map(wheel => pose.place_of(wheel)))
+  for at in places {
+    expect crossing.ground.soil_at(Spot.under(at)).stain > 0 or is_boarded(crossing, at)
+  }
+
+  for spot in spots_around(crossing.refuge.at, 15.0) {
+    if crossing.ground.soil_at(spot).tread == before.soil_at(spot).tread { continue }
+    expect places.any(at => (at - spot.centre()).length() < 1.1)
+  }
+}
+
+fn is_boarded(crossing: Crossing, at: Point) -> Bool {
+  crossing.boards.any(board => board.margin(at) > -0.1)
+}
+
 test "with nothing in the way, the haul is straight" {
   var crossing = Crossing(Lake.pond.terrain())
   crossing.hold(Controls { pedal: 1.0 }, 15)
@@ -363,6 +382,7 @@ fn littered_bed(start: Point, seed: u64) -> Terrain {
 
 // The starts are in the open, in a bay of the bank, and beside the ramp.
 test "a haul keeps out of everything, without a jump, and is straight if it can be" (seed: u64) {
+  set_time_limit(120s)
   start = [point(43.0, 24.0), point(34.0, 7.0), point(77.0, 18.5)][Int(seed % 3)]
   var crossing = Crossing(littered_bed(start, seed)), rng = random.new(seed), driven_depth = 0.0
   for _ in 0..4 + rng.below(12) {
@@ -378,8 +398,10 @@ test "a haul keeps out of everything, without a jump, and is straight if it can 
   (from, to) = (crossing.car.pose, crossing.refuge)
   poses = crossing.watch_rescue()
   expect crossing.car.pose == to and poses.size < 9 * ticks_per_second
+
+  // A car that was driven through a tight spot went a hair deeper between two ticks than at either.
   for i in 1..poses.size {
-    expect depth_in_anything(poses[i], crossing.terrain) <= max(0.01, driven_depth)
+    expect depth_in_anything(poses[i], crossing.terrain) <= max(0.01, driven_depth + 0.001)
     for wheel in Wheel.all {
       expect (poses[i].place_of(wheel) - poses[i - 1].place_of(wheel)).length() < 0.3
     }

@@ -9,11 +9,19 @@ const leaving_ticks = 70
 const chain_length = 5.5
 const approach = 26.0
 
-pub data Tow { from: Pose, to: Pose, ticks: Int = 0 }
+// The car goes straight from each of these poses to the next.
+pub data Tow { from: Pose, bends: List<Pose> = [], to: Pose, ticks: Int = 0 }
 
-fn Tow.hauling_ticks(self) -> Int {
-  70 + ((@to.at - @from.at).length() * 14.0).to_int_clamped(0, 300)
+data Leg { from: Pose, to: Pose }
+
+fn Tow.legs(self) -> List<Leg> {
+  poses = [@from] + @bends + [@to]
+  List.filled_by(poses.size - 1, i => Leg { from: poses[i], to: poses[i + 1] })
 }
+
+fn Tow.metres(self) -> F64 { @legs().sum(leg => (leg.to.at - leg.from.at).length()) }
+
+fn Tow.hauling_ticks(self) -> Int { 70 + (@metres() * 14.0).to_int_clamped(0, 300) }
 
 pub fn Tow.is_hauling(self) -> Bool { 0 < @ticks - arriving_ticks <= @hauling_ticks() }
 
@@ -21,7 +29,24 @@ pub fn Tow.has_delivered(self) -> Bool { @ticks > arriving_ticks + @hauling_tick
 
 pub fn Tow.is_over(self) -> Bool { @ticks >= arriving_ticks + @hauling_ticks() + leaving_ticks }
 
-pub fn Tow.car_pose(self) -> Pose { @from.mix(@to, @progress(arriving_ticks, @hauling_ticks())) }
+pub fn Tow.car_pose(self) -> Pose { @pose_after(@hauled()) }
+
+// How many metres the wheels have come. Turning counts, so that a sharp turn is given its time.
+fn Tow.hauled(self) -> F64 {
+  @legs().sum(leg => leg.from.travel_to(leg.to)) * @progress(arriving_ticks, @hauling_ticks())
+}
+
+fn Tow.pose_after(self, metres: F64) -> Pose {
+  if metres <= 0.0 { return @from }
+  var left = metres
+  for leg in @legs() {
+    travel = leg.from.travel_to(leg.to)
+    if left < travel { return leg.from.mix(leg.to, left / travel) }
+    left -= travel
+  }
+
+  @to
+}
 
 pub fn Tow.tractor_pose(self) -> Pose {
   arrived = @progress(0, arriving_ticks)
@@ -33,9 +58,10 @@ pub fn Tow.tractor_pose(self) -> Pose {
   }
 }
 
-// If the car is already as good as there, the tractor comes from behind it.
+// The tractor goes by a long stretch of the car's way, so it swings smoothly round a bend. If the
+// car is already as good as there, the tractor comes from behind it.
 fn Tow.way(self) -> Point {
-  gap = @to.at - @from.at
+  gap = @pose_after(@hauled() + chain_length).at - @pose_after(@hauled() - chain_length).at
   if gap.length() < 0.3 { -direction(@to.heading) } else { gap / gap.length() }
 }
 

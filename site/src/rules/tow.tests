@@ -20,3 +20,19 @@ test "a haul starts where the car is, and brings it to the refuge without a jump
 
   expect (pose.at - tow.to.at).length() < 1e-9 and pose.heading.abs() < 1e-9
 }
+
+test "round a bend, the car goes by the corner, and neither it nor the tractor jumps" {
+  corner = Pose { at: point(20.0, 28.0), heading: 2.0 }
+  var tow = Tow { ..tow_over(10.0), bends: [corner], ticks: arriving_ticks }, closest = 99.0
+  while not tow.has_delivered() {
+    next = Tow { ..tow, ticks: tow.ticks + 1 }
+    expect tow.car_pose().travel_to(next.car_pose()) < 0.12
+
+    // The tractor swings wide, but no faster than it drives up.
+    expect tow.tractor_pose().travel_to(next.tractor_pose()) < 0.43
+    closest = min(closest, tow.car_pose().travel_to(corner))
+    tow = next
+  }
+
+  expect closest < 0.06
+}
