@@ -1,13 +1,7 @@
 import test_tabs { BrowserTab, TestColor, becomes_true, css, wait }
-import ./player { drive_out, hold, number_in, open_game, progress }
+import ./player { color_in_picture, drive_out, hold, number_in, open_game, progress }
 
 with test_tabs
-
-// The print is 2,280 pixels wide, with a border of 40, and 25 to a metre.
-fn color_in_picture(tab: BrowserTab, east: F64, south: F64) -> TestColor {
-  scale = tab.bounding_box(css("#photograph")).width / 2280.0
-  tab.color_at(css("#photograph"), (40.0 + east * 25.0) * scale, (40.0 + south * 25.0) * scale)
-}
 
 fn column_of_picture(tab: BrowserTab, east: F64, from: F64) -> List<TestColor> {
   var colors = List<TestColor>()

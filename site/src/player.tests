@@ -29,6 +29,12 @@ pub fn color_near_car(tab: BrowserTab, east: F64, south: F64) -> TestColor {
   tab.color_at(css(".stage"), 394.7 + east * 40.0, 440.0 + south * 40.0)
 }
 
+// The print is 2,280 pixels wide, with a border of 40, and 25 to a metre.
+pub fn color_in_picture(tab: BrowserTab, east: F64, south: F64) -> TestColor {
+  scale = tab.bounding_box(css("#photograph")).width / 2280.0
+  tab.color_at(css("#photograph"), (40.0 + east * 25.0) * scale, (40.0 + south * 25.0) * scale)
+}
+
 // The time, the distance to the ramp, the water and the rescues.
 pub fn progress(tab: BrowserTab) -> List<Text> { tab.texts(css(".progress dd")) }
 
