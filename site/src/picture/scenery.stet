@@ -3,13 +3,15 @@ import browser
 import math { tau }
 import ../rules/chassis { Pose }
 import ../rules/grid { Point, direction, point }
+import ../rules/ground { Ground }
 import ../rules/terrain { Obstacle, Slab, Terrain, ramp }
 import ./relief { Area }
 import ./shapes { Pen, block, disc, placed, polygon, scramble, shade, shadow_of }
+import ./splatter
 
 const timbers = ["#a98b62", "#9a7d58", "#b59a72", "#8f7656"]
 
-pub fn draw_plank(pen: Pen, plank: Slab, color: Str) {
+pub fn draw_plank(pen: Pen, plank: Slab, color: Str, ground: Ground) {
   (length, width) = (plank.length + 0.14, plank.width + 0.08)
   placed(pen, shadow_of(plank.pose, 0.2), () => block(pen, shade, 0.0, 0.0, length, width))
   placed(pen, plank.pose, () => {
@@ -25,14 +27,20 @@ pub fn draw_plank(pen: Pen, plank: Slab, color: Str) {
       }
     }
   })
+
+  splatter.draw(pen, plank, ground)
 }
 
 // Everything that the car drives over.
-pub fn draw_low(pen: Pen, terrain: Terrain, area: Area) {
-  if area.is_near(ramp.pose.at, ramp.length) { placed(pen, ramp.pose, () => draw_ramp(pen)) }
+pub fn draw_low(pen: Pen, terrain: Terrain, ground: Ground, area: Area) {
+  if area.is_near(ramp.pose.at, ramp.length) {
+    placed(pen, ramp.pose, () => draw_ramp(pen))
+    splatter.draw(pen, ramp, ground)
+  }
+
   for i, plank in terrain.planks {
     if area.is_near(plank.pose.at, plank.length) {
-      draw_plank(pen, plank, timbers[i % timbers.size])
+      draw_plank(pen, plank, timbers[i % timbers.size], ground)
     }
   }
 }

@@ -28,7 +28,7 @@ fn waypoint(lake: Lake, car: Car) -> Point {
 }
 
 // Gives up after five minutes.
-fn attempt(lake: Lake, habit: Habit) -> Crossing {
+pub fn attempt(lake: Lake, habit: Habit) -> Crossing {
   var crossing = Crossing(lake.terrain()), driver = Driver { habit }
   while crossing.stage != :out and crossing.seconds() < 300 {
     crossing.advance(driver.drive(crossing.car, crossing.ground, waypoint(lake, crossing.car)))
@@ -261,6 +261,16 @@ test "a car that has wandered in a circle is hauled round the short way" {
     crossing.advance(Controls {})
     expect (crossing.car.pose.heading - crossing.refuge.heading).cos() > 0.85
   }
+}
+
+test "thrown mud doesn't make crust or wood slippery" {
+  planks: List<Slab> =
+    each([], [Slab { pose: Pose { at: point(20.0, 24.0) }, length: 4.0, width: 3.0 }])
+  var crossing = Crossing(Terrain { ..dry_bed(Pose { at: point(20.0, 24.0) }), planks })
+  clean = crossing.car.contact(:rear_left, crossing.ground)
+  spot = Spot.under(crossing.car.pose.place_of(:rear_left))
+  crossing.ground.dig(Spot { ..spot, column: spot.column - 8 }, spot, 1000)
+  expect crossing.car.contact(:rear_left, crossing.ground).grip == clean.grip
 }
 
 test "the tractor doesn't come for a car that stands firm, or come twice" {

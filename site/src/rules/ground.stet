@@ -108,6 +108,12 @@ pub fn Ground.dig(edit self, rut: Spot, toward: Spot, units: Size) {
   revise(edit @revisions, landing)
 }
 
+// The units of mud that have been thrown onto the wood or stone at a spot.
+pub fn Ground.mud_on_top(self, spot: Spot) -> Int {
+  soil = @soil_at(spot)
+  if soil.surface is :plank | :stone { @mud_at(spot) - level - soil.laid_on } else { 0 }
+}
+
 // How far above the untouched lake bed a wheel would stand on this spot, in metres. A plank bridges
 // whatever is under it.
 pub fn Ground.height_of(self, spot: Spot) -> F64 {

@@ -24,9 +24,11 @@ pub data Soil {
   packing: Permille = 0,
   // The kilograms that a crust can bear without cracking.
   strength: Permille = 0,
-  // These two are only for the picture: how wet the car has left it, and the print of a tyre.
+  // The rest are only for the picture: how wet the car has left it, the print of a tyre, and how
+  // many units above the lake bed's first level the mud stood when a plank was laid on it.
   stain: Permille = 0,
   tread: Tread? = none,
+  laid_on: Int = 0,
 }
 
 // The share of a wheel's load that this soil gives back as grip.
@@ -49,6 +51,12 @@ pub fn Soil.is_firm(self) -> Bool {
     :crust | :plank | :stone => true
     :silt => @packing >= firm_packing
   }
+}
+
+// Whatever lands on crust, wood or stone, its friction is that of the bare surface.
+pub proof fn only_silt_varies(soil: Soil) {
+  require soil.surface != :silt
+  claim soil.friction() == Soil { surface: soil.surface }.friction()
 }
 
 // Packing silt never costs a wheel any grip.

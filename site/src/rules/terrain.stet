@@ -2,7 +2,7 @@
 import extra/perlin
 import ./chassis { Pose }
 import ./grid { Point, Spot, direction, point, spots_around }
-import ./ground { Ground }
+import ./ground { Ground, level }
 import ./soil { Percent, Permille, Soil }
 
 // A stretch of wet silt, which reaches `radius` metres from a line and is wettest along it. If it
@@ -45,11 +45,20 @@ pub fn lay_plank(edit ground: Ground, plank: Slab) {
   claim ground.soil_at(Spot.under(plank.pose.at)).surface == :plank
   claim only_boards(old ground, ground)
 
-  // Its middle is always covered, even at the very edge of the grid.
-  ground.set_soil(Spot.under(plank.pose.at), Soil { surface: :plank })
-  for spot in spots_around(plank.pose.at, (plank.length + plank.width) / 2.0) {
-    if plank.margin(spot.centre()) >= 0.0 { ground.set_soil(spot, Soil { surface: :plank }) }
+  // The wood is clean, whether it's laid on a heap or over a hole.
+  claim every spot: Spot {
+    ground.soil_at(spot) == (old ground).soil_at(spot) or ground.mud_on_top(spot) == 0
   }
+
+  // Its middle is always covered, even at the very edge of the grid.
+  cover(edit ground, Spot.under(plank.pose.at))
+  for spot in spots_around(plank.pose.at, (plank.length + plank.width) / 2.0) {
+    if plank.margin(spot.centre()) >= 0.0 { cover(edit ground, spot) }
+  }
+}
+
+fn cover(edit ground: Ground, spot: Spot) {
+  ground.set_soil(spot, Soil { surface: :plank, laid_on: ground.mud_at(spot) - level })
 }
 
 // The only change is that some spots have been covered with wood. No mud has moved.
