@@ -13,22 +13,28 @@ pub table Command | label: Str | keys: Str {
   menu            | "Menu"     | "escape"
 }
 
-live commands = Command.all.map(id => shortcuts.Command { id, label: id.label, keys: id.keys })
+// The command that a key does, on any screen. Some layouts put a command's letter on a driving key,
+// and driving comes first.
+pub fn command_for(event: KeyEvent) -> Command? {
+  // No key does two things, or is taken from the browser.
+  spec is_taken = input.is_driving_key(event) or event.ctrl or event.alt or event.meta
+  claim if is_taken { result is none }
 
-var listener = shortcuts.Listener()
+  // Whatever they type, these three keys are never left with nothing to do.
+  claim if not is_taken and event.code is "KeyT" | "KeyO" | "KeyM" { result is not none }
 
-// Commands go by the letter that's typed, and some layouts put one of those on a driving key.
-// Driving comes first, since a command also has its button.
+  if input.is_driving_key(event) or event.ctrl or event.alt or event.meta { return none }
+  keys = try shortcuts.keys_of(event)
+  Command.all.first_where(command => command.keys == keys)
+}
+
 pub fn press(event: KeyEvent) {
-  if not input.is_driving_key(event) and @listener.press(event, @commands) is some(command) {
+  if command_for(event) is some(command) {
+    event.prevent_default()
     if not event.repeat { run(command) }
   } else {
     input.press(event)
   }
-}
-
-pub fn Command.is_typed(self, event: KeyEvent) -> Bool {
-  not event.repeat and shortcuts.keys_of(event) is some(keys) and keys == @keys
 }
 
 fn run(command: Command) {

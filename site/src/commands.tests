@@ -56,6 +56,27 @@ test "the tractor doesn't come to a car on firm ground, and the page says why" {
   expect progress(tab)[0] == "0:00" and progress(tab)[3] == "0"
 }
 
+test "a key goes by its driving place, then by its letter, and then by its place" {
+  (key, by_letter) = each(
+    ("t", some(Command.tractor)),
+    ("O", some(Command.overhead)),
+    ("m", some(Command.mute)),
+    ("r", none),
+    ("щ", none),
+    (",", none),
+    ("Dead", none),
+  )
+  (code, by_place) = each(
+    ("KeyT", some(Command.tractor)),
+    ("KeyO", some(Command.overhead)),
+    ("KeyM", some(Command.mute)),
+    ("KeyK", none),
+  )
+  event = KeyEvent { key, code, shift: each(false, true) }
+  expect command_for(event) == if by_letter is none { by_place } else { by_letter }
+  expect command_for(KeyEvent { ..event, code: "KeyS" }) is none
+}
+
 test "muting is remembered, and a key that's held down toggles it only once" {
   set_time_limit(120s)
   tab = open_game()

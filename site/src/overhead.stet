@@ -4,7 +4,7 @@ import icons { Icon }
 import extra/zoomable { Zoomable }
 import widgets/dialog
 import widgets/toasts
-import ./commands { Command }
+import ./commands { Command, command_for }
 import ./game
 import ./menu
 import ./picture/photograph
@@ -18,7 +18,7 @@ pub view Overhead() {
     class="overhead"
     aria-labelledby="verdict"
     on.close={game.show(:driving)}
-    on.keydown={if Command.overhead.is_typed(event) { game.show(:driving) }}
+    on.keydown={if not event.repeat and command_for(event) == Command.overhead { game.show(:driving) }}
   >
     <h2 id="verdict">
       if game.crossing.stage is :out {
