@@ -6,11 +6,12 @@ import ./game
 import ./input
 import ./sound
 
-pub table Command | label: Str | keys: Str {
-  tractor         | "Tractor"  | "t"
-  overhead        | "Overhead" | "o"
-  mute            | "Mute"     | "m"
-  menu            | "Menu"     | "escape"
+// `keys` is what a command's key types, and `place` is where that is on a US keyboard.
+pub table Command | label: Str | keys: Str | place: Str? {
+  tractor         | "Tractor"  | "t"       | "KeyT"
+  overhead        | "Overhead" | "o"       | "KeyO"
+  mute            | "Mute"     | "m"       | "KeyM"
+  menu            | "Menu"     | "escape"  | none
 }
 
 // The command that a key does, on any screen. Some layouts put a command's letter on a driving key,
@@ -24,8 +25,13 @@ pub fn command_for(event: KeyEvent) -> Command? {
   claim if not is_taken and event.code is "KeyT" | "KeyO" | "KeyM" { result is not none }
 
   if input.is_driving_key(event) or event.ctrl or event.alt or event.meta { return none }
-  keys = try shortcuts.keys_of(event)
-  Command.all.first_where(command => command.keys == keys)
+  if Command.all.first_where(command => command.is_typed(event)) is some(typed) { return typed }
+  Command.all.first_where(command => command.place == event.code)
+}
+
+// Shift only makes a letter a capital, but with Escape it's the browser's shortcut.
+fn Command.is_typed(self, event: KeyEvent) -> Bool {
+  event.key.lower_ascii() == @keys and not (event.shift and self == :menu)
 }
 
 pub fn press(event: KeyEvent) {

@@ -77,6 +77,9 @@ test "a key goes by its driving place, then by its letter, and then by its place
   expect command_for(KeyEvent { ..event, code: "KeyS" }) is none
 }
 
+expect [false, true].map(shift => command_for(KeyEvent { key: "Escape", code: "Escape", shift }))
+  == [some(Command.menu), none]
+
 test "muting is remembered, and a key that's held down toggles it only once" {
   set_time_limit(120s)
   tab = open_game()
