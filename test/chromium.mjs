@@ -1,7 +1,7 @@
 // Plays the built site in a real Chromium, for what a page test can't arrange. The scripts beside
 // this one use it, and `stet test --scripts` runs them.
 import { spawn } from "node:child_process";
-import { once } from "node:events";
+import { EventEmitter, once } from "node:events";
 import { mkdtemp, readFile, rm } from "node:fs/promises";
 import { createServer } from "node:http";
 import { tmpdir } from "node:os";
@@ -24,10 +24,11 @@ export async function withPage({ flags = [], before = "" }, play) {
   const profile = await mkdtemp(join(tmpdir(), "lake-bed-"));
   const browser = launch(profile, flags);
   try {
-    const call = connect(browser);
+    const events = new EventEmitter();
+    const call = connect(browser, events);
     const { targetId } = await call("Target.createTarget", { url: "about:blank" });
     const { sessionId } = await call("Target.attachToTarget", { targetId, flatten: true });
-    const page = pageOf((method, params) => call(method, params, sessionId));
+    const page = pageOf((method, params) => call(method, params, sessionId), events);
     await page.call("Page.enable");
     await page.call("Page.addScriptToEvaluateOnNewDocument", { source: before });
     await page.call("Page.navigate", { url: `http://127.0.0.1:${server.address().port}/` });
@@ -57,14 +58,17 @@ function launch(profile, flags) {
   return spawn(program, [...basics, ...sandbox, ...flags], { stdio, detached: true });
 }
 
-// Returns a function that makes one call of the DevTools protocol.
-function connect(browser) {
+// Returns a function that makes one call of the DevTools protocol. Its other news goes to `events`.
+function connect(browser, events) {
   const waiting = new Map();
   let unread = "";
   browser.stdio[4].setEncoding("utf8").on("data", text => {
     const messages = (unread + text).split("\0");
     unread = messages.pop();
-    for (const reply of messages.map(JSON.parse)) waiting.get(reply.id)?.(reply);
+    for (const message of messages.map(JSON.parse)) {
+      if (message.method) events.emit(message.method, message.params);
+      else waiting.get(message.id)?.(message);
+    }
   });
 
   return async (method, params, sessionId) => {
@@ -78,7 +82,7 @@ function connect(browser) {
   };
 }
 
-function pageOf(call) {
+function pageOf(call, events) {
   // Calls a function in the page.
   async function run(code, ...values) {
     const expression = `(${code})(...${JSON.stringify(values)})`;
@@ -93,9 +97,14 @@ function pageOf(call) {
     }
   }
 
+  async function next(event) {
+    const [details] = await once(events, event, { signal: AbortSignal.timeout(patience) });
+    return details;
+  }
+
   const shows = target => until(`${target} shows`, it => !!document.querySelector(it), target);
   const keyDown = key => call("Input.dispatchKeyEvent", { type: "keyDown", ...key });
   const keyUp = key => call("Input.dispatchKeyEvent", { type: "keyUp", ...key });
   const press = key => keyDown(key).then(() => keyUp(key));
-  return { call, run, until, shows, keyDown, keyUp, press };
+  return { call, run, until, next, shows, keyDown, keyUp, press };
 }

@@ -1,4 +1,5 @@
 // The state of play, and the loop that moves it on.
+import router
 import storage
 import ./input
 import ./rules/car { tick }
@@ -36,14 +37,20 @@ pub fn show(screen: Screen) {
   @screen = screen
 }
 
-// Whether a fresh lake bed would take the player by surprise. It wouldn't if nothing has driven on
-// this one, or if its finished picture is showing, with the button that saves it.
+// Whether losing this lake bed would take the player by surprise. It wouldn't if nothing has driven
+// on it, or if its finished picture is showing, with the button that saves it.
 pub fn has_something_to_lose() -> Bool {
   match @crossing.stage {
     :waiting => false
     :driving | :towed(_) | :parked => true
     :out => @screen != :overhead
   }
+}
+
+task ask_before_leaving {
+  run while has_something_to_lose()
+
+  await router.ask_before_leaving("Leave this crossing?")
 }
 
 pub fn start(lake: Lake) {

@@ -71,10 +71,11 @@ pub fn let_go() {
   @grasps = Map<Lever, Grasp>()
 }
 
-// A key that's released in another window is never reported.
-task let_go_on_blur {
+// A key that's released in another window is never reported, and nor is one that's released while
+// the browser asks whether to leave the page.
+task let_go_when_away {
   loop {
-    await Window.wait_for(["blur"])
+    await Window.wait_for(["blur", "beforeunload"])
     let_go()
   }
 }

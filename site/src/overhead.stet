@@ -18,7 +18,9 @@ pub view Overhead() {
     class="overhead"
     aria-labelledby="verdict"
     on.close={game.show(:driving)}
-    on.keydown={if not event.repeat and command_for(event) == Command.overhead { game.show(:driving) }}
+    on.keydown={
+      if not event.repeat and command_for(event) == Command.overhead { game.show(:driving) }
+    }
   >
     <h2 id="verdict">
       if game.crossing.stage is :out {

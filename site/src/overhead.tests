@@ -46,9 +46,10 @@ test "the picture stops the clock and the car, and the tractor can't be called b
   expect progress(tab) == before
 }
 
-test "the picture can be saved" {
+test "the picture can be saved, which isn't taken for leaving the crossing" {
   set_time_limit(120s)
   tab = open_game()
+  hold(tab, "up", 500ms)
   tab.click("Overhead")
   tab.click("Save picture")
 
@@ -57,6 +58,7 @@ test "the picture can be saved" {
   [file] = tab.downloads() else panic("there should be one download")
   expect file.name == "out-of-the-lake-bed-pond.png" and file.body[1..4] == "PNG".bytes
   expect (file.body.be32(16), file.body.be32(20)) == (some(2280), some(1350))
+  expect tab.browser_messages().is_empty()
 }
 
 test "reaching the ramp shows the picture, saves the time, and leads on to the next lake" {
