@@ -46,6 +46,19 @@ test "the picture stops the clock and the car, and the tractor can't be called b
   expect progress(tab) == before
 }
 
+fn is_picture_uncovered(tab: BrowserTab) -> Bool {
+  picture = tab.bounding_box(css("#photograph"))
+  tab.bounding_boxes(css(".overhead button")).all(button => not button.overlaps(picture))
+}
+
+test "on a phone, no button covers the picture" {
+  set_time_limit(120s)
+  tab = open_game(has_touch_screen: true)
+  tab.resize(390, 800)
+  tab.click("Overhead")
+  expect is_picture_uncovered(tab)
+}
+
 test "the picture can be saved, which isn't taken for leaving the crossing" {
   set_time_limit(120s)
   tab = open_game()
