@@ -1,5 +1,7 @@
 import test_tabs { BrowserTab, TestColor, becomes_true, css, wait }
-import ./player { color_in_picture, drive_out, hold, number_in, open_game, progress }
+import ./player {
+  color_in_picture, drive_out, fit_apart, hold, number_in, open_game, progress, windows,
+}
 
 with test_tabs
 
@@ -57,6 +59,17 @@ test "on a phone, no button covers the picture" {
   tab.resize(390, 800)
   tab.click("Overhead")
   expect is_picture_uncovered(tab)
+}
+
+test "in any window, the finished picture and all that's round it fit, and nothing covers another" {
+  set_time_limit(6m)
+  tab = open_game()
+  drive_out(tab)
+  wait(2s)
+  for (width, height) in windows {
+    tab.resize(width, height)
+    expect fit_apart(tab, css("#photograph, .overhead button, .badge, .ledger"), width, height)
+  }
 }
 
 test "the picture can be saved, which isn't taken for leaving the crossing" {
