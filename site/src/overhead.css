@@ -17,6 +17,11 @@
 
 .overhead > * { margin: 0 }
 
+/* The zoom buttons go in the dialog's corner, beside the heading, and not in the picture's. */
+.overhead :global(.zoomable) { position: static }
+.overhead :global(.zoomable-buttons) { inset: 1rem 1.25rem auto auto }
+.overhead > h2 { margin-right: 7rem }
+
 h2 { font: 700 1.7rem/1.1 var(--font-heading) }
 .badge { margin-left: 0.5rem; font-family: var(--font-sans); vertical-align: middle }
 canvas { display: block; width: 100%; height: auto }
@@ -42,6 +47,7 @@ canvas { display: block; width: 100%; height: auto }
 .ledger dd { margin: 0; font-size: 1.15rem; font-weight: 600 }
 
 @media (max-width: 760px) {
+  h2 { font-size: 1.4rem }
   .ledger { display: grid; grid-template-columns: 1fr 1fr; width: 100% }
 }
 
@@ -49,6 +55,7 @@ canvas { display: block; width: 100%; height: auto }
 @media (max-height: 520px) and (orientation: landscape) {
   .overhead { width: min(96vw, (100dvh - 5rem) * 1.69 + 18rem); padding: 0.7rem 1rem }
   .overhead[open] { grid-template-columns: minmax(0, 1fr) 15.5rem }
+  .overhead :global(.zoomable-buttons) { inset: 0.5rem 1rem auto auto }
   h2 { grid-column: 1 / -1; font-size: 1.3rem }
   .ledger { display: grid; grid-template-columns: auto auto; gap: 0.5rem 0.8rem }
 }

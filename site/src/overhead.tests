@@ -68,7 +68,7 @@ test "in any window, the finished picture and all that's round it fit, and nothi
   wait(2s)
   for (width, height) in windows {
     tab.resize(width, height)
-    expect fit_apart(tab, css("#photograph, .overhead button, .badge, .ledger"), width, height)
+    expect fit_apart(tab, css("#photograph, .overhead button, h2, .ledger"), width, height)
   }
 }
 
