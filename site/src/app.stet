@@ -5,7 +5,7 @@ import ./commands { Tools }
 import ./dashboard { Advice, Progress, Wheels }
 import ./game
 import ./input
-import ./levers { Levers }
+import ./levers { Levers, WaysOn }
 import ./menu { Menu }
 import ./overhead { Overhead }
 import ./stage { Stage }
@@ -26,7 +26,7 @@ view Page() {
         <Tools/>
         <Wheels/>
         <Advice/>
-        <Levers/>
+        if game.crossing.stage is :out { <WaysOn/> } else { <Levers/> }
       }
     }
     <dialog.ConfirmDialog/>

@@ -62,7 +62,7 @@ fn call_tractor() {
 
 pub view Tools() {
   <nav class="tools" aria-label="Tools">
-    <Tool command={:tractor} icon={icons.tractor}/>
+    if game.crossing.stage is not :out { <Tool command={:tractor} icon={icons.tractor}/> }
     <Tool command={:overhead} icon={icons.camera}/>
     <Tool
       command={:mute}

@@ -2,6 +2,16 @@
 .steering { grid-area: steering; gap: 0.3rem; padding: 0.8rem 1.3rem 0.4rem }
 .pedal { grid-area: pedal; padding: 0.5rem 0.7rem }
 
+button { align-self: end; min-height: 3.5rem; padding-inline: 1rem; color: var(--cream) }
+button:hover { background: #463424 }
+.see { grid-area: steering }
+.choose { grid-area: pedal }
+
+/* A phone only has room for one that's about as narrow as the pedal. */
+@media (max-width: 760px) {
+  .choose { justify-self: end; width: 5.5rem; padding-inline: 0.5rem; white-space: normal }
+}
+
 .caption {
   font-size: 0.66rem;
   letter-spacing: 0.08em;

@@ -29,6 +29,12 @@ pub view Levers() {
   </div>
 }
 
+// These take the levers' places once the car is out.
+pub view WaysOn() {
+  <button class="panel see" on.click={game.show(:overhead)}>"See the picture"</button>
+  <button class="panel choose" on.click={game.show(:menu)}>"Choose a lake"</button>
+}
+
 fn percent(share: F64) -> Int { (share * 100.0).round().to_int_clamped(-100, 100) }
 
 // A lever follows the pointer that took hold of it, and springs back when that lets go.

@@ -1,5 +1,5 @@
 import test_tabs { BrowserTab, css, wait }
-import ./player { color_near_car, hold, metres_left, open_game }
+import ./player { color_near_car, drive_out, fit_apart, hold, metres_left, open_game }
 
 with test_tabs
 
@@ -60,4 +60,30 @@ test "the pedal's green band shrinks in the silt, and the knob shows when it's p
   // The gauge below the car is 2.6 m long, so it turns from green to red 0.6 m left of its middle.
   (green, red) = (color_near_car(tab, -0.75, 2.6), color_near_car(tab, -0.4, 2.6))
   expect green.g > green.r + 40 and red.r > red.g + 40
+}
+
+test "once the car is out, the levers and the tractor give way to the picture and the menu" {
+  set_time_limit(6m)
+  tab = open_game()
+  tab.resize(390, 800)
+  (steering, pedal) = (tab.bounding_box(css(".steering")), tab.bounding_box(css(".pedal")))
+  expect tab.is_visible("Tractor") and not tab.is_visible("See the picture")
+  drive_out(tab)
+  wait(2s)
+  tab.press("escape")
+  expect tab.count(css(".track")) == 0 and not tab.is_visible("Tractor")
+  expect tab.bounding_box("See the picture").overlaps(steering)
+  expect tab.bounding_box("Choose a lake").overlaps(pedal)
+
+  // These are the windows that the instruments fit in while the car is driven.
+  for (width, height) in [(390, 800), (360, 640), (740, 360), (667, 375), (800, 600), (1280, 800)] {
+    tab.resize(width, height)
+    expect fit_apart(tab, css(".panel"), width, height)
+  }
+
+  tab.click("See the picture")
+  expect tab.is_visible(css("#photograph"))
+  tab.press("o")
+  tab.click("Choose a lake")
+  expect tab.is_visible("Heron Reservoir")
 }

@@ -1,7 +1,5 @@
 import test_tabs { BrowserTab, TestColor, becomes_true, css, wait }
-import ./player {
-  color_in_picture, drive_out, fit_apart, hold, number_in, open_game, progress, windows,
-}
+import ./player { color_in_picture, drive_out, fit_apart, hold, number_in, open_game, progress }
 
 with test_tabs
 
@@ -48,18 +46,18 @@ test "the picture stops the clock and the car, and the tractor can't be called b
   expect progress(tab) == before
 }
 
-fn is_picture_uncovered(tab: BrowserTab) -> Bool {
-  picture = tab.bounding_box(css("#photograph"))
-  tab.bounding_boxes(css(".overhead button")).all(button => not button.overlaps(picture))
-}
-
 test "on a phone, no button covers the picture" {
   set_time_limit(120s)
   tab = open_game(has_touch_screen: true)
   tab.resize(390, 800)
   tab.click("Overhead")
-  expect is_picture_uncovered(tab)
+  expect fit_apart(tab, css("#photograph, .overhead button"), 390, 800)
 }
+
+// Phones both ways up, a tablet and a laptop.
+const windows = [
+  (390, 800), (360, 640), (740, 360), (568, 320), (800, 600), (768, 1024), (1280, 800),
+]
 
 test "in any window, the finished picture and all that's round it fit, and nothing covers another" {
   set_time_limit(6m)
