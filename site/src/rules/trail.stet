@@ -30,12 +30,13 @@ pub fn Trail.bends_back(self, terrain: Terrain) -> List<Pose> {
   if poses.size <= 2 { [] } else { poses[1..poses.size - 1] }
 }
 
-// The trail of a car that follows this one backward, a tenth of a metre at a time.
+// The trail of a car that follows this one backward, a quarter of a metre at a time.
 fn Trail.retraced(self, terrain: Terrain) -> Trail {
+  if @poses.size <= 2 { return Trail { poses: @poses.reversed() } }
   var back = Trail(@poses[@poses.size - 1])
   for i in reverse 1..@poses.size {
     (from, to) = (@poses[i], @poses[i - 1])
-    steps = from.steps_to(to, 0.1)
+    steps = from.steps_to(to, 0.25)
     for step in 1..steps { back.extend(from.mix(to, F64(step) / F64(steps)), terrain) }
     back.extend(to, terrain)
   }
