@@ -1,6 +1,6 @@
 import test_tabs { BrowserTab, css, wait }
 import ./player { color_in_picture, color_near_car, hold, open_menu }
-import ./rules/crossing { Crossing }
+import ./rules/crossing { Crossing, boards_in }
 import ./rules/grid { Spot, spots_around }
 import ./rules/ground { Ground }
 import ./rules/handling
@@ -48,8 +48,8 @@ data Sample { red: Int, is_board: Bool, mud: Int, most_mud_nearby: Int }
 // `boarded` is the ground as it was when the boards had just been laid.
 fn sample_wood(tab: BrowserTab, twin: Crossing, boarded: Ground) -> List<Sample> {
   var samples = List<Sample>()
-  for i, slab in twin.boards + twin.terrain.planks[..2] {
-    is_board = i < twin.boards.size
+  for i, slab in boards_in(twin) + twin.terrain.planks[..2] {
+    is_board = i < boards_in(twin).size
     for spot in spots_around(slab.pose.at, slab.length) {
       // This leaves out the edges, the nails and what the car hides, and takes every other spot.
       at = spot.centre()

@@ -9,8 +9,7 @@ import ./vehicles
 
 pub fn draw(pen: Pen, area: Area, crossing: Crossing, car: Car, edit relief: Relief) {
   relief.draw(pen, area, crossing)
-  scenery.draw_low(pen, crossing.terrain, crossing.ground, area)
-  for board in crossing.boards { scenery.draw_plank(pen, board, "#dcbd7e", crossing.ground) }
+  scenery.draw_low(pen, crossing.wood, crossing.ground, area)
   if crossing.can_call_tractor() or crossing.stage is :towed(_) {
     rescue.draw_refuge(pen, crossing.refuge)
   }

@@ -5,13 +5,16 @@ import ../rules/chassis { Pose }
 import ../rules/grid { Point, direction, point }
 import ../rules/ground { Ground }
 import ../rules/terrain { Obstacle, Slab, Terrain, ramp }
+import ../rules/wood { Timber }
 import ./relief { Area }
 import ./shapes { Pen, block, disc, placed, polygon, scramble, shade, shadow_of }
 import ./splatter
 
 const timbers = ["#a98b62", "#9a7d58", "#b59a72", "#8f7656"]
 
-pub fn draw_plank(pen: Pen, plank: Slab, color: Str, ground: Ground) {
+// A plank keeps its color wherever it's taken. The tractor's boards have no number, and are new.
+pub fn draw_plank(pen: Pen, plank: Slab, number: Int?) {
+  color = if number is some(it) { timbers[it % timbers.size] } else { "#dcbd7e" }
   (length, width) = (plank.length + 0.14, plank.width + 0.08)
   placed(pen, shadow_of(plank.pose, 0.2), () => block(pen, shade, 0.0, 0.0, length, width))
   placed(pen, plank.pose, () => {
@@ -27,21 +30,19 @@ pub fn draw_plank(pen: Pen, plank: Slab, color: Str, ground: Ground) {
       }
     }
   })
-
-  splatter.draw(pen, plank, ground)
 }
 
 // Everything that the car drives over.
-pub fn draw_low(pen: Pen, terrain: Terrain, ground: Ground, area: Area) {
+pub fn draw_low(pen: Pen, wood: [Timber], ground: Ground, area: Area) {
   if area.is_near(ramp.pose.at, ramp.length) {
     placed(pen, ramp.pose, () => draw_ramp(pen))
     splatter.draw(pen, ramp, ground)
   }
 
-  for i, plank in terrain.planks {
-    if area.is_near(plank.pose.at, plank.length) {
-      draw_plank(pen, plank, timbers[i % timbers.size], ground)
-    }
+  for timber in wood {
+    if not area.is_near(timber.slab.pose.at, timber.slab.length) { continue }
+    draw_plank(pen, timber.slab, timber.number)
+    splatter.draw(pen, timber.slab, ground)
   }
 }
 

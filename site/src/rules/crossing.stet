@@ -9,6 +9,7 @@ import ./ruts
 import ./terrain { Slab, Terrain, lay_plank, only_boards, ramp }
 import ./tow { Tow }
 import ./trail { Trail }
+import ./wood { Timber, lies_on }
 
 // What a rescue adds to the clock.
 pub const rescue_seconds = 20
@@ -28,8 +29,8 @@ pub type Crossing {
   pub readonly refuge: Pose,
   // Where the car was each time that the tractor was called.
   pub readonly rescues: List<Point> = [],
-  // The boards that the tractor's driver has left.
-  pub readonly boards: List<Slab> = [],
+  // The planks that are lying about and the tractor's boards, in the order that they were laid.
+  pub readonly wood: List<Timber>,
   trail: Trail,
   ticks: Int = 0,
 }
@@ -74,6 +75,8 @@ pub type Crossing {
   claim every method {
     only_boards(old @ground, @ground) or identical(@ground, marked(old @ground, @car))
   }
+  // The wheels find wood just where wood lies.
+  claim lies_on(@wood, @ground)
   // Nothing lets water back in, not even a rescue.
   claim every method { @car.flood.litres() <= old @car.flood.litres() }
 
@@ -81,9 +84,10 @@ pub fn Crossing.new(take terrain: Terrain) -> Crossing {
   claim result.stage is :waiting and result.seconds() == 0
   claim identical(result.refuge, result.car.pose)
 
-  start = terrain.start
+  (start, ground) = (terrain.start, terrain.untouched_ground())
   Crossing {
-    ground: terrain.untouched_ground(),
+    wood: List.filled_by(terrain.planks.size, i => Timber(terrain.planks[i], i, ground)),
+    ground,
     car: Car { pose: start },
     refuge: start,
     trail: Trail(start),
@@ -206,7 +210,8 @@ fn Crossing.haul(edit self, tow: Tow) {
 
   if tow.has_delivered() {
     @car.park(tow.to)
-    @boards.append(shore_up(edit @ground, tow.to))
+    boards = shore_up(edit @ground, tow.to)
+    @wood.append(boards.map(board => Timber(board, none, @ground)))
   } else if tow.is_hauling() {
     pose = tow.car_pose()
     @car.velocity = (pose.at - @car.pose.at) / tick

@@ -233,8 +233,12 @@ test "the wheels mark the way that they're really hauled" {
   }
 }
 
+pub fn boards_in(crossing: Crossing) -> List<Slab> {
+  crossing.wood.filter(timber => timber.number is none).map(timber => timber.slab)
+}
+
 fn is_boarded(crossing: Crossing, at: Point) -> Bool {
-  crossing.boards.any(board => board.margin(at) > -0.1)
+  boards_in(crossing).any(board => board.margin(at) > -0.1)
 }
 
 test "with nothing in the way, the haul is straight" {
@@ -296,7 +300,7 @@ test "a refuge that has been dug up is boarded, so the car can leave it" {
   crossing.hold(Controls { pedal: 1.0 }, 8)
   expect crossing.car.speed() < 0.05
   crossing.wait_for_tractor()
-  expect crossing.boards.size == 2 and is_firm_all_round(crossing)
+  expect boards_in(crossing).size == 2 and is_firm_all_round(crossing)
   crossing.hold(Controls { pedal: 0.7 }, 3)
   expect crossing.car.pose.at.x > 23.0
 }

@@ -66,8 +66,16 @@ pub fn Spot.tile(self) -> Int {
   @row / spots_per_tile * tiles_across + @column / spots_per_tile
 }
 
-// Every spot in the square that reaches `radius` metres each way from `centre`.
+// Whether this is in the square that reaches `radius` metres each way from `centre`.
+pub fn Spot.is_around(self, centre: Point, radius: F64) -> Bool {
+  first = Spot.under(centre - point(radius, radius))
+  last = Spot.under(centre + point(radius, radius))
+  first.row <= @row <= last.row and first.column <= @column <= last.column
+}
+
 pub fn spots_around(centre: Point, radius: F64) -> List<Spot> {
+  claim every spot: Spot { result.has(spot) == spot.is_around(centre, radius) }
+
   first = Spot.under(centre - point(radius, radius))
   last = Spot.under(centre + point(radius, radius))
   var spots = List<Spot>()

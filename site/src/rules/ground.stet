@@ -11,7 +11,13 @@ pub const level = 4000
 
 // A page copies a list the first time that a frame changes it. So each row is a list of its own,
 // and only the rows under the car are copied.
-pub type Ground { mud: List<List<Int>>, soil: List<List<Soil>>, revisions: List<Int> }
+pub type Ground {
+  mud: List<List<Int>>,
+  soil: List<List<Soil>>,
+  // The soil that's under each spot of wood, as it was when it was covered.
+  covered: Map<Spot, Soil> = Map(),
+  revisions: List<Int>,
+}
   claim @mud.size == rows and every row in @mud { row.size == columns }
   claim @soil.size == rows and every row in @soil { row.size == columns }
   // The lake bed always holds just the mud that it began with, and no spot has less than none.
@@ -22,7 +28,10 @@ pub type Ground { mud: List<List<Int>>, soil: List<List<Soil>>, revisions: List<
   // Only digging moves mud.
   claim every method except [dig] { @mud == old @mud }
   // Digging changes no soil.
-  claim every method except [set_soil] { @soil == old @soil }
+  claim every method except [set_soil, cover, uncover] { @soil == old @soil }
+  // What's under wood is kept from everything that happens on top.
+  claim every method except [cover, uncover] { identical(@covered, old @covered) }
+  claim every _, soil in @covered { soil.surface != :plank }
   // The picture only repaints a tile when its revision changes, so no change may go unannounced.
   claim @revisions.size == tiles_across * tiles_down
   claim every method { announces(old self, self) }
@@ -67,6 +76,44 @@ pub fn Ground.set_soil(edit self, spot: Spot, soil: Soil) {
   if @soil_at(spot) == soil { return }
   @soil[spot.row][spot.column] = soil
   revise(edit @revisions, spot)
+}
+
+pub fn Ground.has_wood_at(self, spot: Spot) -> Bool { @soil_at(spot).surface == :plank }
+
+// The lake bed's own soil at a spot, whether or not it has wood on it.
+pub spec fn Ground.bed_at(self, spot: Spot) -> Soil? {
+  if @has_wood_at(spot) { @covered.get(spot) } else { @soil_at(spot) }
+}
+
+// Wood may have come or gone, but no mud has moved, and the soil under it all is just as it was.
+pub spec fn is_same_bed(before: Ground, after: Ground) -> Bool {
+  every spot: Spot {
+    after.mud_at(spot) == before.mud_at(spot) and after.bed_at(spot) == before.bed_at(spot)
+  }
+}
+
+// Puts wood on a spot. Any mud that's more than `laid_on` units above the first level is on top.
+pub fn Ground.cover(edit self, spot: Spot, laid_on: Int) {
+  claim is_same_bed(old self, self)
+  claim @soil_at(spot) == Soil { surface: :plank, laid_on }
+  claim every other: Spot {
+    other == spot or @soil_at(other) == (old self).soil_at(other)
+  }
+
+  if not @has_wood_at(spot) { @covered[spot] = @soil_at(spot) }
+  @set_soil(spot, Soil { surface: :plank, laid_on })
+}
+
+pub fn Ground.uncover(edit self, spot: Spot) {
+  claim is_same_bed(old self, self)
+  claim not @has_wood_at(spot)
+  claim every other: Spot {
+    other == spot or @soil_at(other) == (old self).soil_at(other)
+  }
+
+  if not @has_wood_at(spot) { return }
+  bed = @covered.swap_remove(spot) else panic("wood is only ever laid by `cover`")
+  @set_soil(spot, bed)
 }
 
 // A number that changes whenever the ground does, in a tile or within two spots of it.

@@ -2,7 +2,7 @@
 import extra/perlin
 import ./chassis { Pose }
 import ./grid { Point, Spot, direction, point, spots_around }
-import ./ground { Ground, level }
+import ./ground { Ground, is_same_bed, level }
 import ./soil { Percent, Permille, Soil }
 
 // A stretch of wet silt, which reaches `radius` metres from a line and is wettest along it. If it
@@ -41,24 +41,36 @@ pub fn Slab.margin(self, at: Point) -> F64 {
   min(@length / 2.0 - local.x, @width / 2.0 - local.y)
 }
 
+// A slab covers each spot whose centre it's over. Its middle is always covered, even at the very
+// edge of the grid.
+pub fn Slab.covers(self, spot: Spot) -> Bool {
+  spot == Spot.under(@pose.at)
+    or (spot.is_around(@pose.at, @reach()) and @margin(spot.centre()) >= 0.0)
+}
+
+// No corner is farther than this from the middle.
+fn Slab.reach(self) -> F64 { (@length + @width) / 2.0 }
+
+pub fn Slab.spots(self) -> List<Spot> {
+  claim every spot: Spot { result.has(spot) == @covers(spot) }
+
+  [Spot.under(@pose.at)]
+    + spots_around(@pose.at, @reach()).filter(spot => @margin(spot.centre()) >= 0.0)
+}
+
 pub fn lay_plank(edit ground: Ground, plank: Slab) {
   claim ground.soil_at(Spot.under(plank.pose.at)).surface == :plank
-  claim only_boards(old ground, ground)
+  claim only_boards(old ground, ground) and is_same_bed(old ground, ground)
+  claim every spot: Spot {
+    ground.has_wood_at(spot) == ((old ground).has_wood_at(spot) or plank.covers(spot))
+  }
 
   // The wood is clean, whether it's laid on a heap or over a hole.
   claim every spot: Spot {
     ground.soil_at(spot) == (old ground).soil_at(spot) or ground.mud_on_top(spot) == 0
   }
 
-  // Its middle is always covered, even at the very edge of the grid.
-  cover(edit ground, Spot.under(plank.pose.at))
-  for spot in spots_around(plank.pose.at, (plank.length + plank.width) / 2.0) {
-    if plank.margin(spot.centre()) >= 0.0 { cover(edit ground, spot) }
-  }
-}
-
-fn cover(edit ground: Ground, spot: Spot) {
-  ground.set_soil(spot, Soil { surface: :plank, laid_on: ground.mud_at(spot) - level })
+  for spot in plank.spots() { ground.cover(spot, ground.mud_at(spot) - level) }
 }
 
 // The only change is that some spots have been covered with wood. No mud has moved.
@@ -81,6 +93,10 @@ pub fn Terrain.shore_gap(self, at: Point) -> F64 {
 }
 
 pub fn Terrain.untouched_ground(self) -> Ground {
+  claim every spot: Spot {
+    result.has_wood_at(spot) == @planks.any(plank => plank.covers(spot))
+  }
+
   var ground = Ground(spot => @soil_at(spot.centre()))
   for plank in @planks { lay_plank(edit ground, plank) }
   ground
