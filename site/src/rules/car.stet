@@ -1,5 +1,5 @@
 // How the car moves. Speeds are in metres a second, and forces are in newtons.
-import ./chassis { Pose, Wheel, dry_weight, load_on }
+import ./chassis { Pose, Weight, Wheel, dry_weight, load_on, plank_weight, planks_on_a_roof }
 import ./contact { Contact, Traction }
 import ./flood { Flood }
 import ./grid { Point, Spot, direction, point }
@@ -30,17 +30,23 @@ const steering_lock = 0.58
 // Each runs from -1 to 1. A negative pedal is reverse, and negative steering is to the left.
 pub data Controls { pedal: F64 = 0.0, steering: F64 = 0.0 }
 
+// The numbers of the planks that are being carried, with the last to be picked up at the end.
+pub type Roof = List<Int> where it.size <= planks_on_a_roof
+
 pub data Car {
   pose: Pose,
   velocity: Point = point(0.0, 0.0),
   turn_rate: F64 = 0.0,
   controls: Controls = Controls {},
   flood: Flood = Flood(),
+  roof: Roof = [],
   // For each wheel, how much faster its tread is going than the ground under it.
   slips: [F64; 4] = [0.0; 4],
 }
 
 pub fn Car.speed(self) -> F64 { @velocity.length() }
+
+pub fn Car.weight(self) -> Weight { @flood.car_weight() + @roof.size * plank_weight }
 
 pub fn Car.slip(self, wheel: Wheel) -> F64 { @slips[Int(wheel)] }
 
@@ -50,8 +56,8 @@ pub fn Car.is_at_rest(self) -> Bool {
   @velocity == point(0.0, 0.0) and @turn_rate == 0.0 and @slips.all(slip => slip == 0.0)
 }
 
-// Stands the car at `pose`, with whatever water it has left.
-pub fn Car.park(edit self, pose: Pose) { self = Car { pose, flood: @flood } }
+// Stands the car at `pose`, with its planks and whatever water it has left.
+pub fn Car.park(edit self, pose: Pose) { self = Car { pose, flood: @flood, roof: @roof } }
 
 // Lets one tick pass for a car that's held still.
 pub fn Car.idle(edit self, controls: Controls) {
@@ -66,10 +72,19 @@ pub fn Car.wheel_pose(self, wheel: Wheel) -> Pose {
 
 pub fn Car.contact(self, wheel: Wheel, ground: Ground) -> Contact {
   claim result.soil == ground.soil_at(Spot.under(@pose.place_of(wheel)))
-  claim result.load == load_on(wheel, @flood.car_weight(), @flood.lean())
+  claim result.load == load_on(wheel, @weight(), @flood.lean())
 
   soil = ground.soil_at(Spot.under(@pose.place_of(wheel)))
-  Contact(soil, load_on(wheel, @flood.car_weight(), @flood.lean()))
+  Contact(soil, load_on(wheel, @weight(), @flood.lean()))
+}
+
+// The four wheels' loads add up to the car, its water and its planks.
+pub proof fn wheels_carry_it_all(car: Car, ground: Ground) {
+  claim car.contact(:front_left, ground).load
+      + car.contact(:front_right, ground).load
+      + car.contact(:rear_left, ground).load
+      + car.contact(:rear_right, ground).load
+    == 880 + car.flood.litres() + 20 * car.roof.size
 }
 
 // How far the pedal can go down, forward or in reverse, before a rear wheel starts to spin or is
@@ -94,7 +109,7 @@ pub fn Car.roll(edit self, controls: Controls, ground: Ground) {
   // The four wheels' pushes are all that move the car, and they move what it weighs now.
   spec steered = Car { ..old self, controls }
   spec total = steered.pushes(Wheel.all, ground)
-  spec weight = F64(dry_weight + old @flood.litres())
+  spec weight = F64(dry_weight + old @flood.litres() + 20 * old @roof.size)
   claim identical(@velocity, old @velocity + total.0 * (tick / weight))
   claim identical(@turn_rate, old @turn_rate + total.1 * tick / (weight * inertia))
 
@@ -120,7 +135,7 @@ pub fn Car.roll(edit self, controls: Controls, ground: Ground) {
     torque += (@pose.place_of(wheel) - @pose.at).cross(push)
   }
 
-  mass = F64(@flood.car_weight())
+  mass = F64(@weight())
   @slips = slips
   @velocity += force * (tick / mass)
   @turn_rate += torque * tick / (mass * inertia)

@@ -189,3 +189,19 @@ test "a slope is felt the same way, whichever way the wheel is facing" {
   wheel = Pose { at: point(20.0, 20.0), heading: heading.to_radians() }
   expect (slope_under(wheel, ground) - felt).length() < 1e-9
 }
+
+test "each plank on the roof adds 20 kg, which the wheels share as they do the rest" {
+  ground = Ground(_ => crust)
+  (roof, front, rear) = each((List<Int>(), 288, 352), ([7, 3], 297, 363))
+  var car = Car { ..parked(), roof }
+  car.park(car.pose)
+  expect Wheel.all.map(wheel => car.contact(wheel, ground).load) == [front, front, rear, rear]
+}
+
+test "a car with planks on its roof is that much slower away" {
+  ground = Ground(_ => crust)
+  var bare = parked(), laden = Car { ..parked(), roof: [0, 1] }
+  bare.roll(Controls { pedal: 1.0 }, ground)
+  laden.roll(Controls { pedal: 1.0 }, ground)
+  expect (laden.speed() / bare.speed()).is_near(1280.0 / 1320.0, 0.005)
+}

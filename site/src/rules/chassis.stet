@@ -39,7 +39,10 @@ pub fn Pose.steps_to(self, other: Pose, stride: F64) -> Int {
 // Weights are in kilograms, and a litre of water weighs one.
 pub const dry_weight = 880
 pub const flooded_litres = 400
-pub type Weight = Int where dry_weight <= it <= dry_weight + flooded_litres
+pub const plank_weight = 20
+pub const planks_on_a_roof = 2
+const heaviest = dry_weight + flooded_litres + planks_on_a_roof * plank_weight
+pub type Weight = Int where dry_weight <= it <= heaviest
 pub type Load = Int where 0 <= it <= 600
 
 // The percentage of the weight that has swung forward, and to the right.

@@ -15,6 +15,7 @@ pub fn Flood.new() -> Flood {
 
 pub fn Flood.litres(self) -> Int { @millilitres.ceil_div(1000) }
 
+// This leaves out whatever is on the roof.
 pub fn Flood.car_weight(self) -> Weight {
   claim result == 880 + @litres()
 

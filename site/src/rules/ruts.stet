@@ -57,7 +57,7 @@ pub fn mark(edit ground: Ground, car: Car) {
 spec fn is_tyre_of(car: Car, wheel: Wheel, tyre: Tyre) -> Bool {
   identical(tyre.pose, car.wheel_pose(wheel))
     and identical(tyre.pose.at, car.pose.place_of(wheel))
-    and tyre.load == load_on(wheel, car.flood.car_weight(), car.flood.lean())
+    and tyre.load == load_on(wheel, car.weight(), car.flood.lean())
     and identical(tyre.speed, car.velocity_of(wheel).length())
     and identical(tyre.slip, car.slip(wheel))
 }
@@ -86,7 +86,7 @@ spec fn car_spares(car: Car, before: Ground, after: Ground) -> Bool {
   every spot: Spot {
     soil = before.soil_at(spot)
     is_intact(soil, after.soil_at(spot)) or any wheel: Wheel {
-      not bears(soil, load_on(wheel, car.flood.car_weight(), car.flood.lean()), car.slip(wheel))
+      not bears(soil, load_on(wheel, car.weight(), car.flood.lean()), car.slip(wheel))
     }
   }
 }
