@@ -1,18 +1,23 @@
 // One attempt at one lake, from the first touch of the pedal to the boat ramp.
 import ./bumps
 import ./car { Car, Controls, tick, ticks_per_second }
-import ./chassis { Pose, Wheel }
+import ./chassis { Pose, Wheel, planks_on_a_roof }
 import ./flood { Flood }
 import ./grid { Point, Spot }
-import ./ground { Ground }
+import ./ground { Ground, is_same_bed }
+import ./planks { Refusal, can_be_taken, nearest_plank }
 import ./ruts
 import ./terrain { Slab, Terrain, lay_plank, only_boards, ramp }
 import ./tow { Tow }
 import ./trail { Trail }
-import ./wood { Timber, lies_on }
+import ./wood { Timber, lies_on, lift }
 
-// What a rescue adds to the clock.
+// What a rescue adds to the clock, and what picking up a plank or laying one does.
 pub const rescue_seconds = 20
+pub const plank_seconds = 2
+
+// Planks can only be moved below this many metres a second.
+const crawl = 0.5
 
 // Where the middle of the car is when it has just got all four wheels on the ramp.
 pub const finish = ramp.pose.offset(1.2 - ramp.length / 2.0, 0.0)
@@ -31,6 +36,8 @@ pub type Crossing {
   pub readonly rescues: List<Point> = [],
   // The planks that are lying about and the tractor's boards, in the order that they were laid.
   pub readonly wood: List<Timber>,
+  // Where each plank was lying when it was picked up.
+  pub readonly prints: List<Slab> = [],
   trail: Trail,
   ticks: Int = 0,
 }
@@ -56,11 +63,12 @@ pub type Crossing {
       or @stage is :towed(_)
       or (@stage is :parked and identical(@car.pose, old @refuge))
   }
-  // A parked car is at rest there with all four wheels firm, and neither it nor the ground moves.
+  // A parked car is at rest there with all four wheels firm. Only moving a plank changes the
+  // ground.
   claim if @stage is :parked {
     identical(@car.pose, @refuge) and @car.is_at_rest() and stands_firm(@car.pose, @ground)
   }
-  claim every method {
+  claim every method except [pick_up] {
     if old @stage is :parked and @stage is :parked {
       identical(@car.pose, old @car.pose) and identical(@ground, old @ground)
     }
@@ -71,10 +79,21 @@ pub type Crossing {
   claim every method {
     if old @stage is :towed(was) and @stage is :towed(now) { now.ticks >= was.ticks }
   }
-  // The lake bed keeps the whole struggle. Only boards and the car's own marks ever change it.
+  // The lake bed keeps the whole struggle. Wood comes and goes, and only the car's own marks ever
+  // change what's under it. Only picking up a plank takes wood away.
   claim every method {
+    is_same_bed(old @ground, @ground) or identical(@ground, marked(old @ground, @car))
+  }
+  claim every method except [pick_up] {
     only_boards(old @ground, @ground) or identical(@ground, marked(old @ground, @car))
   }
+  // No plank is lost or copied. Each is on the roof or in one place, and keeps its size.
+  claim every method { identical(@terrain, old @terrain) }
+  claim every number: Int {
+    @wood.count(timber => timber.number == number) + @car.roof.count(carried => carried == number)
+      == (if 0 <= number < @terrain.planks.size { 1 } else { 0 })
+  }
+  claim every timber in @wood { is_whole(timber, @terrain) }
   // The wheels find wood just where wood lies.
   claim lies_on(@wood, @ground)
   // Nothing lets water back in, not even a rescue.
@@ -102,13 +121,21 @@ spec fn marked(ground: Ground, car: Car) -> Ground {
   after
 }
 
+spec fn is_whole(timber: Timber, terrain: Terrain) -> Bool {
+  number = timber.number else return true
+  plank = terrain.planks.get(number) else return false
+  identical(timber.slab.length, plank.length) and identical(timber.slab.width, plank.width)
+}
+
 fn stands_firm(pose: Pose, ground: Ground) -> Bool {
   claim result == every wheel: Wheel { ground.soil_at(Spot.under(pose.place_of(wheel))).is_firm() }
 
   Wheel.all.all(wheel => ground.soil_at(Spot.under(pose.place_of(wheel))).is_firm())
 }
 
-pub fn Crossing.seconds(self) -> Int { @ticks / ticks_per_second + @rescues.size * rescue_seconds }
+pub fn Crossing.seconds(self) -> Int {
+  @ticks / ticks_per_second + @rescues.size * rescue_seconds + @prints.size * plank_seconds
+}
 
 pub fn Crossing.metres_left(self) -> F64 {
   if @stage is :out { return 0.0 }
@@ -145,7 +172,10 @@ pub fn Crossing.advance(edit self, controls: Controls) {
 
   // The clock only runs while it's driven or parked.
   claim @ticks == old @ticks + (if is_driven or is_left_parked { 1 } else { 0 })
-  claim identical(@rescues, old @rescues)
+  claim identical(@rescues, old @rescues) and identical(@prints, old @prints)
+
+  // Planks stay aboard, even through a rescue.
+  claim identical(@car.roof, old @car.roof)
 
   match @stage {
     :waiting if controls.pedal == 0.0 => @car.controls = controls
@@ -194,7 +224,7 @@ pub fn Crossing.can_call_tractor(self) -> Bool {
 pub fn Crossing.call_tractor(edit self) {
   claim if old @can_call_tractor() { @stage is :towed(_) } else { identical(self, old self) }
   claim if old @can_call_tractor() { @seconds() == old @seconds() + 20 and @car.is_at_rest() }
-  claim identical(@car.pose, old @car.pose)
+  claim identical(@car.pose, old @car.pose) and identical(@car.roof, old @car.roof)
 
   if not @can_call_tractor() { return }
   @rescues.push(@car.pose.at)
@@ -244,4 +274,62 @@ fn shore_up(edit ground: Ground, refuge: Pose) -> List<Slab> {
   }
 
   boards
+}
+
+spec fn Crossing.is_still_enough(self) -> Bool {
+  @stage is :parked or (@stage is :driving and @car.speed() < 0.5)
+}
+
+fn Crossing.check_still(self) {
+  claim succeeds == @is_still_enough()
+
+  match @stage {
+    :parked => {}
+    :driving if @car.speed() < crawl => {}
+    :driving => fail Refusal.too_fast
+    :waiting => fail Refusal.not_started
+    :towed(_) => fail Refusal.under_tow
+    :out => fail Refusal.already_out
+  }
+}
+
+// Where in `wood` the plank is that `pick_up` would take.
+fn Crossing.choose_plank(self) -> Int {
+  @check_still()
+  if @car.roof.size == planks_on_a_roof { fail Refusal.roof_full }
+  nearest_plank(@wood, @car.pose) else fail Refusal.none_in_reach
+}
+
+// This is none if `pick_up` would be refused.
+pub fn Crossing.plank_to_pick_up(self) -> Slab? {
+  claim (result is not none) == @could_pick_up()
+
+  @wood[@choose_plank() catch _ { return none }].slab
+}
+
+spec fn Crossing.could_pick_up(self) -> Bool {
+  @is_still_enough()
+    and @car.roof.size < 2
+    and any timber in @wood { can_be_taken(timber, @car.pose) }
+}
+
+pub fn Crossing.pick_up(edit self) {
+  claim succeeds == (old self).could_pick_up()
+  claim if fails { identical(self, old self) } else { @seconds() == old @seconds() + 2 }
+  claim if succeeds {
+    nearest_plank(old @wood, @car.pose) is some(i)
+      and (old @wood)[i].number is some(number)
+      and @car.roof == old @car.roof + [number]
+      and identical(@prints, old @prints + [(old @wood)[i].slab])
+  }
+
+  // It moves no mud and mends no rut. Nor does it move the car or the refuge, or end a wait.
+  claim is_same_bed(old @ground, @ground)
+  claim identical(@car, Car { ..old @car, roof: @car.roof })
+  claim identical(@refuge, old @refuge) and identical(@stage, old @stage)
+
+  index = @choose_plank()
+  @car.roof.push(@wood[index].number else panic("a board is never chosen"))
+  @prints.push(@wood[index].slab)
+  lift(edit @wood, index, edit @ground)
 }

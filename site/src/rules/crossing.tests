@@ -8,7 +8,7 @@ import ./soil { Soil }
 import ./terrain { Mire, Obstacle, ObstacleKind }
 
 // A lake bed that's all thick crust.
-fn dry_bed(start: Pose) -> Terrain {
+pub fn dry_bed(start: Pose) -> Terrain {
   Terrain { seed: 3, start, mires: [], planks: [], obstacles: [] }
 }
 
@@ -117,7 +117,7 @@ fn Crossing.wait_for_tractor(edit self) {
   panic("the tractor never let go")
 }
 
-fn is_firm_all_round(crossing: Crossing) -> Bool {
+pub fn is_firm_all_round(crossing: Crossing) -> Bool {
   Wheel.all.count(wheel => crossing.car.contact(wheel, crossing.ground).soil.is_firm()) == 4
 }
 

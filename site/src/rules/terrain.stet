@@ -37,9 +37,21 @@ const half_size = point(39.5, 20.5)
 
 // How far inside the slab's edge a point is. It's negative outside.
 pub fn Slab.margin(self, at: Point) -> F64 {
-  local = (at - @pose.at).rotate(direction(-@pose.heading)).abs()
+  local = @local(at).abs()
   min(@length / 2.0 - local.x, @width / 2.0 - local.y)
 }
+
+// How far a point is ahead of the slab's middle, and to its right.
+fn Slab.local(self, at: Point) -> Point { (at - @pose.at).rotate(direction(-@pose.heading)) }
+
+// The point of the slab that's closest to another.
+pub fn Slab.closest_to(self, at: Point) -> Point {
+  half = point(@length, @width) / 2.0
+  closest = @local(at).max(-half).min(half)
+  @pose.offset(closest.x, closest.y)
+}
+
+pub fn Slab.distance_to(self, at: Point) -> F64 { (@closest_to(at) - at).length() }
 
 // A slab covers each spot whose centre it's over. Its middle is always covered, even at the very
 // edge of the grid.
