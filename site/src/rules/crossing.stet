@@ -5,7 +5,7 @@ import ./chassis { Pose, Wheel, planks_on_a_roof }
 import ./flood { Flood }
 import ./grid { Point, Spot }
 import ./ground { Ground, is_same_bed }
-import ./planks { Refusal, can_be_taken, nearest_plank }
+import ./planks { Refusal, can_be_taken, nearest_plank, place_for }
 import ./ruts
 import ./terrain { Slab, Terrain, lay_plank, only_boards, ramp }
 import ./tow { Tow }
@@ -38,6 +38,7 @@ pub type Crossing {
   pub readonly wood: List<Timber>,
   // Where each plank was lying when it was picked up.
   pub readonly prints: List<Slab> = [],
+  pub readonly planks_laid: Int = 0,
   trail: Trail,
   ticks: Int = 0,
 }
@@ -68,7 +69,7 @@ pub type Crossing {
   claim if @stage is :parked {
     identical(@car.pose, @refuge) and @car.is_at_rest() and stands_firm(@car.pose, @ground)
   }
-  claim every method except [pick_up] {
+  claim every method except [pick_up, lay] {
     if old @stage is :parked and @stage is :parked {
       identical(@car.pose, old @car.pose) and identical(@ground, old @ground)
     }
@@ -134,7 +135,8 @@ fn stands_firm(pose: Pose, ground: Ground) -> Bool {
 }
 
 pub fn Crossing.seconds(self) -> Int {
-  @ticks / ticks_per_second + @rescues.size * rescue_seconds + @prints.size * plank_seconds
+  planks_moved = @prints.size + @planks_laid
+  @ticks / ticks_per_second + @rescues.size * rescue_seconds + planks_moved * plank_seconds
 }
 
 pub fn Crossing.metres_left(self) -> F64 {
@@ -172,7 +174,8 @@ pub fn Crossing.advance(edit self, controls: Controls) {
 
   // The clock only runs while it's driven or parked.
   claim @ticks == old @ticks + (if is_driven or is_left_parked { 1 } else { 0 })
-  claim identical(@rescues, old @rescues) and identical(@prints, old @prints)
+  claim identical(@rescues, old @rescues)
+  claim identical(@prints, old @prints) and @planks_laid == old @planks_laid
 
   // Planks stay aboard, even through a rescue.
   claim identical(@car.roof, old @car.roof)
@@ -332,4 +335,41 @@ pub fn Crossing.pick_up(edit self) {
   @car.roof.push(@wood[index].number else panic("a board is never chosen"))
   @prints.push(@wood[index].slab)
   lift(edit @wood, index, edit @ground)
+}
+
+fn Crossing.choose_place(self) -> Slab {
+  @check_still()
+  number = @car.roof.last() else fail Refusal.roof_empty
+  place_for(@terrain.planks[number], @car, @ground, @terrain)
+}
+
+// This is none if `lay` would be refused.
+pub fn Crossing.place_to_lay(self) -> Slab? {
+  @choose_place() catch _ { return none }
+}
+
+pub fn Crossing.lay(edit self) {
+  claim succeeds == ((old self).place_to_lay() is not none)
+  claim if fails { identical(self, old self) } else { @seconds() == old @seconds() + 2 }
+  claim if succeeds {
+    (old self).is_still_enough() and @planks_laid == old @planks_laid + 1
+  }
+
+  // It's the plank that was last picked up, and it goes where it was outlined.
+  claim if succeeds {
+    @wood.last() is some(laid)
+      and laid.number is some(number)
+      and old @car.roof == @car.roof + [number]
+      and identical(some(laid.slab), (old self).place_to_lay())
+  }
+
+  // It moves no mud and mends no rut. Nor does it move the car, or end a wait.
+  claim is_same_bed(old @ground, @ground)
+  claim identical(@car, Car { ..old @car, roof: @car.roof }) and identical(@stage, old @stage)
+
+  place = @choose_place()
+  lay_plank(edit @ground, place)
+  @wood.push(Timber(place, @car.roof.pop(), @ground))
+  @planks_laid += 1
+  if stands_firm(@car.pose, @ground) { (@refuge, @trail) = (@car.pose, Trail(@car.pose)) }
 }

@@ -1,10 +1,16 @@
-// Which plank the player would pick up, or why none.
+// Which plank the player would pick up, and where one would be laid.
+import ./car { Car }
 import ./chassis { Pose, Wheel }
 import ./grid { Spot }
+import ./ground { Ground }
+import ./terrain { Slab, Terrain, ramp }
 import ./wood { Timber }
 
 // How far from the middle of the car a plank can be fetched, in metres.
 pub const reach = 8.0
+
+// How many metres of a plank are left behind the wheel that it's laid under.
+const heel = 0.5
 
 pub table Refusal | words: Str {
   not_started     | "Touch the pedal first, to begin the crossing."
@@ -13,6 +19,11 @@ pub table Refusal | words: Str {
   already_out     | "The car is out, and needs no more planks."
   roof_full       | "The roof is full."
   none_in_reach   | "There’s no free plank within {reach.to_fixed(0)} m."
+  roof_empty      | "The roof is empty."
+  on_wood         | "Both rear wheels are on wood already."
+  obstacle        | "The plank would run into something."
+  bank            | "The plank would run into the bank."
+  ramp            | "The plank would run onto the ramp."
 }
 
 // Where in `wood` the plank is that a car at this pose would take.
@@ -47,4 +58,41 @@ pub spec fn can_be_taken(timber: Timber, car: Pose) -> Bool {
   timber.number is not none
     and timber.slab.distance_to(car.at) <= 8.0
     and every wheel: Wheel { not timber.slab.covers(Spot.under(car.place_of(wheel))) }
+}
+
+// Of the rear wheels that aren't on wood, the one with less grip, or the left on a tie.
+pub fn wheel_in_need(car: Car, ground: Ground) -> Wheel? {
+  spec on_left = car.contact(:rear_left, ground)
+  spec on_right = car.contact(:rear_right, ground)
+  claim (result is none) == (on_left.soil.surface == :plank and on_right.soil.surface == :plank)
+  claim if result is some(wheel) {
+    not wheel.is_front and car.contact(wheel, ground).soil.surface != :plank
+  }
+
+  claim if on_left.soil.surface != :plank and on_right.soil.surface != :plank {
+    (result == Wheel.rear_right) == (on_right.grip < on_left.grip)
+  }
+
+  [Wheel.rear_left, :rear_right]
+    .filter(wheel => car.contact(wheel, ground).soil.surface != :plank)
+    .min_by(wheel => car.contact(wheel, ground).grip)
+}
+
+// Where this plank would lie, if it were laid now.
+pub fn place_for(plank: Slab, car: Car, ground: Ground, terrain: Terrain) -> Slab {
+  claim if succeeds { identical(result, Slab { ..plank, pose: result.pose }) }
+  claim if succeeds { identical(result.pose.heading, car.pose.heading) }
+
+  wheel = wheel_in_need(car, ground) else fail Refusal.on_wood
+  at = car.pose.offset(wheel.ahead - heel + plank.length / 2.0, wheel.right)
+  place = Slab { ..plank, pose: Pose { ..car.pose, at } }
+  if terrain.obstacles.any(it => place.distance_to(it.at) <= it.kind.radius) {
+    fail Refusal.obstacle
+  }
+
+  if place.touches(ramp) { fail Refusal.ramp }
+
+  // The bank bends so gently that it can't come a millimetre in between two of these points.
+  if place.edge(0.1).any(it => terrain.shore_gap(it) <= 0.0) { fail Refusal.bank }
+  place
 }

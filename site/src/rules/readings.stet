@@ -41,6 +41,7 @@ pub data Summary {
   seconds: Int,
   is_out: Bool,
   rescues: Int,
+  planks_laid: Int,
   litres_dug: Int,
   litres_piled: Int,
   litres_drained: Int,
@@ -51,12 +52,14 @@ pub fn Summary.new(crossing: Crossing) -> Summary {
   claim result.litres_dug == result.litres_piled
   claim result.litres_dug == crossing.ground.missing_mud() / 640
   claim result.is_out == (crossing.stage is :out) and result.seconds == crossing.seconds()
+  claim result.planks_laid == crossing.planks_laid
 
   earthworks = crossing.ground.earthworks()
   Summary {
     seconds: crossing.seconds(),
     is_out: crossing.stage is :out,
     rescues: crossing.rescues.size,
+    planks_laid: crossing.planks_laid,
     litres_dug: earthworks.dug / units_per_litre,
     litres_piled: earthworks.piled / units_per_litre,
     litres_drained: flooded_litres - crossing.car.flood.litres(),
@@ -66,7 +69,9 @@ pub fn Summary.new(crossing: Crossing) -> Summary {
 pub fn Summary.caption(self) -> Text {
   outcome = if @is_out { "Out in" } else { "Still in after" }
   help = if @rescues == 0 { "no help" } else { @rescues.with_noun("rescue", "rescues") }
-  "{outcome} {clock(@seconds)}, with {help} and {@litres_dug.with_commas()} litres of mud moved"
+  planks = if @planks_laid == 0 { "" } else { ", {@planks_laid.with_noun("plank", "planks")} laid" }
+  mud = "{@litres_dug.with_commas()} litres of mud moved"
+  "{outcome} {clock(@seconds)}, with {help}{planks} and {mud}"
 }
 
 // How many degrees the car would have to turn to the right, to face the ramp.

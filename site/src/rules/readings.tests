@@ -19,6 +19,7 @@ test "the caption tells the story" {
     seconds: 125,
     is_out: true,
     rescues: 1,
+    planks_laid: 0,
     litres_dug: 2400,
     litres_piled: 2400,
     litres_drained: 90,
@@ -27,6 +28,8 @@ test "the caption tells the story" {
   expect summary.caption() == "Out in 2:05, with 1 rescue and 2,400 litres of mud moved"
   expect Summary { ..summary, is_out: false, rescues: 0 }.caption()
     == "Still in after 2:05, with no help and 2,400 litres of mud moved"
+  expect Summary { ..summary, planks_laid: 6 }.caption()
+    == "Out in 2:05, with 1 rescue, 6 planks laid and 2,400 litres of mud moved"
 }
 
 // A car in a mire, with its right wheels on a plank.

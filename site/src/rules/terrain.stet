@@ -53,6 +53,38 @@ pub fn Slab.closest_to(self, at: Point) -> Point {
 
 pub fn Slab.distance_to(self, at: Point) -> F64 { (@closest_to(at) - at).length() }
 
+// The four corners, in order round the edge.
+fn Slab.corners(self) -> List<Point> {
+  [(0.5, 0.5), (0.5, -0.5), (-0.5, -0.5), (-0.5, 0.5)].map(
+    ((ahead, right)) => @pose.offset(ahead * @length, right * @width)
+  )
+}
+
+// Points all round the edge, no more than `stride` metres apart.
+pub fn Slab.edge(self, stride: F64) -> List<Point> {
+  corners = @corners()
+  var points = List<Point>()
+  for i, from in corners {
+    to = corners[(i + 1) % 4]
+    steps = ((to - from).length() / stride).ceil().to_int() else panic("a slab isn't a number")
+    for step in 0..steps { points.push(from.mix(to, F64(step) / F64(steps))) }
+  }
+
+  points
+}
+
+// Two rectangles are apart only if one lies wholly beyond a side of the other.
+pub fn Slab.touches(self, other: Slab) -> Bool {
+  not @shuts_out(other) and not other.shuts_out(self)
+}
+
+fn Slab.shuts_out(self, other: Slab) -> Bool {
+  corners = other.corners().map(corner => @local(corner))
+  [-1.0, 1.0].any(side => {
+    corners.all(it => it.x * side > @length / 2.0) or corners.all(it => it.y * side > @width / 2.0)
+  })
+}
+
 // A slab covers each spot whose centre it's over. Its middle is always covered, even at the very
 // edge of the grid.
 pub fn Slab.covers(self, spot: Spot) -> Bool {
