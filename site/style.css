@@ -84,8 +84,10 @@ kbd.shortcut kbd {
 @media (max-height: 520px) and (orientation: landscape) {
   main {
     grid-template:
-      "wheels progress tools tools" auto
-      ". . . pedal" 1fr
-      "steering coach coach pedal" auto / auto auto 1fr auto;
+      "progress progress tools tools" auto
+      "wheels . . pedal" 1fr
+      "steering coach coach pedal" auto / auto 1fr auto auto;
   }
+
+  .progress { justify-self: start }
 }

@@ -1,5 +1,7 @@
 import test_tabs { TestColor, css, wait }
-import ./player { color_near_car, hold, metres_left, number_in, open_game, progress }
+import ./player {
+  color_near_car, fit_apart, hold, metres_left, number_in, open_game, progress, windows,
+}
 
 with test_tabs
 
@@ -64,17 +66,19 @@ test "a key is let go when the window loses the focus" {
   expect metres_left(tab) > 59
 }
 
-test "on a phone the instruments fit, and none covers another" {
+test "in any window the instruments fit, and none covers another" {
   set_time_limit(120s)
   tab = open_game()
-  (width, height) = each((360, 640), (740, 360), (800, 600))
-  tab.resize(width, height)
-  boxes = tab.bounding_boxes(css(".panel"))
-  for i, a in boxes {
-    expect a.x >= 0.0 and a.x + a.width <= F64(width) and a.y + a.height <= F64(height)
-    expect boxes[..i].all(b => {
-      a.x >= b.x + b.width or b.x >= a.x + a.width or a.y >= b.y + b.height or b.y >= a.y + a.height
-    })
+
+  // The advice and the wheels' readings are at their longest once the car is stuck.
+  if each(false, true) {
+    hold(tab, "up", 15s)
+    wait(4s)
+  }
+
+  for (width, height) in windows {
+    tab.resize(width, height)
+    expect fit_apart(tab, css(".panel"), width, height)
   }
 }
 

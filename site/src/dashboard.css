@@ -82,3 +82,12 @@
   .footing { font-size: 0.76rem }
   .figures { display: none }
 }
+
+/* On a phone that's held sideways, the wheels' names would reach over the car. */
+@media (max-height: 520px) and (orientation: landscape) {
+  .wheels { width: 11.2rem; gap: 0.3rem 0.4rem; padding: 0.4rem }
+  .wheels li { align-items: center }
+  .tyre { height: 1.5rem }
+  .name { position: absolute; clip-path: inset(50%) }
+  .advice { font-size: 0.85rem }
+}

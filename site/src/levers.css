@@ -49,4 +49,6 @@ button:hover { background: #463424 }
 
 @media (max-height: 520px) {
   .pedal .track { height: 40vh }
+  .steering { justify-self: start; padding: 0.5rem 0.8rem 0.2rem }
+  .see { justify-self: start }
 }

@@ -1,5 +1,5 @@
 import test_tabs { BrowserTab, css, wait }
-import ./player { color_near_car, drive_out, fit_apart, hold, metres_left, open_game }
+import ./player { color_near_car, drive_out, fit_apart, hold, metres_left, open_game, windows }
 
 with test_tabs
 
@@ -75,8 +75,7 @@ test "once the car is out, the levers and the tractor give way to the picture an
   expect tab.bounding_box("See the picture").overlaps(steering)
   expect tab.bounding_box("Choose a lake").overlaps(pedal)
 
-  // These are the windows that the instruments fit in while the car is driven.
-  for (width, height) in [(390, 800), (360, 640), (740, 360), (667, 375), (800, 600), (1280, 800)] {
+  for (width, height) in windows {
     tab.resize(width, height)
     expect fit_apart(tab, css(".panel"), width, height)
   }

@@ -1,5 +1,5 @@
 import test_tabs { BrowserTab, TestColor, becomes_true, css, wait }
-import ./player { color_in_picture, drive_out, fit_apart, hold, number_in, open_game, progress }
+import ./player { color_in_picture, drive_out, fit_apart, hold, number_in, open_game, progress, windows }
 
 with test_tabs
 
@@ -53,11 +53,6 @@ test "on a phone, no button covers the picture" {
   tab.click("Overhead")
   expect fit_apart(tab, css("#photograph, .overhead button"), 390, 800)
 }
-
-// Phones both ways up, a tablet and a laptop.
-const windows = [
-  (390, 800), (360, 640), (740, 360), (568, 320), (800, 600), (768, 1024), (1280, 800),
-]
 
 test "in any window, the finished picture and all that's round it fit, and nothing covers another" {
   set_time_limit(6m)

@@ -35,6 +35,11 @@ pub fn color_in_picture(tab: BrowserTab, east: F64, south: F64) -> TestColor {
   tab.color_at(css("#photograph"), (40.0 + east * 25.0) * scale, (40.0 + south * 25.0) * scale)
 }
 
+// Phones both ways up, a tablet and a laptop.
+pub const windows = [
+  (390, 800), (360, 640), (740, 360), (667, 375), (568, 320), (800, 600), (768, 1024), (1280, 800),
+]
+
 // Whether everything that matches is inside the window, and clear of the others.
 pub fn fit_apart(tab: BrowserTab, target: Str, width: Int, height: Int) -> Bool {
   boxes = tab.bounding_boxes(target)
