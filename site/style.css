@@ -23,7 +23,7 @@ main {
   display: grid;
   grid-template:
     "progress tools tools tools" auto
-    ". . . pedal" 1fr
+    ". . planks pedal" 1fr
     "wheels coach steering pedal" auto / auto 1fr auto auto;
   gap: 0.6rem;
   padding: 1rem;
@@ -59,7 +59,7 @@ kbd.shortcut kbd {
     grid-template:
       "progress tools tools tools" auto
       ". . . pedal" 1fr
-      "coach coach coach pedal" auto
+      "coach coach planks pedal" auto
       "wheels . steering pedal" auto / auto 1fr auto auto;
   }
 }
@@ -72,6 +72,7 @@ kbd.shortcut kbd {
       "wheels tools tools" auto
       ". . pedal" 1fr
       "coach coach pedal" auto
+      "planks planks pedal" auto
       "steering . pedal" auto / auto 1fr auto;
     gap: 0.4rem;
     padding: 0.5rem;
@@ -79,15 +80,20 @@ kbd.shortcut kbd {
 
   .progress { justify-self: stretch }
   .wheels { align-self: start }
+
+  /* There's only room for the latest notice, clear of the buttons and the pedal. */
+  .toasts { --toasts-inset: 9.6rem 0 auto auto }
+  .toast:not(:last-child) { display: none }
 }
 
 @media (max-height: 520px) and (orientation: landscape) {
   main {
     grid-template:
       "progress progress tools tools" auto
-      "wheels . . pedal" 1fr
+      "wheels . planks pedal" 1fr
       "steering coach coach pedal" auto / auto 1fr auto auto;
   }
 
   .progress { justify-self: start }
+  .toasts { --toasts-inset: 3.4rem 5.2rem auto auto }
 }

@@ -2,9 +2,10 @@
 // The driving keys go by their place on the keyboard, and the commands by the letter that's typed or
 // else by their place. A page test only has a keyboard on which those agree.
 import assert from "node:assert/strict";
-import { enter, letter, withPage } from "./chromium.mjs";
+import { enter, letter, up, withPage } from "./chromium.mjs";
 
 const isAt = (lever, end) => document.querySelector(`${lever} .track`)?.ariaValueNow === end;
+const isOffCentre = lever => document.querySelector(`${lever} .track`).ariaValueNow !== "0";
 const isGone = target => !document.querySelector(target);
 
 const hasToast = () => document.querySelector(".toast")?.textContent.includes("firm ground already");
@@ -22,7 +23,7 @@ await withPage({}, async page => {
   await page.shows(".pedal");
 
   // A driving key drives and does nothing else, whatever it types. Dvorak has O in the place of S.
-  for (const typed of ["o", "t", "m", "ы"]) {
+  for (const typed of ["o", "t", "m", "p", "l", "ы"]) {
     for (const [place, lever, end] of drivingKeys) {
       await page.keyDown(letter(typed, place));
       await page.until(`${place} drives when it types ${typed}`, isAt, lever, end);
@@ -64,3 +65,32 @@ await withPage({}, async page => {
     await page.until("the answer has gone", isGone, ".toast");
   }
 });
+
+// The pond has a plank in reach of the start. Russian has з and д in the places of P and L, and
+// Dvorak has L in the place of P, and P in the place of R.
+const isReady = label => document.querySelector(`[aria-label="${label}"]`).ariaDisabled !== "true";
+const carries = count => document.querySelector(".progress").textContent.endsWith(`${count} of 2`);
+const says = words => document.querySelector(".toasts").textContent.includes(words);
+
+for (const [pickUp, lay] of [
+  [letter("з", "KeyP"), letter("д", "KeyL")],
+  [letter("p", "KeyR"), letter("l", "KeyP")],
+]) {
+  await withPage({}, async page => {
+    await page.press(enter);
+    await page.shows(".pedal");
+    await page.keyDown(up);
+    await page.until("the pedal is touched", isOffCentre, ".pedal");
+    await page.keyUp(up);
+    await page.until("the car has stopped", isAt, ".pedal", "0");
+    await page.until("a plank can be picked up", isReady, "Pick up");
+
+    await page.press(lay);
+    await page.until(`${lay.key} finds the roof empty`, says, "The roof is empty.");
+    assert(await page.run(carries, 0), `${lay.key} picked up a plank`);
+    await page.press(pickUp);
+    await page.until(`${pickUp.key} picks up`, carries, 1);
+    await page.press(lay);
+    await page.until(`${lay.key} lays`, carries, 0);
+  });
+}

@@ -1,7 +1,7 @@
 // Out of the Lake Bed. The game's rules are in rules/, and its drawing is in picture/.
 import widgets/dialog
 import widgets/toasts
-import ./commands { Tools }
+import ./commands { PlankTools, Tools }
 import ./dashboard { Advice, Progress, Wheels }
 import ./game
 import ./input
@@ -26,6 +26,7 @@ view Page() {
         <Tools/>
         <Wheels/>
         <Advice/>
+        <PlankTools/>
         if game.crossing.stage is :out { <WaysOn/> } else { <Levers/> }
       }
     }

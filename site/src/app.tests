@@ -29,7 +29,7 @@ test "the dashboard starts with a full car on crust, and waits for the pedal" {
   set_time_limit(120s)
   tab = open_game()
   hold(tab, "left", 2s)
-  expect progress(tab) == ["0:00", "65 m", "400 L", "0"]
+  expect progress(tab) == ["0:00", "65 m", "400 L", "0", "0 of 2"]
   expect tab.texts(css(".wheels .name")) == ["Front left", "Front right", "Rear left", "Rear right"]
   expect tab.texts(css(".footing")) == ["Crust", "Crust", "Crust", "Crust"]
   (front, rear) = ("288 kg · 1921 N grip", "352 kg · 2348 N grip")

@@ -7,10 +7,14 @@
   gap: 0.4rem;
 }
 
+.plank-tools { grid-area: planks; place-self: end; display: flex; gap: 0.4rem }
+
 button { min-height: 2.75rem; padding-inline: 0.8rem; color: var(--cream) }
 button:hover { background: #463424 }
+button[aria-disabled="true"] { opacity: 1 }
+button[aria-disabled="true"] > * { opacity: 0.4 }
 .words { display: flex; align-items: center; gap: 0.5rem }
 
 @media (max-width: 1040px), (max-height: 520px) {
-  .words { display: none }
+  .tools .words, .words > :global(kbd) { display: none }
 }

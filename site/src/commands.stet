@@ -8,6 +8,8 @@ import ./sound
 
 // `keys` is what a command's key types, and `place` is where that is on a US keyboard.
 pub table Command | label: Str | keys: Str | place: Str? {
+  pick_up         | "Pick up"  | "p"       | "KeyP"
+  lay             | "Lay"      | "l"       | "KeyL"
   tractor         | "Tractor"  | "t"       | "KeyT"
   overhead        | "Overhead" | "o"       | "KeyO"
   mute            | "Mute"     | "m"       | "KeyM"
@@ -21,8 +23,10 @@ pub fn command_for(event: KeyEvent) -> Command? {
   spec is_taken = input.is_driving_key(event) or event.ctrl or event.alt or event.meta
   claim if is_taken { result is none }
 
-  // Whatever they type, these three keys are never left with nothing to do.
-  claim if not is_taken and event.code is "KeyT" | "KeyO" | "KeyM" { result is not none }
+  // Whatever they type, these five keys are never left with nothing to do.
+  claim if not is_taken and event.code is "KeyP" | "KeyL" | "KeyT" | "KeyO" | "KeyM" {
+    result is not none
+  }
 
   if input.is_driving_key(event) or event.ctrl or event.alt or event.meta { return none }
   if Command.all.first_where(command => command.is_typed(event)) is some(typed) { return typed }
@@ -45,6 +49,8 @@ pub fn press(event: KeyEvent) {
 
 fn run(command: Command) {
   match command {
+    :pick_up => game.pick_up() catch refusal { explain(refusal.words) }
+    :lay => game.lay() catch refusal { explain(refusal.words) }
     :tractor => call_tractor()
     :overhead => game.show(:overhead)
     :mute => sound.toggle()
@@ -56,8 +62,26 @@ fn call_tractor() {
   if game.crossing.can_call_tractor() {
     game.call_tractor()
   } else if game.crossing.stage is :waiting | :driving | :parked {
-    toasts.show("All four wheels are on firm ground already.", duration: 3s)
+    explain("All four wheels are on firm ground already.")
   }
+}
+
+fn explain(why: Str) { toasts.show(why, duration: 3s) }
+
+// A dim button can still be pressed, and then says why it's dim.
+pub view PlankTools() {
+  <div class="plank-tools" role="group" aria-label="Planks">
+    <Tool
+      command={:pick_up}
+      icon={icons.arrow_up_from_line}
+      aria-disabled={game.crossing.plank_to_pick_up() is none}
+    />
+    <Tool
+      command={:lay}
+      icon={icons.arrow_down_to_line}
+      aria-disabled={game.crossing.place_to_lay() is none}
+    />
+  </div>
 }
 
 pub view Tools() {

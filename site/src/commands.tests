@@ -1,5 +1,7 @@
-import test_tabs { css, wait }
-import ./player { color_near_car, hold, metres_left, number_in, open_game, progress }
+import test_tabs { BrowserTab, css, wait }
+import ./player {
+  color_near_car, fit_apart, hold, metres_left, number_in, open_game, progress, windows,
+}
 
 with test_tabs
 
@@ -56,17 +58,90 @@ test "the tractor doesn't come to a car on firm ground, and the page says why" {
   expect progress(tab)[0] == "0:00" and progress(tab)[3] == "0"
 }
 
+// The car is bogged in the pond's stream bed, with two planks to the north.
+fn open_bogged() -> BrowserTab {
+  tab = open_game()
+  hold(tab, "up", 15500ms)
+  tab
+}
+
+fn dim_buttons(tab: BrowserTab) -> List<Text> {
+  labels: List<Text> = ["Pick up", "Lay"]
+  labels.filter(label => tab.attribute(label, "aria-disabled") == "true")
+}
+
+fn load_beyond_water(tab: BrowserTab) -> Int {
+  tab.texts(css(".figures")).sum(number_in) - number_in(progress(tab)[2])
+}
+
+test "planks are picked up and laid by key or by button, at two seconds each" {
+  set_time_limit(120s)
+  tab = open_bogged()
+  expect dim_buttons(tab) == ["Lay"] and progress(tab)[0] == "0:15"
+  tab.press("p")
+  expect dim_buttons(tab).is_empty() and progress(tab)[4] == "1 of 2"
+  tab.click("Pick up")
+  expect dim_buttons(tab) == ["Pick up"] and progress(tab)[4] == "2 of 2"
+  tab.press("p")
+  expect tab.is_visible("The roof is full.")
+  expect progress(tab)[0] == "0:19" and load_beyond_water(tab) == 920
+
+  tab.press("l")
+  tab.click("Lay")
+  expect tab.texts(css(".footing")) == ["Plank", "Plank", "Plank", "Plank"]
+  expect dim_buttons(tab) == ["Pick up", "Lay"] and progress(tab)[4] == "0 of 2"
+  for key in ["t", "l", "p"] { tab.press(key) }
+  expect tab.is_visible("All four wheels are on firm ground already.")
+  expect tab.is_visible("The roof is empty.")
+    and tab.is_visible("There’s no free plank within 8 m.")
+  expect progress(tab)[0] == "0:23" and load_beyond_water(tab) == 880
+  tab.press("o")
+  expect tab.texts(css(".ledger div:last-child > *")) == ["Planks laid", "2"]
+}
+
+test "a dim button says why, in words that cover no button or lever in any window" {
+  set_time_limit(120s)
+  tab = open_game()
+  tab.click("Lay")
+  expect tab.is_visible("Touch the pedal first, to begin the crossing.")
+  for _ in 0..2 { tab.click("Pick up") }
+  expect progress(tab)[0] == "0:00" and progress(tab)[4] == "0 of 2"
+  for (width, height) in windows {
+    tab.resize(width, height)
+    expect fit_apart(tab, css(".toast:last-child, button.panel, .steering, .pedal"), width, height)
+  }
+}
+
+test "no plank is moved from behind the picture or the menu" {
+  set_time_limit(120s)
+  tab = open_bogged()
+  tab.press("p")
+  before = progress(tab)
+  for (screen, key) in [("Overhead", "p"), ("Overhead", "l"), ("Menu", "p"), ("Menu", "l")] {
+    tab.click(screen)
+    tab.press(key)
+    tab.click("Keep driving")
+    expect progress(tab) == before
+  }
+}
+
 test "a key goes by its driving place, then by its letter, and then by its place" {
   (key, by_letter) = each(
+    ("p", some(Command.pick_up)),
+    ("L", some(Command.lay)),
     ("t", some(Command.tractor)),
     ("O", some(Command.overhead)),
     ("m", some(Command.mute)),
     ("r", none),
     ("щ", none),
+    ("з", none),
+    ("д", none),
     (",", none),
     ("Dead", none),
   )
   (code, by_place) = each(
+    ("KeyP", some(Command.pick_up)),
+    ("KeyL", some(Command.lay)),
     ("KeyT", some(Command.tractor)),
     ("KeyO", some(Command.overhead)),
     ("KeyM", some(Command.mute)),

@@ -72,7 +72,7 @@
 .figures { font-size: 0.76rem }
 
 @media (max-width: 760px), (max-height: 520px) {
-  .progress { justify-content: space-between; gap: 0.9rem; padding: 0.35rem 0.8rem }
+  .progress { justify-content: space-between; gap: 0.6rem; padding: 0.35rem 0.7rem }
   .progress dd { font-size: 1.05rem }
   .advice { padding: 0.4rem 0.7rem; font-size: 0.92rem }
   .wheels { width: 14rem; gap: 0.4rem 0.5rem; padding: 0.5rem }
@@ -83,9 +83,10 @@
   .figures { display: none }
 }
 
-/* On a phone that's held sideways, the wheels' names would reach over the car. */
-@media (max-height: 520px) and (orientation: landscape) {
-  .wheels { width: 11.2rem; gap: 0.3rem 0.4rem; padding: 0.4rem }
+/* The wheels' names don't fit the narrowest phones, and would reach over the car on a sideways one. */
+@media (max-width: 350px), (max-height: 520px) and (orientation: landscape) {
+  .progress dt { letter-spacing: 0 }
+  .wheels { width: 12.2rem; gap: 0.3rem; padding: 0.4rem 0.2rem }
   .wheels li { align-items: center }
   .tyre { height: 1.5rem }
   .name { position: absolute; clip-path: inset(50%) }

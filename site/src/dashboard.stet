@@ -1,7 +1,7 @@
 // The instruments: how the crossing is going, and what's under each wheel.
 import icons { Icon }
 import ./game
-import ./rules/chassis { Wheel }
+import ./rules/chassis { Wheel, planks_on_a_roof }
 import ./rules/readings { WheelReading, bearing_of_ramp, clock, turn_to_ramp, wheel_reading }
 
 pub view Progress() {
@@ -16,6 +16,7 @@ pub view Progress() {
     </div>
     <div class="water"><dt>"Water"</dt><dd>"{game.crossing.car.flood.litres()} L"</dd></div>
     <div><dt>"Rescues"</dt><dd>"{game.crossing.rescues.size}"</dd></div>
+    <div><dt>"Planks"</dt><dd>"{game.crossing.car.roof.size} of {planks_on_a_roof}"</dd></div>
   </dl>
 }
 

@@ -88,6 +88,14 @@ task celebrate {
 
 pub fn call_tractor() { @crossing.call_tractor() }
 
+pub fn pick_up() {
+  if @screen == :driving { @crossing.pick_up() }
+}
+
+pub fn lay() {
+  if @screen == :driving { @crossing.lay() }
+}
+
 // Frames fall between ticks, so the car is drawn between its last two poses.
 pub fn shown_pose() -> Pose {
   now = @crossing.car.pose

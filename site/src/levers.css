@@ -49,6 +49,9 @@ button:hover { background: #463424 }
 
 @media (max-height: 520px) {
   .pedal .track { height: 40vh }
-  .steering { justify-self: start; padding: 0.5rem 0.8rem 0.2rem }
   .see { justify-self: start }
+}
+
+@media (max-width: 350px), (max-height: 520px) {
+  .steering { justify-self: start; padding: 0.5rem 0.8rem 0.2rem }
 }

@@ -55,7 +55,7 @@ test "a crossing is only given up after asking, and the next has a fresh lake be
   tab.click("The Drowned Valley")
   tab.click("Give up")
   wait(300ms)
-  expect progress(tab) == ["0:00", "68 m", "400 L", "0"]
+  expect progress(tab) == ["0:00", "68 m", "400 L", "0", "0 of 2"]
 
   // The pond has crust here, and the valley has silt.
   expect color_near_car(tab, 11.0, -6.0).r < 140
@@ -83,7 +83,7 @@ test "a finished crossing's picture is only left behind after asking, and the me
   tab.click("Menu")
   tab.click("Heron Reservoir")
   tab.click("Leave it")
-  expect progress(tab) == ["0:00", "67 m", "400 L", "0"]
+  expect progress(tab) == ["0:00", "67 m", "400 L", "0", "0 of 2"]
 }
 
 test "best times are shown beside their lakes, and damaged ones are ignored" {

@@ -46,6 +46,7 @@ pub view Overhead() {
         <div><dt>"Piled beside them"</dt><dd>"{@summary.litres_piled.with_commas()} L"</dd></div>
         <div><dt>"Water drained"</dt><dd>"{@summary.litres_drained} L"</dd></div>
         <div><dt>"Rescues"</dt><dd>"{@summary.rescues}"</dd></div>
+        <div><dt>"Planks laid"</dt><dd>"{@summary.planks_laid}"</dd></div>
       </dl>
       <Choices/>
     </div>

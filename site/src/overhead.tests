@@ -1,5 +1,7 @@
 import test_tabs { BrowserTab, TestColor, becomes_true, css, wait }
-import ./player { color_in_picture, drive_out, fit_apart, hold, number_in, open_game, progress, windows }
+import ./player {
+  color_in_picture, drive_out, fit_apart, hold, number_in, open_game, progress, windows,
+}
 
 with test_tabs
 
@@ -20,7 +22,7 @@ test "the picture keeps the ruts that were dug, and nothing else changes" {
   set_time_limit(120s)
   tab = open_game()
   tab.press("o")
-  expect tab.texts(css(".ledger dd")) == ["0 L", "0 L", "0 L", "0"]
+  expect tab.texts(css(".ledger dd")) == ["0 L", "0 L", "0 L", "0", "0"]
   (on_route, elsewhere) = (column_of_picture(tab, 31.0, 21.3), column_of_picture(tab, 31.0, 30.0))
   tab.press("o")
   hold(tab, "up", 10s)
@@ -88,7 +90,7 @@ test "reaching the ramp shows the picture, saves the time, and leads on to the n
   wait(2s)
   expect tab.texts(css("h2")) == ["Out of the lake bed in {time} Your best"]
   tab.click("On to Heron Reservoir")
-  expect progress(tab) == ["0:00", "67 m", "400 L", "0"]
+  expect progress(tab) == ["0:00", "67 m", "400 L", "0", "0 of 2"]
   tab.reload()
   expect tab.texts(css(".best")) == ["Best {time} →", "Drive →", "Drive →"]
 }

@@ -37,7 +37,8 @@ pub fn color_in_picture(tab: BrowserTab, east: F64, south: F64) -> TestColor {
 
 // Phones both ways up, a tablet and a laptop.
 pub const windows = [
-  (390, 800), (360, 640), (740, 360), (667, 375), (568, 320), (800, 600), (768, 1024), (1280, 800),
+  (390, 800), (360, 640), (320, 568), (740, 360), (667, 375), (568, 320), (800, 600), (768, 1024),
+  (1280, 800),
 ]
 
 // Whether everything that matches is inside the window, and clear of the others.
@@ -52,7 +53,7 @@ pub fn fit_apart(tab: BrowserTab, target: Str, width: Int, height: Int) -> Bool 
   true
 }
 
-// The time, the distance to the ramp, the water and the rescues.
+// The time, the distance to the ramp, the water, the rescues and the planks on the roof.
 pub fn progress(tab: BrowserTab) -> List<Text> { tab.texts(css(".progress dd")) }
 
 // The number that a figure such as "65 m" begins with.
