@@ -82,7 +82,7 @@ kbd.shortcut kbd {
   .wheels { align-self: start }
 
   /* There's only room for the latest notice, clear of the buttons and the pedal. */
-  .toasts { --toasts-inset: 9.6rem 0 auto auto }
+  .toasts { --toasts-inset: 9.6rem 0.5rem auto auto }
   .toast:not(:last-child) { display: none }
 }
 
@@ -95,5 +95,5 @@ kbd.shortcut kbd {
   }
 
   .progress { justify-self: start }
-  .toasts { --toasts-inset: 3.4rem 5.2rem auto auto }
+  .toasts { --toasts-inset: 3.4rem 5.2rem auto auto; max-width: 17.2rem }
 }

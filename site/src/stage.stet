@@ -4,6 +4,7 @@ import ./game
 import ./picture/camera { Camera }
 import ./picture/gauge
 import ./picture/photograph
+import ./picture/planks
 import ./picture/relief { Relief }
 import ./picture/scene
 import ./picture/spray { Spray }
@@ -53,6 +54,7 @@ fn draw(pen: CanvasRenderingContext2D) {
   camera = Camera(car.pose.at + point(size.x / 450.0, 1.0), size)
   aim(pen, camera)
   scene.draw(pen, camera.area(), game.crossing, car, edit @relief)
+  if game.screen == :driving { planks.draw_outlines(pen, game.crossing, car.pose) }
   @spray.draw(pen)
   if game.crossing.can_call_tractor() { gauge.draw(pen, car, game.crossing.ground) }
   @relief.paint_ahead(game.crossing)

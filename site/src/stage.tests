@@ -1,10 +1,12 @@
-import test_tabs { BrowserTab, css, wait }
-import ./player { color_in_picture, color_near_car, hold, open_menu }
+import test_tabs { BrowserTab, TestColor, css, wait }
+import ./player { color_in_picture, color_near_car, hold, open_game, open_menu }
+import ./rules/chassis { Pose }
 import ./rules/crossing { Crossing, boards_in }
-import ./rules/grid { Spot, spots_around }
+import ./rules/grid { Point, Spot, spots_around }
 import ./rules/ground { Ground }
 import ./rules/handling
 import ./rules/lakes { Lake }
+import ./rules/terrain { Slab }
 
 with test_tabs
 
@@ -100,4 +102,90 @@ test "planks and boards show the mud that's been thrown onto them, and no other"
   planks = samples.filter(sample => not sample.is_board)
   (thin, thick) = (planks.filter(it => 0 < it.mud < 20), planks.filter(it => it.mud >= 60))
   expect mean_red(thick) < mean_red(thin) - 15
+}
+
+// Bogs both the page and a twin of its crossing in the pond, and lets the flying mud settle.
+fn bog_both(tab: BrowserTab) -> Crossing {
+  var twin = Crossing(Lake.pond.terrain())
+  drive_both(tab, edit twin, true, 76.0, 15)
+  drive_both(tab, edit twin, false, 76.0, 4)
+  twin
+}
+
+fn color_at(tab: BrowserTab, twin: Crossing, at: Point) -> TestColor {
+  color_near_car(tab, at.x - twin.car.pose.at.x, at.y - twin.car.pose.at.y)
+}
+
+// How many of twenty points, along the last two metres of a slab's left side, pass a test.
+fn along_edge(tab: BrowserTab, twin: Crossing, slab: Slab, passes: fn(TestColor) -> Bool) -> Int {
+  var count = 0
+  for step in 0..20 {
+    at = slab.pose.offset(slab.length / 2.0 - F64(step) * 0.1, -slab.width / 2.0 - 0.06)
+    if passes(color_at(tab, twin, at)) { count += 1 }
+  }
+
+  count
+}
+
+fn is_yellow(color: TestColor) -> Bool { color.r > 220 and color.b < 90 }
+
+fn is_blue(color: TestColor) -> Bool { color.b > 200 and color.r < 130 }
+
+fn is_wood(color: TestColor) -> Bool { color.r > 135 and color.r > color.b + 40 }
+
+test "a plank is outlined, rides on the roof, and is laid where its next outline was" {
+  set_time_limit(120s)
+  tab = open_game()
+  var twin = bog_both(tab)
+  first = twin.plank_to_pick_up() else panic("there's a plank in reach")
+  (lying, overhang) = (first.pose.offset(2.3, 0.0), twin.car.pose.offset(2.3, -0.3))
+  expect along_edge(tab, twin, first, is_yellow) == 20
+  expect is_wood(color_at(tab, twin, lying)) and not is_wood(color_at(tab, twin, overhang))
+
+  tab.press("p")
+  twin.pick_up()
+  wait(200ms)
+  expect not is_wood(color_at(tab, twin, lying)) and is_wood(color_at(tab, twin, overhang))
+  expect along_edge(tab, twin, first, is_yellow) == 0
+
+  // The wheels' loads decide which side is outlined, and the twin's may differ by a kilogram.
+  tab.press("p")
+  twin.pick_up()
+  wait(200ms)
+  sides = [-0.7, 0.7].map(right => Slab {
+    ..first,
+    pose: Pose { ..twin.car.pose, at: twin.car.pose.offset(1.3, right) },
+  })
+
+  dots = sides.map(side => along_edge(tab, twin, side, is_blue))
+  expect dots.min() == 0 and 5 <= dots.sum() <= 15
+
+  tab.press("l")
+  wait(200ms)
+  for i, side in sides {
+    expect is_wood(color_at(tab, twin, side.pose.offset(2.3, 0.0))) == (dots[i] > 0)
+  }
+
+  tab.press("l")
+  wait(200ms)
+  expect sides.all(side => along_edge(tab, twin, side, is_blue) == 0)
+  expect not is_wood(color_at(tab, twin, twin.car.pose.offset(-3.0, -0.3)))
+}
+
+test "the picture shows planks where they are now, a faint print where they were, and no outline" {
+  set_time_limit(120s)
+  tab = open_game()
+  twin = bog_both(tab)
+  first = twin.plank_to_pick_up() else panic("there's a plank in reach")
+  (was, beside) = (first.pose.offset(2.3, 0.0), first.pose.offset(2.3, 0.65))
+  (edge, now) = (first.pose.offset(2.3, -0.37), twin.car.pose.offset(3.6, 0.7))
+  tab.press("o")
+  expect is_wood(color_in_picture(tab, was.x, was.y))
+    and not is_wood(color_in_picture(tab, now.x, now.y))
+  expect color_in_picture(tab, edge.x, edge.y).r < 180
+
+  for key in ["o", "p", "p", "l", "l", "o"] { tab.press(key) }
+  (print, silt) = (color_in_picture(tab, was.x, was.y), color_in_picture(tab, beside.x, beside.y))
+  expect not is_wood(print) and 10 < print.g - silt.g < 35
+  expect is_wood(color_in_picture(tab, now.x, now.y))
 }

@@ -1,14 +1,24 @@
 // Puts the whole picture together, from the ground up.
 import ../rules/car { Car }
 import ../rules/crossing { Crossing }
+import ../rules/terrain { Slab }
+import ./planks
 import ./relief { Area, Relief }
 import ./rescue
 import ./scenery
 import ./shapes { Pen }
 import ./vehicles
 
-pub fn draw(pen: Pen, area: Area, crossing: Crossing, car: Car, edit relief: Relief) {
+pub fn draw(
+  pen: Pen,
+  area: Area,
+  crossing: Crossing,
+  car: Car,
+  edit relief: Relief,
+  prints: [Slab] = [],
+) {
   relief.draw(pen, area, crossing)
+  for print in prints { planks.draw_print(pen, print) }
   scenery.draw_low(pen, crossing.wood, crossing.ground, area)
   if crossing.can_call_tractor() or crossing.stage is :towed(_) {
     rescue.draw_refuge(pen, crossing.refuge)
@@ -22,4 +32,5 @@ pub fn draw(pen: Pen, area: Area, crossing: Crossing, car: Car, edit relief: Rel
   }
 
   vehicles.draw_car(pen, car)
+  planks.draw_on_roof(pen, car, crossing.terrain)
 }
