@@ -116,6 +116,8 @@ test "no plank is moved from behind the picture or the menu" {
   set_time_limit(120s)
   tab = open_bogged()
   tab.press("p")
+  wait(4s)
+  expect tab.is_visible("Stuck? Lay a plank under the wheels, rock it, or call the tractor.")
   before = progress(tab)
   for (screen, key) in [("Overhead", "p"), ("Overhead", "l"), ("Menu", "p"), ("Menu", "l")] {
     tab.click(screen)

@@ -37,7 +37,7 @@ view Compass() {
 pub view Advice() {
   <p
     class="panel advice"
-    class.urgent={game.coach.advice is :spinning | :stuck | :rutted}
+    class.urgent={game.coach.advice is :spinning | :stuck | :fetch_plank | :lay_plank | :rutted}
     role="status"
   >
     {game.coach.advice.words}

@@ -2,7 +2,7 @@
 import widgets/dialog
 import widgets/shortcuts { KeyCaps }
 import ./game
-import ./rules/crossing { rescue_seconds }
+import ./rules/crossing { plank_seconds, rescue_seconds }
 import ./rules/lakes { Lake }
 import ./rules/readings { clock }
 
@@ -79,6 +79,11 @@ view HowToDrive() {
     <dd>"Stalled? Back up with " <KeyCaps keys="down"/> ". Each pass packs a firmer track."</dd>
     <dt>"Look"</dt>
     <dd>"Pale crust and planks are firm. Dark crust may break, and dark silt is deep."</dd>
+    <dt>"Build"</dt>
+    <dd>
+      "Stop near a plank and pick it up with " <KeyCaps keys="p"/> ". Lay it under the wheels with "
+      <KeyCaps keys="l"/> ". The roof holds two, and each move adds {plank_seconds} seconds."
+    </dd>
     <dt>"Give in"</dt>
     <dd>"The tractor hauls you back to firm ground, and adds {rescue_seconds} seconds."</dd>
   </dl>

@@ -9,6 +9,7 @@ test "the first screen offers three lakes, and Enter starts the first" {
   expect tab.texts(css(".lakes strong"))
     == ["Miller’s Pond", "Heron Reservoir", "The Drowned Valley"]
   expect not tab.is_visible("Keep driving")
+  expect tab.has_text(css(".how"), "The roof holds two, and each move adds 2 seconds.")
   tab.press("enter")
   hold(tab, "up", 2s)
   expect metres_left(tab) < 64

@@ -23,9 +23,27 @@ test "the advice follows a car into trouble and out again" {
   var lesson = Lesson { crossing: Crossing(Lake.pond.terrain()) }
   expect lesson.hold(0.0, 3).is_empty() and lesson.coach.advice == :start
   expect lesson.hold(1.0, 15) == [:firm, :soft, :spinning]
-  expect lesson.hold(0.0, 5) == [:stuck]
+  expect lesson.hold(0.0, 5) == [:fetch_plank]
   lesson.crossing.call_tractor()
   expect lesson.hold(0.0, 12) == [:towed, :firm]
+}
+
+test "a stuck car with no plank in reach isn't told of planks" {
+  var lesson = Lesson { crossing: Crossing(Lake.reservoir.terrain()) }
+  _ = lesson.hold(1.0, 15)
+  expect lesson.hold(0.0, 5) == [:stuck] and not Advice.stuck.words.contains("plank")
+}
+
+test "the advice says to lay a plank once one is aboard, and stops as soon as none could be" {
+  var lesson = Lesson { crossing: Crossing(Lake.pond.terrain()) }
+  _ = lesson.hold(1.0, 15)
+  _ = lesson.hold(0.0, 5)
+  for _ in 0..2 { lesson.crossing.pick_up() }
+  lesson.coach.watch(lesson.crossing)
+  expect lesson.coach.advice == :lay_plank
+  for _ in 0..2 { lesson.crossing.lay() }
+  lesson.coach.watch(lesson.crossing)
+  expect lesson.coach.advice == :firm
 }
 
 test "a car that's pushing at the bank is told to back up" {
