@@ -3,11 +3,11 @@ import ./player { color_near_car, drive_out, hold, metres_left, open_game, open_
 
 with test_tabs
 
-test "the first screen offers three lakes, and Enter starts the first" {
+test "the first screen offers four lakes, and Enter starts the first" {
   set_time_limit(120s)
   tab = open_menu()
   expect tab.texts(css(".lakes strong"))
-    == ["Miller’s Pond", "Heron Reservoir", "The Drowned Valley"]
+    == ["Miller’s Pond", "Heron Reservoir", "The Drowned Valley", "The Clay Pit"]
   expect not tab.is_visible("Keep driving")
   expect tab.has_text(css(".how"), "The roof holds two, and each move adds 2 seconds.")
   tab.press("enter")
@@ -91,8 +91,10 @@ test "best times are shown beside their lakes, and damaged ones are ignored" {
   set_time_limit(120s)
   tab = open_menu()
   tab.store(:local, "records", `{"best":{"reservoir":125}}`)
-  expect tab.texts(css(".best")) == ["Drive →", "Best 2:05 →", "Drive →"]
+  expect tab.texts(css(".best")) == ["Drive →", "Best 2:05 →", "Drive →", "Drive →"]
+  tab.store(:local, "records", `{"best":{"valley":70,"clay_pit":65}}`)
+  expect tab.texts(css(".best")) == ["Drive →", "Drive →", "Best 1:10 →", "Best 1:05 →"]
   tab.store(:local, "records", `{"best":{"reservoir":-1}}`)
   tab.reload()
-  expect tab.texts(css(".best")) == ["Drive →", "Drive →", "Drive →"]
+  expect tab.texts(css(".best")) == ["Drive →", "Drive →", "Drive →", "Drive →"]
 }

@@ -92,5 +92,5 @@ test "reaching the ramp shows the picture, saves the time, and leads on to the n
   tab.click("On to Heron Reservoir")
   expect progress(tab) == ["0:00", "67 m", "400 L", "0", "0 of 2"]
   tab.reload()
-  expect tab.texts(css(".best")) == ["Best {time} →", "Drive →", "Drive →"]
+  expect tab.texts(css(".best")) == ["Best {time} →", "Drive →", "Drive →", "Drive →"]
 }

@@ -19,7 +19,7 @@ fn Crossing.hold(edit self, controls: Controls, seconds: Int) {
 // The next place to steer for, on a way to the ramp that misses the walls and boulders.
 fn waypoint(lake: Lake, car: Car) -> Point {
   bends: List<Point> = match lake {
-    :pond => []
+    :pond | :clay_pit => []
     :reservoir => [point(61.0, 21.0)]
     :valley => [point(37.0, 21.0), point(46.0, 19.9), point(54.0, 18.4), point(63.0, 19.0)]
   }

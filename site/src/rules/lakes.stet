@@ -1,4 +1,4 @@
-// The three lakes, from the easiest to the hardest.
+// The four lakes, from the easiest to the hardest.
 import ./chassis { Pose }
 import ./grid { point }
 import ./terrain { Mire, Obstacle, ObstacleKind, Slab, Terrain }
@@ -7,6 +7,7 @@ pub table Lake | title: Str           | blurb: Str {
   pond         | "Miller’s Pond"      | "A stream bed and a wallow. A light foot will do it."
   reservoir    | "Heron Reservoir"    | "Deeper silt, and a crust that won’t bear a full car."
   valley       | "The Drowned Valley" | "Mire from end to end. Find the planks, or rock."
+  clay_pit     | "The Clay Pit"       | "Wet clay, and no way round. Take the planks with you."
 }
 
 pub fn Lake.next(self) -> Lake? { Lake.all.get(Int(self) + 1) }
@@ -16,6 +17,7 @@ pub fn Lake.terrain(self) -> Terrain {
     :pond => millers_pond()
     :reservoir => heron_reservoir()
     :valley => drowned_valley()
+    :clay_pit => clay_pit()
   }
 }
 
@@ -95,6 +97,19 @@ fn drowned_valley() -> Terrain {
       + scatter(:boulder, [(13.0, 15.0), (64.5, 29.0)])
       + scatter(:stump, [(22.0, 11.0), (31.0, 36.0), (48.0, 10.0), (60.0, 36.0), (12.0, 31.0)])
       + scatter(:barrel, [(47.0, 28.0), (62.0, 13.0)])
+      + jetty_posts(),
+  }
+}
+
+fn clay_pit() -> Terrain {
+  Terrain {
+    seed: 7,
+    start: pose(11.0, 24.0, 0.0),
+    mires: [mire((45.0, 0.0), (45.0, 48.0), 26.0, 100)],
+    // These can be reached from the start, and from where a car that has passed them first stalls.
+    planks: [plank(pose(19.0, 21.0, 5.0), 8.0), plank(pose(18.6, 27.2, -8.0), 8.0)],
+    obstacles: scatter(:boulder, [(33.0, 11.0), (57.0, 36.0)])
+      + scatter(:barrel, [(8.0, 30.0), (8.8, 30.5), (41.0, 32.0), (62.0, 15.0)])
       + jetty_posts(),
   }
 }

@@ -1,8 +1,9 @@
 import ./chassis { Wheel }
-import ./grid { Spot }
+import ./grid { Spot, rows }
 import ./terrain { ramp }
 
-expect Lake.all.map(lake => lake.next()) == [some(Lake.reservoir), some(Lake.valley), none]
+expect Lake.all.map(lake => lake.next())
+  == [some(Lake.reservoir), some(Lake.valley), some(Lake.clay_pit), none]
 
 test "every lake starts with the car on thick crust, and ends at a stone ramp" (lake: Lake) {
   terrain = lake.terrain()
@@ -32,4 +33,19 @@ test "the pond has open silt in its stream bed, and thin crust in the north-east
   expect stream.surface == :silt and 73 <= stream.softness <= 81
   thin = ground.soil_at(Spot.under(point(62.0, 10.0)))
   expect thin.surface == :crust and thin.strength == 300
+}
+
+// Silt that's as wet as it can be still varies by a few percent from place to place.
+test "the clay pit has 40 m of the wettest silt from bank to bank, and two long planks at the start" {
+  terrain = Lake.clay_pit.terrain()
+  ground = terrain.untouched_ground()
+  for row in 0..rows {
+    for column in 25 * 8..=65 * 8 {
+      soil = ground.soil_at(Spot { column, row })
+      expect soil.surface == :silt and soil.softness >= 96
+    }
+  }
+
+  expect terrain.start.at.x < 25.0 and terrain.planks.size == 2
+  expect terrain.planks.all(it => it.length == 8.0 and it.distance_to(terrain.start.at) < 6.0)
 }

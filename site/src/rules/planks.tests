@@ -1,10 +1,11 @@
 import ./car { Controls, ticks_per_second }
-import ./crossing { Crossing, boards_in, dry_bed, is_firm_all_round }
+import ./crossing { Crossing, attempt, boards_in, dry_bed, is_firm_all_round }
+import ./drivers { Driver, Habit }
 import ./grid { Point, point, spots_around }
 import ./lakes { Lake }
 import ./readings { Summary, wheel_reading }
 import ./soil { Soil }
-import ./terrain { Obstacle, ObstacleKind }
+import ./terrain { Obstacle, ObstacleKind, ramp }
 import ./wood { lift }
 
 fn hold(edit crossing: Crossing, pedal: F64, seconds: Int) {
@@ -358,6 +359,36 @@ test "nor may it touch the bank" {
   expect_no_lay(carrying_one(Terrain { ..terrain, start }), :bank)
   start.at = start.offset(-0.04, 0.0)
   expect carrying_one(Terrain { ..terrain, start }).place_to_lay() is not none
+}
+
+// This driver stays in the green, and moves both planks up once the car has been stalled for so
+// many ticks.
+fn cross_the_pit_on_planks(patience: Int) -> Crossing {
+  var crossing = Crossing(Lake.clay_pit.terrain()), driver = Driver { habit: Habit.feather }
+  var stalled_ticks = 0
+  while crossing.stage != :out and crossing.seconds() < 300 {
+    crossing.advance(driver.drive(crossing.car, crossing.ground, ramp.pose.at))
+    is_stalled = crossing.car.speed() < 0.3 and crossing.can_call_tractor()
+    stalled_ticks = if is_stalled { stalled_ticks + 1 } else { 0 }
+    if stalled_ticks > patience {
+      for _ in 0..2 { crossing.pick_up() }
+      for _ in 0..2 { crossing.lay() }
+    }
+  }
+
+  crossing
+}
+
+// The driver who rocks takes 70 ticks to notice a stall.
+test "moving two planks up is a quicker way across the clay pit than rocking" {
+  (planked, rocked) = (cross_the_pit_on_planks(each(10, 70, 180)), attempt(:clay_pit, :rock))
+  expect planked.stage == :out and planked.rescues.is_empty() and rocked.stage == :out
+  expect planked.seconds() + 15 < rocked.seconds()
+
+  // Each pair of prints is a stride farther on, and the last is in reach of where the planks lie.
+  easts = planked.prints.map(print => print.pose.at.x) + [planked.wood[1].slab.pose.at.x]
+  expect planked.planks_laid == planked.prints.size >= 8
+  for i in 2..easts.size { expect 6.0 < easts[i] - easts[i - 2] < 16.0 }
 }
 
 type Move = pick_up | lay | tractor | drive(pedal: i8, steering: i8)

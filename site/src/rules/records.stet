@@ -25,5 +25,5 @@ pub fn Records.note(edit self, lake: Lake, seconds: Seconds) -> Bool {
 test "only a quicker time is a record" {
   var records = Records {}
   expect [90, 95, 90, 89].map(seconds => records.note(:pond, seconds)) == [true, false, false, true]
-  expect Lake.all.map(lake => records.best_for(lake)) == [some(89), none, none]
+  expect Lake.all.map(lake => records.best_for(lake)) == [some(89), none, none, none]
 }
