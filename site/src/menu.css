@@ -1,9 +1,9 @@
 .menu {
   width: min(29rem, 100vw);
   max-width: none;
-  padding: 2rem;
+  padding: 1.2rem 2rem;
   align-content: safe center;
-  gap: 1.1rem;
+  gap: 0.9rem;
   color: var(--cream);
   background: var(--leather);
 }
@@ -12,7 +12,7 @@
 .menu > * { margin: 0 }
 .menu::backdrop { background: none; backdrop-filter: none }
 
-h1 { font: 700 3rem/1 var(--font-heading); letter-spacing: -0.02em }
+h1 { font: 700 2.5rem/1 var(--font-heading); letter-spacing: -0.02em; text-wrap: balance }
 .story { font: italic 1.08rem/1.4 var(--font-heading); color: var(--faded) }
 
 .lakes { display: grid; gap: 0.5rem; padding: 0; list-style: none }
@@ -24,7 +24,7 @@ h1 { font: 700 3rem/1 var(--font-heading); letter-spacing: -0.02em }
   align-items: baseline;
   gap: 0.1rem 1rem;
   width: 100%;
-  padding: 0.7rem 0.9rem;
+  padding: 0.5rem 0.9rem;
   border: 1px solid #5a4630;
   border-radius: 0.6rem;
   background: #35281c;
@@ -43,5 +43,4 @@ h1 { font: 700 3rem/1 var(--font-heading); letter-spacing: -0.02em }
 @media (max-width: 760px) {
   /* The menu fills a phone, so the car shows through it. */
   .menu { padding: 1.2rem; background: rgb(38 28 20 / 0.88) }
-  h1 { font-size: 2.4rem }
 }

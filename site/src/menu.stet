@@ -15,7 +15,7 @@ pub view Menu() {
     // The Escape that opened the menu may still be down.
     on.keydown.escape={if event.repeat { event.prevent_default() }}
   >
-    <h1 id="title">"Out of the" <br/> "Lake Bed"</h1>
+    <h1 id="title">"Out of the Lake Bed"</h1>
     <p class="story">
       "The water has gone, and the car at the bottom starts. Coax it to the old boat ramp, and mind "
       "your foot: every spin of the wheels digs the ruts that you must deal with next."

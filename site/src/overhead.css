@@ -34,7 +34,7 @@ canvas { display: block; width: 100%; height: auto }
   gap: 0.8rem 1.5rem;
 }
 
-.ledger { display: flex; flex-wrap: wrap; gap: 0.5rem 1.4rem; margin: 0 }
+.ledger { display: flex; flex-wrap: wrap; gap: 0.5rem 1.1rem; margin: 0 }
 .ledger div { display: grid }
 
 .ledger dt {

@@ -1,6 +1,6 @@
 import test_tabs { BrowserTab, TestColor, becomes_true, css, wait }
 import ./player {
-  color_in_picture, drive_out, fit_apart, hold, number_in, open_game, progress, windows,
+  color_in_picture, drive_out, fit_apart, hold, number_in, open_game, open_menu, progress, windows,
 }
 
 with test_tabs
@@ -93,4 +93,38 @@ test "reaching the ramp shows the picture, saves the time, and leads on to the n
   expect progress(tab) == ["0:00", "67 m", "400 L", "0", "0 of 2"]
   tab.reload()
   expect tab.texts(css(".best")) == ["Best {time} →", "Drive →", "Drive →", "Drive →"]
+}
+
+test "the clay pit is red, and a crossing on planks leaves a trail of prints and its own best time" {
+  set_time_limit(8m)
+  tab = open_menu()
+  tab.click("The Clay Pit")
+  tab.point_at(css(".pedal .track"), 20.0, 80.0)
+  tab.pointer_down()
+  var laid = 0
+  while tab.count(css(".compass")) > 0 {
+    wait(500ms)
+    if tab.has_text(css(".advice"), "Pick up the outlined plank") {
+      for key in ["p", "p", "l", "l"] { tab.press(key) }
+      laid += 2
+    }
+
+    expect laid < 20 and not progress(tab)[0].starts_with("3:")
+  }
+
+  tab.pointer_up()
+  time = progress(tab)[0]
+  wait(2s)
+  expect laid >= 8 and tab.texts(css(".ledger dd"))[3..] == ["0", "{laid}"]
+  clay = color_in_picture(tab, 44.0, 34.0)
+  expect clay.r > clay.g + 45
+
+  // Where no wheel touched the clay, the prints are paler than the strip between them.
+  for east in [26.0, 36.0, 54.0] {
+    between = color_in_picture(tab, east, 24.0)
+    expect [23.3, 24.7].all(south => color_in_picture(tab, east, south).g > between.g + 10)
+  }
+
+  tab.click("Choose a lake")
+  expect tab.texts(css(".best")) == ["Drive →", "Drive →", "Drive →", "Best {time} →"]
 }

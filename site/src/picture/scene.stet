@@ -19,7 +19,7 @@ pub fn draw(
 ) {
   relief.draw(pen, area, crossing)
   for print in prints { planks.draw_print(pen, print) }
-  scenery.draw_low(pen, crossing.wood, crossing.ground, area)
+  scenery.draw_low(pen, crossing.terrain, crossing.wood, crossing.ground, area)
   if crossing.can_call_tractor() or crossing.stage is :towed(_) {
     rescue.draw_refuge(pen, crossing.refuge)
   }

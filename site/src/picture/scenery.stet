@@ -6,6 +6,8 @@ import ../rules/grid { Point, direction, point }
 import ../rules/ground { Ground }
 import ../rules/terrain { Obstacle, Slab, Terrain, ramp }
 import ../rules/wood { Timber }
+import ./brickworks
+import ./palette { palette_of }
 import ./relief { Area }
 import ./shapes { Pen, block, disc, placed, polygon, scramble, shade, shadow_of }
 import ./splatter
@@ -33,16 +35,17 @@ pub fn draw_plank(pen: Pen, plank: Slab, number: Int?) {
 }
 
 // Everything that the car drives over.
-pub fn draw_low(pen: Pen, wood: [Timber], ground: Ground, area: Area) {
+pub fn draw_low(pen: Pen, terrain: Terrain, wood: [Timber], ground: Ground, area: Area) {
+  palette = palette_of(terrain.setting)
   if area.is_near(ramp.pose.at, ramp.length) {
     placed(pen, ramp.pose, () => draw_ramp(pen))
-    splatter.draw(pen, ramp, ground)
+    splatter.draw(pen, ramp, ground, palette)
   }
 
   for timber in wood {
     if not area.is_near(timber.slab.pose.at, timber.slab.length) { continue }
     draw_plank(pen, timber.slab, timber.number)
-    splatter.draw(pen, timber.slab, ground)
+    splatter.draw(pen, timber.slab, ground, palette)
   }
 }
 
@@ -52,7 +55,14 @@ pub fn draw_high(pen: Pen, terrain: Terrain, area: Area) {
     if area.is_near(obstacle.at, 2.0) { draw_obstacle(pen, obstacle) }
   }
 
-  // A tree stands in each three-metre square that's well up the bank.
+  match terrain.setting {
+    :woodland => draw_trees(pen, terrain, area)
+    :brickworks => brickworks.draw(pen, area)
+  }
+}
+
+// A tree stands in each three-metre square that's well up the bank.
+fn draw_trees(pen: Pen, terrain: Terrain, area: Area) {
   for row in 0..=16 {
     for column in 0..=29 {
       seed = F64(row * 30 + column)

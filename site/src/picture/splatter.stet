@@ -3,6 +3,7 @@ import browser
 import ../rules/grid { Point, Spot, direction, point }
 import ../rules/ground { Ground, units_per_metre }
 import ../rules/terrain { Slab }
+import ./palette { Palette }
 import ./shapes { Pen, disc, scramble }
 
 // The mud on one spot. `depth` is in metres.
@@ -28,10 +29,10 @@ fn splats_on(slab: Slab, ground: Ground) -> List<Splat> {
 }
 
 // A little mud is a faint smear. More is wider and more solid, and then has dark clods in it.
-pub fn draw(pen: Pen, slab: Slab, ground: Ground) {
+pub fn draw(pen: Pen, slab: Slab, ground: Ground, palette: Palette) {
   splats = splats_on(slab, ground)
-  for splat in splats { splat.dab(pen, "#694d34", 0.13, 0.008, 0.0) }
-  for splat in splats { splat.dab(pen, "#4a3422", 0.085, 0.06, 0.5) }
+  for splat in splats { splat.dab(pen, palette.smear, 0.13, 0.008, 0.0) }
+  for splat in splats { splat.dab(pen, palette.clod, 0.085, 0.06, 0.5) }
   pen.global_alpha = 1.0
 }
 

@@ -1,37 +1,29 @@
 // The look of one spot of ground, lit by a low sun in the north-west.
-import vectors { Vec3, vec3 }
 import ../rules/grid { Spot }
 import ../rules/ground { Ground, level, units_per_metre }
 import ../rules/soil { Soil, Tread }
 import ../rules/terrain { Terrain }
+import ./palette { Color, Palette, palette_of }
 import ./textures { Textures }
-
-type Color = Vec3<F64>
-
-const thick_crust: Color = vec3(214.0, 192.0, 152.0)
-const thin_crust: Color = vec3(166.0, 139.0, 101.0)
-const damp_silt: Color = vec3(143.0, 117.0, 86.0)
-const wet_silt: Color = vec3(84.0, 70.0, 57.0)
-const packed_silt: Color = vec3(158.0, 130.0, 94.0)
-const turned_mud: Color = vec3(112.0, 84.0, 58.0)
-const puddle: Color = vec3(124.0, 142.0, 146.0)
-const shingle: Color = vec3(176.0, 168.0, 150.0)
-const grass: Color = vec3(108.0, 122.0, 66.0)
 
 // `cracks` is how many pixels wide they are, and `roughness` is how cloddy the surface is.
 pub data Swatch { color: Color, cracks: F64 = 0.0, roughness: F64, tread: Tread? = none }
 
 pub fn swatch_of(spot: Spot, ground: Ground, terrain: Terrain, textures: Textures) -> Swatch {
   soil = ground.soil_at(spot)
+  palette = palette_of(terrain.setting)
   patch = patchiness(spot, textures)
   rise = rise_of(spot, ground)
   bed = match soil.surface {
-    :crust => crust(soil)
-    :silt => silt(soil, rise, patch, ripple(spot, patch))
-    :plank | :stone => Swatch { color: damp_silt.mix(wet_silt, 0.6), roughness: 0.05 }
+    :crust => crust(soil, palette)
+    :silt => silt(soil, rise, patch, ripple(spot, patch), palette)
+    :plank | :stone => Swatch {
+      color: palette.damp_silt.mix(palette.wet_silt, 0.6),
+      roughness: 0.05,
+    }
   }
 
-  swatch = shored(heaped(bed, rise), terrain.shore_gap(spot.centre()), patch)
+  swatch = shored(heaped(bed, rise, palette), terrain.shore_gap(spot.centre()), patch, palette)
   stain = F64(soil.stain) / (if soil.surface == :crust { 2800.0 } else { 9000.0 })
   light = sunlight(spot, ground) + patch * 0.035 - stain
   Swatch { ..swatch, color: swatch.color * light, tread: soil.tread }
@@ -56,45 +48,52 @@ fn rise_of(spot: Spot, ground: Ground) -> F64 { F64(ground.mud_at(spot) - level)
 fn between(value: F64, from: F64, to: F64) -> F64 { ((value - from) / (to - from)).clamp(0.0, 1.0) }
 
 // A thin crust is darker, and its cracks gape.
-fn crust(soil: Soil) -> Swatch {
+fn crust(soil: Soil, palette: Palette) -> Swatch {
   thinness = between(F64(soil.strength), 620.0, 220.0)
-  Swatch { color: thick_crust.mix(thin_crust, thinness), cracks: 1.1 + thinness, roughness: 0.04 }
+  Swatch {
+    color: palette.thick_crust.mix(palette.thin_crust, thinness),
+    cracks: 1.1 + thinness,
+    roughness: 0.04,
+  }
 }
 
 // Wet silt is dark and has puddles, and packed silt is pale. Water seeps into the deepest holes.
-fn silt(soil: Soil, rise: F64, patch: F64, ripple: F64) -> Swatch {
+fn silt(soil: Soil, rise: F64, patch: F64, ripple: F64, palette: Palette) -> Swatch {
   wetness = between(F64(soil.softness), 45.0, 100.0)
   looseness = 1.0 - F64(soil.packing) / 1000.0
   calm = between(rise.abs(), 0.015, 0.0)
   depth = wetness * 0.9 - patch - ripple * 0.02 - 1.0
   pool = between(depth, 0.0, 0.05) * calm * (0.5 + between(depth, 0.0, 0.35) * 0.4)
   water = max(pool, between(rise, -0.2, -0.27) * looseness * 0.7)
-  mud = damp_silt.mix(wet_silt, wetness).mix(packed_silt, (1.0 - looseness).powi(2))
+  mud = palette.damp_silt
+    .mix(palette.wet_silt, wetness)
+    .mix(palette.packed_silt, (1.0 - looseness).powi(2))
   shade = (ripple * wetness * 0.08 - between(depth, -0.25, 0.0) * 0.16) * calm
   Swatch {
-    color: (mud * (1.0 + shade)).mix(puddle, water),
+    color: (mud * (1.0 + shade)).mix(palette.puddle, water),
     cracks: between(wetness, 0.3, 0.0) * calm * 1.4,
     roughness: (0.06 + between(rise, 0.0, -0.1) * 0.1 * looseness) * (1.0 - water),
   }
 }
 
 // Mud that has been thrown up hides whatever it lands on.
-fn heaped(under: Swatch, rise: F64) -> Swatch {
+fn heaped(under: Swatch, rise: F64, palette: Palette) -> Swatch {
   cover = between(rise, 0.0, 0.03)
   Swatch {
-    color: under.color.mix(turned_mud, cover * 0.85),
+    color: under.color.mix(palette.turned_mud, cover * 0.85),
     cracks: under.cracks * (1.0 - cover),
     roughness: under.roughness + cover * 0.24,
   }
 }
 
-// The falling water left tide lines on the bed. Above it are shingle and then grass.
-fn shored(bed: Swatch, gap: F64, patch: F64) -> Swatch {
+// The falling water left tide lines on the bed. Above it are shingle and then dry land.
+fn shored(bed: Swatch, gap: F64, patch: F64, palette: Palette) -> Swatch {
   if gap > 6.0 { return bed }
   tide_lines = (gap * 4.5 + patch).sin() * 0.045 * between(gap, 6.0, 1.0)
   bank = between(gap + patch * 0.15, 0.35, -0.1)
   turf = between(gap + patch * 0.5, -0.8, -1.3)
-  verge = shingle.mix(grass * (1.0 + patch * 0.1), turf)
+  terrace = (gap * 0.6 + patch * 0.08).floor_mod(1.0) - 0.5
+  verge = palette.shingle.mix(palette.land * (1.0 + patch * 0.1 + terrace * palette.steps), turf)
     * (1.0 - between((gap + 1.0).abs(), 0.5, 0.0) * 0.15)
   Swatch {
     color: (bed.color * (1.0 + tide_lines)).mix(verge, bank),

@@ -104,6 +104,7 @@ fn drowned_valley() -> Terrain {
 fn clay_pit() -> Terrain {
   Terrain {
     seed: 7,
+    setting: :brickworks,
     start: pose(11.0, 24.0, 0.0),
     mires: [mire((45.0, 0.0), (45.0, 48.0), 26.0, 100)],
     // These can be reached from the start, and from where a car that has passed them first stalls.

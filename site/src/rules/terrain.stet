@@ -22,8 +22,12 @@ pub table ObstacleKind | radius: F64 {
 
 pub data Obstacle { kind: ObstacleKind, at: Point }
 
+// What's round a lake, and the color of its mud. It's only for the picture.
+pub type Setting = woodland | brickworks
+
 pub data Terrain {
   seed: u64,
+  setting: Setting = :woodland,
   start: Pose,
   mires: List<Mire>,
   planks: List<Slab>,
