@@ -10,7 +10,7 @@ import ./ruts
 import ./terrain { Slab, Terrain, lay_plank, only_boards, ramp }
 import ./tow { Tow }
 import ./trail { Trail }
-import ./wood { Timber, lies_on, lift }
+import ./wood { Timber, lies_on, lift, put_down }
 
 // What a rescue adds to the clock, and what picking up a plank or laying one does.
 pub const rescue_seconds = 20
@@ -243,8 +243,7 @@ fn Crossing.haul(edit self, tow: Tow) {
 
   if tow.has_delivered() {
     @car.park(tow.to)
-    boards = shore_up(edit @ground, tow.to)
-    @wood.append(boards.map(board => Timber(board, none, @ground)))
+    shore_up(edit @wood, edit @ground, tow.to)
   } else if tow.is_hauling() {
     pose = tow.car_pose()
     @car.velocity = (pose.at - @car.pose.at) / tick
@@ -257,13 +256,23 @@ fn Crossing.haul(edit self, tow: Tow) {
 
 // The refuge may have been dug up since the car stood there, and a rescue that left it in a hole
 // would be no rescue. So a board goes under each wheel whose ground is no longer firm.
-fn shore_up(edit ground: Ground, refuge: Pose) -> List<Slab> {
+fn shore_up(edit wood: List<Timber>, edit ground: Ground, refuge: Pose) {
   claim stands_firm(refuge, ground)
-  claim only_boards(old ground, ground)
-  claim result.is_empty() == stands_firm(refuge, old ground)
-  claim if result.is_empty() { identical(ground, old ground) }
+  claim only_boards(old ground, ground) and is_same_bed(old ground, ground)
+  claim if lies_on(old wood, old ground) { lies_on(wood, ground) }
+  claim (wood.size == old wood.size) == stands_firm(refuge, old ground)
+  claim if wood.size == old wood.size { identical(ground, old ground) }
 
-  var boards = List<Slab>()
+  // All that it adds is boards.
+  claim every number: Int {
+    wood.count(timber => timber.number == number)
+      == (old wood).count(timber => timber.number == number)
+  }
+
+  claim every i, timber in wood {
+    timber.number is none or (i < old wood.size and identical(timber, (old wood)[i]))
+  }
+
   for done, wheel in Wheel.all {
     invariant every earlier: Wheel {
       Int(earlier) >= done or ground.soil_at(Spot.under(refuge.place_of(earlier))).is_firm()
@@ -272,11 +281,29 @@ fn shore_up(edit ground: Ground, refuge: Pose) -> List<Slab> {
     at = refuge.place_of(wheel)
     if ground.soil_at(Spot.under(at)).is_firm() { continue }
     board = Slab { pose: Pose { ..refuge, at }, length: 2.0, width: 0.5 }
-    lay_plank(edit ground, board)
-    boards.push(board)
+    spec before = ground
+    put_down(edit wood, board, none, edit ground)
+    proof wood_keeps_firm(before, ground, refuge)
   }
+}
 
-  boards
+// Laying wood never takes the firm ground from under a wheel.
+proof fn wood_keeps_firm(before: Ground, after: Ground, pose: Pose) {
+  require only_boards(before, after)
+  claim every wheel: Wheel { stays_firm(before, after, Spot.under(pose.place_of(wheel))) }
+
+  prove every wheel: Wheel { stays_firm(before, after, Spot.under(pose.place_of(wheel))) } by {
+    wood_is_firm(before, after, Spot.under(pose.place_of(wheel)))
+  }
+}
+
+proof fn wood_is_firm(before: Ground, after: Ground, spot: Spot) {
+  require only_boards(before, after)
+  claim stays_firm(before, after, spot)
+}
+
+spec fn stays_firm(before: Ground, after: Ground, spot: Spot) -> Bool {
+  not before.soil_at(spot).is_firm() or after.soil_at(spot).is_firm()
 }
 
 spec fn Crossing.is_still_enough(self) -> Bool {
@@ -368,8 +395,8 @@ pub fn Crossing.lay(edit self) {
   claim identical(@car, Car { ..old @car, roof: @car.roof }) and identical(@stage, old @stage)
 
   place = @choose_place()
-  lay_plank(edit @ground, place)
-  @wood.push(Timber(place, @car.roof.pop(), @ground))
+  put_down(edit @wood, place, @car.roof.pop(), edit @ground)
+  proof wood_keeps_firm(old @ground, @ground, @car.pose)
   @planks_laid += 1
   if stands_firm(@car.pose, @ground) { (@refuge, @trail) = (@car.pose, Trail(@car.pose)) }
 }

@@ -310,7 +310,9 @@ test "only the wheel whose ground has gone gets a board, even at the edge of the
   wheel = each(Wheel.front_left, :front_right, :rear_left, :rear_right)
   hole = Spot.under(refuge.place_of(wheel))
   var ground = Ground(spot => Soil { surface: if spot == hole { :silt } else { :crust } })
-  boards = shore_up(edit ground, refuge)
+  var wood = List<Timber>()
+  shore_up(edit wood, edit ground, refuge)
+  boards = wood.map(timber => timber.slab)
   expect boards.size == 1 and ground.soil_at(hole).surface == :plank
   expect Spot.under(boards[0].pose.at) == hole and boards[0].pose.heading == refuge.heading
 }
@@ -320,7 +322,8 @@ test "a board reaches a metre ahead of its wheel and behind it, and covers nothi
   wheel = refuge.place_of(:rear_left)
   var ground =
     Ground(spot => Soil { surface: if spot == Spot.under(wheel) { :silt } else { :crust } })
-  _ = shore_up(edit ground, refuge)
+  var wood = List<Timber>()
+  shore_up(edit wood, edit ground, refuge)
   for spot in spots_around(wheel, 100.0) {
     away = (spot.centre() - wheel).abs()
     expect (ground.soil_at(spot).surface == :plank) == (away.x <= 1.0 and away.y <= 0.25)

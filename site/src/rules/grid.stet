@@ -80,7 +80,18 @@ pub fn spots_around(centre: Point, radius: F64) -> List<Spot> {
   last = Spot.under(centre + point(radius, radius))
   var spots = List<Spot>()
   for row in first.row..=last.row {
-    for column in first.column..=last.column { spots.push(Spot { column, row }) }
+    invariant every spot: Spot {
+      spots.has(spot) == (spot.is_around(centre, radius) and spot.row < row)
+    }
+
+    for column in first.column..=last.column {
+      invariant every spot: Spot {
+        is_done = spot.row < row or (spot.row == row and spot.column < column)
+        spots.has(spot) == (spot.is_around(centre, radius) and is_done)
+      }
+
+      spots.push(Spot { column, row })
+    }
   }
 
   spots

@@ -92,6 +92,12 @@ pub spec fn is_same_bed(before: Ground, after: Ground) -> Bool {
   }
 }
 
+// No wood has come or gone, and the soil that's under it hasn't changed.
+pub spec fn keeps_wood(before: Ground, after: Ground) -> Bool {
+  identical(after.covered, before.covered)
+    and every spot: Spot { after.has_wood_at(spot) == before.has_wood_at(spot) }
+}
+
 // Puts wood on a spot. Any mud that's more than `laid_on` units above the first level is on top.
 pub fn Ground.cover(edit self, spot: Spot, laid_on: Int) {
   claim is_same_bed(old self, self)

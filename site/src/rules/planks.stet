@@ -39,6 +39,19 @@ pub fn nearest_plank(wood: [Timber], car: Pose) -> Int? {
 
   var nearest: Int? = none, least = F64.infinity()
   for i, timber in wood {
+    invariant if nearest is some(best) {
+      0 <= best < i
+        and can_be_taken(wood[best], car)
+        and identical(least, wood[best].slab.distance_to(car.at))
+    } else {
+      least == F64.infinity()
+    }
+
+    invariant every other in wood[..i] {
+      not can_be_taken(other, car)
+        or (nearest is not none and least <= other.slab.distance_to(car.at))
+    }
+
     distance = timber.slab.distance_to(car.at)
     if distance <= reach and distance < least and is_free(timber, car) {
       (nearest, least) = (i, distance)
@@ -49,6 +62,8 @@ pub fn nearest_plank(wood: [Timber], car: Pose) -> Int? {
 }
 
 fn is_free(timber: Timber, car: Pose) -> Bool {
+  claim (result and timber.slab.distance_to(car.at) <= reach) == can_be_taken(timber, car)
+
   timber.number is not none
     and not Wheel.all.any(wheel => timber.slab.covers(Spot.under(car.place_of(wheel))))
 }

@@ -153,7 +153,7 @@ test "a plank can be picked up at just under half a metre a second, forward or i
 }
 
 // Returns where the plank now lies.
-fn put_down(edit crossing: Crossing) -> Slab {
+fn lay_one(edit crossing: Crossing) -> Slab {
   outlined = crossing.place_to_lay()
   crossing.lay()
   expect crossing.wood.last()?.slab == outlined
@@ -254,7 +254,7 @@ test "the last plank picked up goes on the left in a tie, and the other on the r
   for _ in 0..2 { crossing.pick_up() }
 
   // With two planks aboard, the rear axle's load is even.
-  (left, right) = (put_down(edit crossing), put_down(edit crossing))
+  (left, right) = (lay_one(edit crossing), lay_one(edit crossing))
   expect (left.pose.at - point(19.8, 23.3)).length() < 1e-3 and left.length == 3.0
   expect (right.pose.at - point(21.3, 24.7)).length() < 1e-3 and right.length == 6.0
 }
@@ -285,7 +285,7 @@ test "a plank runs forward from half a metre behind the wheel, whichever way the
   }
 
   var crossing = carrying_one(Terrain { ..dry_bed(start), planks: [under_other] })
-  laid = put_down(edit crossing)
+  laid = lay_one(edit crossing)
   expect (laid.pose.offset(-2.5, 0.0) - at).length() < 1e-3
   expect laid.pose.heading == crossing.car.pose.heading and laid.width == 0.62
 }

@@ -4,7 +4,7 @@ import math { pi }
 import ./car { Car, tick }
 import ./chassis { Load, Pose, Wheel, flooded_litres, load_on }
 import ./grid { Point, Spot, direction, spots_around }
-import ./ground { Ground, units_per_metre }
+import ./ground { Ground, keeps_wood, units_per_metre }
 import ./soil { Soil }
 
 // A tyre's footprint fades out this many metres from its middle.
@@ -36,6 +36,9 @@ pub fn mark(edit ground: Ground, car: Car) {
 
   // No ground gives way if it can bear each of the four.
   claim car_spares(car, old ground, ground)
+
+  // Wheels neither make wood nor wear it away, and can't touch the soil under it.
+  claim keeps_wood(old ground, ground)
 
   for done, wheel in Wheel.all {
     invariant Tyre.press.calls.size == done
@@ -102,6 +105,7 @@ fn drip(edit ground: Ground, car: Car) {
 
 pub fn Tyre.press(self, edit ground: Ground) {
   claim @spares(old ground, ground)
+  claim keeps_wood(old ground, ground)
 
   to_local = direction(-@pose.heading)
   for spot in spots_around(@pose.at, half_length) {
@@ -124,6 +128,7 @@ fn Tyre.fury(self) -> F64 { @slip.abs().powi(3) / 7.0 }
 
 fn Tyre.worked(self, soil: Soil, share: F64) -> Soil {
   claim if bears(soil, @load, @slip) { result == soil }
+  claim (result.surface == :plank) == (soil.surface == :plank)
 
   match soil.surface {
     :crust => @cracked(soil, share)

@@ -1,7 +1,7 @@
 // The planks and boards that are lying on the lake bed, where they may cross one another.
 import ./grid { Spot }
 import ./ground { Ground, is_same_bed, level }
-import ./terrain { Slab }
+import ./terrain { Slab, lay_plank, only_boards }
 
 pub type Timber {
   pub readonly slab: Slab,
@@ -22,10 +22,31 @@ pub fn Timber.new(slab: Slab, number: Int?, ground: Ground) -> Timber {
   }
 }
 
+spec fn lies_at(wood: [Timber], spot: Spot) -> Bool {
+  opaque
+
+  wood.any(timber => timber.slab.covers(spot))
+}
+
 // The wheels find wood just where wood lies.
 pub spec fn lies_on(wood: [Timber], ground: Ground) -> Bool {
-  every spot: Spot {
-    ground.has_wood_at(spot) == wood.any(timber => timber.slab.covers(spot))
+  every spot: Spot { ground.has_wood_at(spot) == lies_at(wood, spot) }
+}
+
+// Puts one piece on top of whatever is there.
+pub fn put_down(edit wood: List<Timber>, slab: Slab, number: Int?, edit ground: Ground) {
+  claim wood.last() is some(laid)
+    and identical(wood, old wood + [laid])
+    and identical(laid.slab, slab)
+    and laid.number == number
+  claim ground.has_wood_at(Spot.under(slab.pose.at))
+  claim only_boards(old ground, ground) and is_same_bed(old ground, ground)
+  claim if lies_on(old wood, old ground) { lies_on(wood, ground) }
+
+  lay_plank(edit ground, slab)
+  wood.push(Timber(slab, number, ground))
+  prove every spot: Spot {
+    lies_at(wood, spot) == (lies_at(old wood, spot) or slab.covers(spot))
   }
 }
 
@@ -40,7 +61,12 @@ pub fn lift(edit wood: List<Timber>, index: Int, edit ground: Ground) {
     lifted.covers(spot) or ground.soil_at(spot) == (old ground).soil_at(spot)
   }
 
-  for spot in wood.remove(index).slab.spots() {
+  spots = wood.remove(index).slab.spots()
+  for done, spot in spots {
+    invariant every earlier in spots[..done] {
+      ground.has_wood_at(earlier) == lies_at(wood, earlier)
+    }
+
     if wood.last_where(timber => timber.slab.covers(spot)) is some(top) {
       ground.cover(
         spot,
@@ -49,5 +75,17 @@ pub fn lift(edit wood: List<Timber>, index: Int, edit ground: Ground) {
     } else {
       ground.uncover(spot)
     }
+  }
+
+  prove every spot: Spot {
+    not lifted.covers(spot) or ground.has_wood_at(spot) == lies_at(wood, spot)
+  }
+
+  prove every spot: Spot {
+    lifted.covers(spot) or lies_at(old wood, spot) == lies_at(wood, spot)
+  }
+
+  prove every spot: Spot {
+    lifted.covers(spot) or ground.has_wood_at(spot) == (old ground).has_wood_at(spot)
   }
 }

@@ -2,7 +2,6 @@ import ./chassis { Pose }
 import ./grid { point, spots_around }
 import ./ruts { Tyre }
 import ./soil { Soil }
-import ./terrain { lay_plank }
 
 const middle = point(20.0, 20.0)
 
@@ -17,8 +16,7 @@ fn Site.new() -> Site {
 
 fn Site.lay(edit self, heading: F64) {
   slab = Slab { pose: Pose { at: middle, heading }, length: 4.0, width: 0.62 }
-  lay_plank(edit @ground, slab)
-  @wood.push(Timber(slab, @wood.size, @ground))
+  put_down(edit @wood, slab, none, edit @ground)
 }
 
 fn Site.lift(edit self, index: Int) { lift(edit @wood, index, edit @ground) }
