@@ -121,6 +121,7 @@ pub fn Car.roll(edit self, controls: Controls, ground: Ground) {
   @controls = controls
   var force = point(0.0, 0.0), torque = 0.0, slips = [0.0; 4]
   for done, wheel in Wheel.all {
+    // The forces and the slips are right for the wheels that are done.
     invariant identical((force, torque), @pushes(Wheel.all[..done], ground))
     invariant every earlier: Wheel {
       Int(earlier) >= done

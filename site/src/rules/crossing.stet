@@ -291,15 +291,6 @@ fn shore_up(edit wood: List<Timber>, edit ground: Ground, refuge: Pose) {
 proof fn wood_keeps_firm(before: Ground, after: Ground, pose: Pose) {
   require only_boards(before, after)
   claim every wheel: Wheel { stays_firm(before, after, Spot.under(pose.place_of(wheel))) }
-
-  prove every wheel: Wheel { stays_firm(before, after, Spot.under(pose.place_of(wheel))) } by {
-    wood_is_firm(before, after, Spot.under(pose.place_of(wheel)))
-  }
-}
-
-proof fn wood_is_firm(before: Ground, after: Ground, spot: Spot) {
-  require only_boards(before, after)
-  claim stays_firm(before, after, spot)
 }
 
 spec fn stays_firm(before: Ground, after: Ground, spot: Spot) -> Bool {

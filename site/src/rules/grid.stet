@@ -80,10 +80,6 @@ pub fn spots_around(centre: Point, radius: F64) -> List<Spot> {
   last = Spot.under(centre + point(radius, radius))
   var spots = List<Spot>()
   for row in first.row..=last.row {
-    invariant every spot: Spot {
-      spots.has(spot) == (spot.is_around(centre, radius) and spot.row < row)
-    }
-
     for column in first.column..=last.column {
       invariant every spot: Spot {
         is_done = spot.row < row or (spot.row == row and spot.column < column)

@@ -41,6 +41,7 @@ pub fn mark(edit ground: Ground, car: Car) {
   claim keeps_wood(old ground, ground)
 
   for done, wheel in Wheel.all {
+    // Each wheel that's done has pressed once, and has spared whatever could bear it.
     invariant Tyre.press.calls.size == done
     invariant car_spares(car, old ground, ground)
 

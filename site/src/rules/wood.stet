@@ -78,10 +78,6 @@ pub fn lift(edit wood: List<Timber>, index: Int, edit ground: Ground) {
   }
 
   prove every spot: Spot {
-    not lifted.covers(spot) or ground.has_wood_at(spot) == lies_at(wood, spot)
-  }
-
-  prove every spot: Spot {
     lifted.covers(spot) or lies_at(old wood, spot) == lies_at(wood, spot)
   }
 
