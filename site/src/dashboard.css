@@ -83,7 +83,7 @@
   .figures { display: none }
 }
 
-/* The wheels' names don't fit the narrowest phones, and would reach over the car on a sideways one. */
+/* The wheels' names don't fit the narrowest phones, and would hide the car on a sideways one. */
 @media (max-width: 350px), (max-height: 520px) and (orientation: landscape) {
   .progress dt { letter-spacing: 0 }
   .wheels { width: 12.2rem; gap: 0.3rem; padding: 0.4rem 0.2rem }

@@ -95,7 +95,7 @@ test "reaching the ramp shows the picture, saves the time, and leads on to the n
   expect tab.texts(css(".best")) == ["Best {time} →", "Drive →", "Drive →", "Drive →"]
 }
 
-test "the clay pit is red, and a crossing on planks leaves a trail of prints and its own best time" {
+test "the clay pit is red, and crossing it on planks leaves prints and a best time" {
   set_time_limit(8m)
   tab = open_menu()
   tab.click("The Clay Pit")

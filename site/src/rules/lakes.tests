@@ -36,7 +36,7 @@ test "the pond has open silt in its stream bed, and thin crust in the north-east
 }
 
 // Silt that's as wet as it can be still varies by a few percent from place to place.
-test "the clay pit has 40 m of the wettest silt from bank to bank, and two long planks at the start" {
+test "the clay pit has 40 m of the wettest silt, no way round, and two long planks" {
   terrain = Lake.clay_pit.terrain()
   ground = terrain.untouched_ground()
   for row in 0..rows {
