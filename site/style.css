@@ -95,5 +95,5 @@ kbd.shortcut kbd {
   }
 
   .progress { justify-self: start }
-  .toasts { --toasts-inset: 3.4rem 5.2rem auto auto; max-width: 17.2rem }
+  .toasts { --toasts-inset: 3.4rem 5.6rem auto auto; max-width: 16.8rem }
 }
