@@ -51,6 +51,7 @@ fn can_follow(advice: Advice, crossing: Crossing) -> Bool {
   match advice {
     :fetch_plank => crossing.plank_to_pick_up() is not none
     :lay_plank => crossing.place_to_lay() is not none
+    :towed => crossing.stage is :towed(_)
     else => true
   }
 }

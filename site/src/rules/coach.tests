@@ -28,6 +28,17 @@ test "the advice follows a car into trouble and out again" {
   expect lesson.hold(0.0, 12) == [:towed, :firm]
 }
 
+test "the advice stops telling of the tractor as soon as that's called off" {
+  var lesson = Lesson { crossing: Crossing(Lake.pond.terrain()) }
+  _ = lesson.hold(1.0, 15)
+  lesson.crossing.call_tractor()
+  lesson.coach.watch(lesson.crossing)
+  expect lesson.coach.advice == :towed
+  lesson.crossing.call_off()
+  lesson.coach.watch(lesson.crossing)
+  expect lesson.coach.advice == :soft
+}
+
 test "a stuck car with no plank in reach isn't told of planks" {
   var lesson = Lesson { crossing: Crossing(Lake.reservoir.terrain()) }
   _ = lesson.hold(1.0, 15)

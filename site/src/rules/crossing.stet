@@ -32,7 +32,7 @@ pub type Crossing {
   pub readonly stage: Stage = :waiting,
   // The last place where all four wheels stood firm.
   pub readonly refuge: Pose,
-  // Where the car was each time that the tractor was called.
+  // Where the car was each time that the tractor was called, and not called off.
   pub readonly rescues: List<Point> = [],
   // The planks that are lying about and the tractor's boards, in the order that they were laid.
   pub readonly wood: List<Timber>,
@@ -49,20 +49,24 @@ pub type Crossing {
   }
   // While the car is driven, no such place is missed.
   claim if @stage is :driving and stands_firm(@car.pose, @ground) { identical(@refuge, @car.pose) }
-  // The trail leads from there to the car, ready for the tractor to follow back.
+  // The trail leads from there to the car, ready for the tractor to follow back. It's kept until
+  // the tractor hooks on, in case that's called off and called again.
   claim if @stage is :waiting | :driving | :parked { @trail.joins(@refuge, @car.pose) }
-  claim if @stage is :towed(_) { @trail.joins(@refuge, @refuge) }
+  claim if @stage is :towed(tow) {
+    @trail.joins(@refuge, if tow.is_coming() { @car.pose } else { @refuge })
+  }
   // The tractor is only ever headed for the refuge.
   claim if @stage is :towed(tow) { identical(tow.to, @refuge) }
   // From the moment that the car is set down, it's there, with all four wheels on firm ground.
   claim if @stage is :towed(tow) and tow.has_delivered() {
     identical(@car.pose, @refuge) and stands_firm(@car.pose, @ground)
   }
-  // A rescue only ends with the car parked at the refuge.
+  // A rescue only ends with the car parked at the refuge, unless it's called off in time.
   claim every method {
     old @stage is not :towed(_)
       or @stage is :towed(_)
       or (@stage is :parked and identical(@car.pose, old @refuge))
+      or (old @stage is :towed(tow) and tow.is_coming() and @stage is :driving)
   }
   // A parked car is at rest there with all four wheels firm. Only moving a plank changes the
   // ground.
@@ -233,7 +237,15 @@ pub fn Crossing.call_tractor(edit self) {
   @rescues.push(@car.pose.at)
   @car.park(@car.pose)
   @stage = :towed(Tow { from: @car.pose, bends: @trail.bends_back(@terrain), to: @refuge })
-  @trail = Trail(@refuge)
+}
+
+// Any later, the car would be left short of its refuge, or be hauled there for nothing.
+pub fn Crossing.can_call_off(self) -> Bool { @stage is :towed(tow) and tow.is_coming() }
+
+pub fn Crossing.call_off(edit self) {
+  if not @can_call_off() { return }
+  _ = @rescues.pop()
+  @stage = :driving
 }
 
 // The car's wheels go on marking the mud as it's dragged.
@@ -241,6 +253,7 @@ fn Crossing.haul(edit self, tow: Tow) {
   proved require identical(tow.to, @refuge)
   proved require @stage is :towed(was) and tow.ticks == was.ticks + 1
 
+  if not tow.is_coming() { @trail = Trail(@refuge) }
   if tow.has_delivered() {
     @car.park(tow.to)
     shore_up(edit @wood, edit @ground, tow.to)

@@ -4,6 +4,7 @@ import ./grid { point, spots_around }
 import ./ground { units_per_litre }
 import ./handling
 import ./lakes { Lake }
+import ./readings { Summary }
 import ./soil { Soil }
 import ./terrain { Mire, Obstacle, ObstacleKind }
 
@@ -288,6 +289,149 @@ test "the tractor doesn't come for a car that stands firm, or come twice" {
   crossing.hold(Controls {}, 1)
   crossing.call_tractor()
   expect crossing.rescues.size == 1
+}
+
+fn floored(lake: Lake, seconds: Int, steering: F64 = 0.0) -> Crossing {
+  var crossing = Crossing(lake.terrain())
+  crossing.hold(Controls { pedal: 1.0, steering }, seconds)
+  crossing
+}
+
+fn Crossing.wait(edit self, ticks: Int) {
+  for _ in 0..ticks { @advance(Controls {}) }
+}
+
+fn Crossing.call_and_call_off(edit self) {
+  @call_tractor()
+  @wait(30)
+  @call_off()
+}
+
+fn is_about(at: Point, x: F64, y: F64) -> Bool { (at - point(x, y)).length() < 0.1 }
+
+test "calling the tractor off gives back its twenty seconds, once, and it's no rescue" {
+  var crossing = floored(:pond, 15)
+  crossing.call_tractor()
+  expect crossing.seconds() == 35 and crossing.rescues.size == 1 and crossing.can_call_off()
+  crossing.wait(30)
+  for _ in 0..2 { crossing.call_off() }
+  expect crossing.seconds() == 15 and crossing.rescues.is_empty() and not crossing.can_call_off()
+  expect is_about(crossing.car.pose.at, 39.5, 21.3) and crossing.car.flood.litres() == 318
+  expect Summary(crossing).caption()
+    == "Still in after 0:15, with no help and 796 litres of mud moved"
+}
+
+test "after calling off, planks can be moved at once, and the clock runs" {
+  var crossing = floored(:pond, 15)
+  crossing.call_and_call_off()
+  for _ in 0..2 { crossing.pick_up() }
+  expect crossing.car.roof.size == 2 and crossing.seconds() == 19
+  crossing.wait(5 * ticks_per_second)
+  expect crossing.seconds() == 24
+  crossing.lay()
+  expect crossing.planks_laid == 1
+}
+
+test "calling off five times over leaves a moving car at rest, and costs nothing" {
+  var crossing = floored(:pond, 7)
+  expect crossing.car.speed().is_near(2.4, 0.05)
+  for _ in 0..5 { crossing.call_and_call_off() }
+  expect crossing.car.is_at_rest() and is_about(crossing.car.pose.at, 35.6, 21.8)
+  expect crossing.seconds() == 7 and crossing.rescues.is_empty()
+}
+
+test "a tractor that's called again hauls the car round the boulder, as after a single call" {
+  var once = floored(:valley, 8, steering: -1.0)
+  var twice = copy once
+  twice.call_and_call_off()
+  expect twice.watch_rescue() == once.watch_rescue() and twice == once
+  expect is_about(twice.car.pose.at, 14.1, 19.7) and twice.seconds() == 28
+  expect twice.rescues.size == 1 and Summary(twice).litres_dug == 411
+}
+
+test "the way back round the boulder is kept when the car drives on after calling off" {
+  var crossing = floored(:valley, 8, steering: -1.0)
+  crossing.call_and_call_off()
+  crossing.hold(Controls { pedal: 0.3 }, 1)
+  for pose in crossing.watch_rescue() { expect depth_in_anything(pose, crossing.terrain) < 0.01 }
+  expect is_about(crossing.car.pose.at, 14.1, 19.7)
+}
+
+test "an earlier rescue still counts, and keeps its flag" {
+  var crossing = floored(:reservoir, 15)
+  crossing.be_rescued()
+  crossing.hold(Controls { pedal: 1.0 }, 10)
+  crossing.call_and_call_off()
+  crossing.call_off()
+  expect crossing.seconds() == 45 and crossing.rescues.size == 1
+  expect is_about(crossing.rescues[0], 31.3, 20.4)
+}
+
+test "the tractor can be called off for a second and a half, and then not at all" {
+  var crossing = floored(:pond, 15)
+  bogged = crossing
+  crossing.call_tractor()
+  for ticks in 0..410 {
+    var pressed = copy crossing
+    pressed.call_off()
+    if ticks <= 90 {
+      expect pressed.stage == :driving and pressed.seconds() == 15
+      expect pressed.car.pose == bogged.car.pose and pressed.ground == bogged.ground
+    } else {
+      expect pressed == crossing
+    }
+
+    crossing.advance(Controls { pedal: 1.0 })
+  }
+
+  expect crossing.stage == :driving and crossing.rescues.size == 1
+}
+
+type Step = call | call_off | pick_up | lay | wait(u8) | drive(pedal: i8, steering: i8)
+
+// The tally is what a bystander with a stopwatch would note down.
+test "however the tractor is called and called off, the clock adds up" (steps: [Step; 24]) {
+  set_time_limit(120s)
+  var crossing = floored(:pond, 9), ticks = 9 * 60, planks = 0, flags = List<Point>()
+  var since_call: Int? = none
+  for step in steps {
+    before = crossing
+    match step {
+      :call => {
+        crossing.call_tractor()
+        if crossing != before {
+          flags.push(before.car.pose.at)
+          since_call = 0
+        }
+      }
+      :call_off => {
+        crossing.call_off()
+        if since_call.take() is some(0..=90) { _ = flags.pop() } else { expect crossing == before }
+        expect crossing.ground == before.ground and crossing.wood == before.wood
+        expect crossing.car == before.car
+      }
+      :pick_up => crossing.pick_up() catch _ { continue }
+      :lay => crossing.lay() catch _ { continue }
+      else => {}
+    }
+
+    if step is :pick_up | :lay { planks += 1 }
+    (controls, length) = match step {
+      :wait(length) => (Controls {}, Int(length))
+      :drive(pedal, steering) =>
+        (Controls { pedal: F64(pedal) / 128.0, steering: F64(steering) / 128.0 }, 45)
+      else => (Controls {}, 0)
+    }
+
+    for _ in 0..length {
+      if crossing.stage is :driving | :parked { ticks += 1 }
+      since_call = since_call.map(waited => waited + 1)
+      crossing.advance(controls)
+    }
+
+    expect crossing.rescues == flags
+    expect crossing.seconds() == ticks / 60 + 2 * planks + 20 * flags.size
+  }
 }
 
 test "a refuge that has been dug up is boarded, so the car can leave it" {

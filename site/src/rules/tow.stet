@@ -23,6 +23,9 @@ fn Tow.metres(self) -> F64 { @legs().sum(leg => (leg.to.at - leg.from.at).length
 
 fn Tow.hauling_ticks(self) -> Int { 70 + (@metres() * 14.0).to_int_clamped(0, 300) }
 
+// The tractor hasn't hooked on yet.
+pub fn Tow.is_coming(self) -> Bool { @ticks <= arriving_ticks }
+
 pub fn Tow.is_hauling(self) -> Bool { 0 < @ticks - arriving_ticks <= @hauling_ticks() }
 
 pub fn Tow.has_delivered(self) -> Bool { @ticks > arriving_ticks + @hauling_ticks() }
