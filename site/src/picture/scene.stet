@@ -26,11 +26,8 @@ pub fn draw(
 
   scenery.draw_high(pen, crossing.terrain, area)
   for at in crossing.rescues { rescue.draw_flag(pen, at) }
-  if crossing.stage is :towed(tow) {
-    rescue.draw_chain(pen, tow, car.pose)
-    rescue.draw_tractor(pen, tow.tractor_pose())
-  }
-
+  if crossing.stage is :towed(tow) { rescue.draw_chain(pen, tow, car.pose) }
+  if crossing.tractor_pose() is some(tractor) { rescue.draw_tractor(pen, tractor) }
   vehicles.draw_car(pen, car)
   planks.draw_on_roof(pen, car, crossing.terrain)
 }

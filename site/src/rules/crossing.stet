@@ -8,7 +8,7 @@ import ./ground { Ground, is_same_bed }
 import ./planks { Refusal, can_be_taken, nearest_plank, place_for }
 import ./ruts
 import ./terrain { Slab, Terrain, lay_plank, only_boards, ramp }
-import ./tow { Tow }
+import ./tow { Departure, Tow }
 import ./trail { Trail }
 import ./wood { Timber, lies_on, lift, put_down }
 
@@ -40,6 +40,7 @@ pub type Crossing {
   pub readonly prints: List<Slab> = [],
   pub readonly planks_laid: Int = 0,
   trail: Trail,
+  departure: Departure? = none,
   ticks: Int = 0,
 }
   // The refuge only ever moves to where the car is, and only if all four wheels are firm there.
@@ -184,6 +185,7 @@ pub fn Crossing.advance(edit self, controls: Controls) {
   // Planks stay aboard, even through a rescue.
   claim identical(@car.roof, old @car.roof)
 
+  if @departure is some(departure) { @departure = departure.after_a_tick() }
   match @stage {
     :waiting if controls.pedal == 0.0 => @car.controls = controls
     :parked if controls.pedal == 0.0 => {
@@ -236,7 +238,9 @@ pub fn Crossing.call_tractor(edit self) {
   if not @can_call_tractor() { return }
   @rescues.push(@car.pose.at)
   @car.park(@car.pose)
-  @stage = :towed(Tow { from: @car.pose, bends: @trail.bends_back(@terrain), to: @refuge })
+  bends = @trail.bends_back(@terrain)
+  tractor_from = @departure.take().map(departure => departure.tractor_pose())
+  @stage = :towed(Tow { from: @car.pose, bends, to: @refuge, tractor_from })
 }
 
 // Any later, the car would be left short of its refuge, or be hauled there for nothing.
@@ -244,8 +248,15 @@ pub fn Crossing.can_call_off(self) -> Bool { @stage is :towed(tow) and tow.is_co
 
 pub fn Crossing.call_off(edit self) {
   if not @can_call_off() { return }
+  if @stage is :towed(tow) { @departure = Departure { tow } }
   _ = @rescues.pop()
   @stage = :driving
+}
+
+// This is none if the tractor isn't about.
+pub fn Crossing.tractor_pose(self) -> Pose? {
+  if @stage is :towed(tow) { return tow.tractor_pose() }
+  @departure.map(departure => departure.tractor_pose())
 }
 
 // The car's wheels go on marking the mud as it's dragged.

@@ -326,8 +326,9 @@ test "after calling off, planks can be moved at once, and the clock runs" {
   crossing.call_and_call_off()
   for _ in 0..2 { crossing.pick_up() }
   expect crossing.car.roof.size == 2 and crossing.seconds() == 19
+  expect crossing.tractor_pose() is not none
   crossing.wait(5 * ticks_per_second)
-  expect crossing.seconds() == 24
+  expect crossing.seconds() == 24 and crossing.tractor_pose() is none
   crossing.lay()
   expect crossing.planks_laid == 1
 }
@@ -385,6 +386,47 @@ test "the tractor can be called off for a second and a half, and then not at all
   }
 
   expect crossing.stage == :driving and crossing.rescues.size == 1
+}
+
+fn Crossing.tractor(self) -> Pose { @tractor_pose() else panic("the tractor isn't about") }
+
+// Lets so many ticks pass, or fewer if the tractor goes. Returns how far from the car it is after
+// each, and checks that it never jumps.
+fn Crossing.watch_tractor(edit self, ticks: Int) -> List<F64> {
+  var gaps = List<F64>()
+  for _ in 0..ticks {
+    was = @tractor()
+    @advance(Controls {})
+    now = @tractor_pose() else break
+    expect was.travel_to(now) < 0.6
+    gaps.push((now.at - @car.pose.at).length())
+  }
+
+  gaps
+}
+
+test "a tractor that's called off pulls up in sight of the car, and drives far away" {
+  var crossing = floored(:pond, 15)
+  crossing.call_tractor()
+  crossing.wait(each(0, 30, 90))
+  was = crossing.tractor()
+  crossing.call_off()
+  expect crossing.tractor() == was
+  gaps = crossing.watch_tractor(3 * ticks_per_second)
+  expect gaps.any(gap => gap < 6.0) and gaps[gaps.size - 1] > 31.0
+  expect crossing.tractor_pose() is none
+}
+
+test "called again before it has gone, the same tractor comes back from where it is" {
+  var crossing = floored(:valley, 8, steering: -1.0)
+  crossing.call_and_call_off()
+  crossing.wait(each(0, 60, 100, 129))
+  was = crossing.tractor()
+  crossing.call_tractor()
+  expect crossing.tractor() == was
+  gaps = crossing.watch_tractor(9 * ticks_per_second)
+  expect gaps[89].is_near(5.5, 1e-9) and crossing.stage == :parked
+  expect crossing.tractor_pose() is none
 }
 
 type Step = call | call_off | pick_up | lay | wait(u8) | drive(pedal: i8, steering: i8)

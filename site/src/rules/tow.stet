@@ -10,7 +10,14 @@ const chain_length = 5.5
 const approach = 26.0
 
 // The car goes straight from each of these poses to the next.
-pub data Tow { from: Pose, bends: List<Pose> = [], to: Pose, ticks: Int = 0 }
+pub data Tow {
+  from: Pose,
+  bends: List<Pose> = [],
+  to: Pose,
+  // Where the tractor was at the call, if it was still about after being called off.
+  tractor_from: Pose? = none,
+  ticks: Int = 0,
+}
 
 data Leg { from: Pose, to: Pose }
 
@@ -52,13 +59,17 @@ fn Tow.pose_after(self, metres: F64) -> Pose {
 }
 
 pub fn Tow.tractor_pose(self) -> Pose {
-  arrived = @progress(0, arriving_ticks)
-  gone = @progress(arriving_ticks + @hauling_ticks(), leaving_ticks)
   way = @way()
-  Pose {
-    at: @car_pose().at + way * (chain_length + approach * (1.0 - arrived + gone)),
-    heading: way.y.atan2(way.x),
+  hitched = Pose { at: @car_pose().at + way * chain_length, heading: way.y.atan2(way.x) }
+  if @is_coming() {
+    (@tractor_from else driven_off(hitched, 1.0)).mix(hitched, @progress(0, arriving_ticks))
+  } else {
+    driven_off(hitched, @progress(arriving_ticks + @hauling_ticks(), leaving_ticks))
   }
+}
+
+fn driven_off(tractor: Pose, share: F64) -> Pose {
+  Pose { ..tractor, at: tractor.offset(approach * share, 0.0) }
 }
 
 // The tractor goes by a long stretch of the car's way, so it swings smoothly round a bend. If the
@@ -72,4 +83,20 @@ fn Tow.way(self) -> Point {
 fn Tow.progress(self, start: Int, length: Int) -> F64 {
   share = (F64(@ticks - start) / F64(length)).clamp(0.0, 1.0)
   share * share * (3.0 - 2.0 * share)
+}
+
+// A tractor that's been called off, which is only for show. It's usually still off the screen then,
+// so it pulls up by the car as it would have, where it can be seen, and drives away from there.
+pub data Departure { tow: Tow }
+
+// This is none once the tractor is out of sight.
+pub fn Departure.after_a_tick(self) -> Departure? {
+  ticks = @tow.ticks + 1
+  if ticks >= arriving_ticks + leaving_ticks { return none }
+  Departure { tow: Tow { ..@tow, ticks } }
+}
+
+pub fn Departure.tractor_pose(self) -> Pose {
+  arrival = Tow { ..@tow, ticks: min(@tow.ticks, arriving_ticks) }
+  driven_off(arrival.tractor_pose(), @tow.progress(arriving_ticks, leaving_ticks))
 }
