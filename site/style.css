@@ -50,6 +50,9 @@ kbd.shortcut kbd {
 
 .toasts { --toasts-inset: 4.5rem 1rem auto auto }
 
+/* A notice can't be taken back, and "Tractor called off" is untrue once it's been called again. */
+.towing .toast[data-kind="success"] { display: none }
+
 .progress { grid-area: progress; place-self: start }
 .advice { grid-area: coach; place-self: end center }
 .wheels { grid-area: wheels; place-self: end start }

@@ -9,6 +9,7 @@ const isOffCentre = lever => document.querySelector(`${lever} .track`).ariaValue
 const isGone = target => !document.querySelector(target);
 
 const hasToast = () => document.querySelector(".toast")?.textContent.includes("firm ground already");
+const says = words => document.querySelector(".toasts").textContent.includes(words);
 const ctrl = 2;
 
 const drivingKeys = [
@@ -66,11 +67,23 @@ await withPage({}, async page => {
   }
 });
 
+// In the silt, the Russian key in the place of T calls the tractor and calls it off. The tractor
+// hooks on after a second and a half of frames, so both presses are sent without waiting.
+await withPage({}, async page => {
+  await page.press(enter);
+  await page.shows(".pedal");
+  await page.keyDown(up);
+  await page.shows(".wheels .soft:last-child");
+  const key = letter("е", "KeyT");
+  await Promise.all([page.keyDown(key), page.keyUp(key), page.keyDown(key), page.keyUp(key)]);
+  await page.until("the tractor is called off", says, "Tractor called off. No time lost.");
+  assert.equal(await page.run(() => document.querySelectorAll(".progress dd")[3].textContent), "0");
+});
+
 // The pond has a plank in reach of the start. Russian has з and д in the places of P and L, and
 // Dvorak has L in the place of P, and P in the place of R.
 const isReady = label => document.querySelector(`[aria-label="${label}"]`).ariaDisabled !== "true";
 const carries = count => document.querySelector(".progress").textContent.endsWith(`${count} of 2`);
-const says = words => document.querySelector(".toasts").textContent.includes(words);
 
 for (const [pickUp, lay] of [
   [letter("з", "KeyP"), letter("д", "KeyL")],

@@ -31,6 +31,6 @@ view Page() {
       }
     }
     <dialog.ConfirmDialog/>
-    <toasts.ToastList/>
+    <toasts.ToastList class.towing={game.crossing.stage is :towed(_)}/>
   </main>
 }

@@ -51,18 +51,26 @@ fn run(command: Command) {
   match command {
     :pick_up => game.pick_up() catch refusal { explain(refusal.words) }
     :lay => game.lay() catch refusal { explain(refusal.words) }
-    :tractor => call_tractor()
+    :tractor => call_or_call_off()
     :overhead => game.show(:overhead)
     :mute => sound.toggle()
     :menu => game.show(:menu)
   }
 }
 
-fn call_tractor() {
+fn call_or_call_off() {
+  if game.screen != :driving { return }
   if game.crossing.can_call_tractor() {
     game.call_tractor()
-  } else if game.crossing.stage is :waiting | :driving | :parked {
-    explain("All four wheels are on firm ground already.")
+  } else if game.crossing.can_call_off() {
+    game.call_off()
+    toasts.show("Tractor called off. No time lost.", kind: :success, duration: 3s)
+  } else {
+    explain(match game.crossing.stage {
+      :waiting | :driving | :parked => "All four wheels are on firm ground already."
+      :towed(_) => "It’s too late to call off: the tractor has moved the car."
+      :out => "The car is out, and needs no tractor."
+    })
   }
 }
 
@@ -86,7 +94,7 @@ pub view PlankTools() {
 
 pub view Tools() {
   <nav class="tools" aria-label="Tools">
-    if game.crossing.stage is not :out { <Tool command={:tractor} icon={icons.tractor}/> }
+    if game.crossing.stage is not :out { <TractorTool/> }
     <Tool command={:overhead} icon={icons.camera}/>
     <Tool
       command={:mute}
@@ -97,9 +105,24 @@ pub view Tools() {
   </nav>
 }
 
-view Tool(command: Command, icon: icons.Drawing, ...button) {
-  <button class="panel" aria-label={command.label} on.click={run(command)} ...>
+view TractorTool() {
+  live is_coming = game.crossing.can_call_off()
+
+  <Tool
+    command={:tractor}
+    icon={if @is_coming { icons.ban } else { icons.tractor }}
+    label={if @is_coming { "Call off" } else { Command.tractor.label }}
+    class="tractor"
+    class.coming={@is_coming}
+    // An Enter that's held down would click the button over and over.
+    on.keydown={if event.repeat and event.key == "Enter" { event.prevent_default() }}
+  />
+}
+
+view Tool(command: Command, icon: icons.Drawing, label: Str? = none, ...button) {
+  words = label else command.label
+  <button class="panel" aria-label={words} on.click={run(command)} ...>
     <Icon name={icon}/>
-    <span class="words">{command.label}<shortcuts.KeyCaps keys={command.keys}/></span>
+    <span class="words">{words}<shortcuts.KeyCaps keys={command.keys}/></span>
   </button>
 }

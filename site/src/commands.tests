@@ -1,9 +1,13 @@
-import test_tabs { BrowserTab, css, wait }
+import test_tabs { BrowserTab, TestColor, css, wait }
 import ./player {
-  color_near_car, fit_apart, hold, metres_left, number_in, open_game, progress, windows,
+  color_in_picture, color_near_car, fit_apart, hold, metres_left, number_in, open_game, progress,
+  windows,
 }
 
 with test_tabs
+
+const called_off = "Tractor called off. No time lost."
+const too_late = "It’s too late to call off: the tractor has moved the car."
 
 test "the tractor hauls a bogged car to firm ground, once, and adds twenty seconds" {
   set_time_limit(120s)
@@ -12,12 +16,14 @@ test "the tractor hauls a bogged car to firm ground, once, and adds twenty secon
   bogged_at = metres_left(tab)
   tab.press("t")
   wait(1400ms)
-  tab.click("Tractor")
 
   // The tractor's red bonnet is six metres back along the car's tracks.
   bonnet = color_near_car(tab, -6.3, 0.95)
   expect bonnet.r > bonnet.g + 90
-  wait(4500ms)
+  wait(300ms)
+  tab.click("Tractor")
+  expect tab.is_visible(too_late)
+  wait(4200ms)
   expect progress(tab)[0] == "0:30"
   expect progress(tab)[3] == "1" and metres_left(tab) > bogged_at + 8
   expect tab.count(css(".wheels .soft")) == 0
@@ -124,6 +130,115 @@ test "no plank is moved from behind the picture or the menu" {
     tab.press(key)
     tab.click("Keep driving")
     expect progress(tab) == before
+  }
+}
+
+fn time_and_rescues(tab: BrowserTab) -> List<Text> { [progress(tab)[0], progress(tab)[3]] }
+
+fn is_red(color: TestColor) -> Bool { color.r > color.g + 90 }
+
+// The flag of a car that's bogged in the pond shows just north of its roof.
+fn picture_has_flag(tab: BrowserTab) -> Bool { is_red(color_in_picture(tab, 39.8, 20.25)) }
+
+test "a second press calls the tractor off, and leaves no time, rescue or flag" {
+  set_time_limit(120s)
+  tab = open_bogged()
+  tab.resize(1280, 800)
+  tab.press("t")
+  expect time_and_rescues(tab) == ["0:35", "1"] and tab.texts(css(".tractor")) == ["Call off T"]
+  tab.press("o")
+  expect picture_has_flag(tab)
+  tab.press("o")
+  wait(500ms)
+  tab.press("t")
+  expect time_and_rescues(tab) == ["0:15", "0"] and tab.texts(css(".tractor")) == ["Tractor T"]
+  expect tab.is_visible(called_off)
+  tab.press("o")
+  expect not picture_has_flag(tab) and tab.texts(css(".ledger dd"))[3] == "0"
+  expect tab.name_of(css("#photograph")).contains("Still in after 0:15, with no help and")
+}
+
+test "the player has the car back while the tractor is seen driving away" {
+  set_time_limit(120s)
+  tab = open_bogged()
+  tab.press("t")
+  wait(500ms)
+  for key in ["t", "p", "p"] { tab.press(key) }
+  expect progress(tab)[0] == "0:19" and progress(tab)[4] == "2 of 2"
+
+  // The tractor's bonnet is six metres back along the car's tracks, and then nine.
+  wait(1s)
+  expect is_red(color_near_car(tab, -6.3, 0.95)) and not is_red(color_near_car(tab, -8.6, 1.2))
+  expect not tab.has_text(css(".advice"), "The tractor is taking you")
+  wait(200ms)
+  expect is_red(color_near_car(tab, -8.6, 1.2)) and not is_red(color_near_car(tab, -6.3, 0.95))
+  wait(3800ms)
+  expect progress(tab)[0] == "0:24" and not is_red(color_near_car(tab, -8.6, 1.2))
+}
+
+test "the tractor can be called again at once, and then no notice says that it's called off" {
+  set_time_limit(120s)
+  tab = open_bogged()
+  for target in ["Tractor", "Call off"] { tab.click(target) }
+  expect tab.is_visible(called_off)
+  tab.click("Tractor")
+  expect time_and_rescues(tab) == ["0:35", "1"] and not tab.is_visible(called_off)
+
+  // The car has been set down by now, and the tractor is leaving.
+  wait(6s)
+  tab.press("t")
+  expect time_and_rescues(tab) == ["0:35", "1"] and tab.is_visible(too_late)
+}
+
+test "holding down T, or Enter on the tractor's button, is one press" {
+  set_time_limit(120s)
+  tab = open_bogged()
+  key = each("t", "enter")
+  tab.focus("Tractor")
+  tab.key_down(key)
+  for _ in 0..5 {
+    wait(200ms)
+    tab.key_repeat(key)
+    expect time_and_rescues(tab) == ["0:35", "1"] and tab.is_visible("Call off")
+  }
+
+  tab.key_up(key)
+  tab.press(key)
+  expect time_and_rescues(tab) == ["0:15", "0"]
+}
+
+test "the tractor isn't called off from behind the picture or the menu, and waits for them" {
+  set_time_limit(120s)
+  tab = open_bogged()
+  tab.press("t")
+  for screen in ["Overhead", "Menu"] {
+    tab.click(screen)
+    tab.press("t")
+    wait(2s)
+    tab.click("Keep driving")
+    expect time_and_rescues(tab) == ["0:35", "1"] and tab.is_visible("Call off")
+  }
+}
+
+fn tractor_icon(tab: BrowserTab) -> Text {
+  tab.attribute(css(".tractor path:first-of-type"), "d") else panic("the button has no icon")
+}
+
+test "in any window two taps call and call off, on a button that stays put and looks different" {
+  set_time_limit(120s)
+  tab = open_game(has_touch_screen: true)
+  hold(tab, "up", 10s)
+  for (width, height) in windows {
+    tab.resize(width, height)
+    (place, icon) = (tab.bounding_box("Tractor"), tractor_icon(tab))
+    tab.tap("Tractor")
+    wait(300ms)
+    expect tab.bounding_box("Call off") == place and fit_apart(tab, css(".panel"), width, height)
+    expect tractor_icon(tab) != icon and tab.is_visible(css(".coming"))
+    expect time_and_rescues(tab) == ["0:30", "1"]
+    tab.tap("Call off")
+    expect tab.bounding_box("Tractor") == place and time_and_rescues(tab) == ["0:10", "0"]
+    expect fit_apart(tab, css(".toast:last-child, button.panel, .steering, .pedal"), width, height)
   }
 }
 

@@ -88,6 +88,8 @@ task celebrate {
 
 pub fn call_tractor() { @crossing.call_tractor() }
 
+pub fn call_off() { @crossing.call_off() }
+
 pub fn pick_up() {
   if @screen == :driving { @crossing.pick_up() }
 }

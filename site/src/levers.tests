@@ -1,5 +1,7 @@
 import test_tabs { BrowserTab, css, wait }
-import ./player { color_near_car, drive_out, fit_apart, hold, metres_left, open_game, windows }
+import ./player {
+  color_near_car, drive_out, fit_apart, hold, metres_left, open_game, progress, windows,
+}
 
 with test_tabs
 
@@ -72,6 +74,10 @@ test "once the car is out, the levers and the tractor give way to the picture an
   wait(2s)
   tab.press("escape")
   expect tab.count(css(".track")) == 0 and not tab.is_visible("Tractor")
+  finished = progress(tab)
+  tab.press("t")
+  expect tab.is_visible("The car is out, and needs no tractor.") and progress(tab) == finished
+  wait(4s)
   expect tab.bounding_box("See the picture").overlaps(steering)
   expect tab.bounding_box("Choose a lake").overlaps(pedal)
 

@@ -85,6 +85,9 @@ view HowToDrive() {
       <KeyCaps keys="l"/> ". The roof holds two, and each move adds {plank_seconds} seconds."
     </dd>
     <dt>"Give in"</dt>
-    <dd>"The tractor hauls you back to firm ground, and adds {rescue_seconds} seconds."</dd>
+    <dd>
+      "The tractor hauls you back to firm ground, and adds {rescue_seconds} seconds. To call it off, "
+      "press " <KeyCaps keys="t"/> " or its button again before it hooks on."
+    </dd>
   </dl>
 }

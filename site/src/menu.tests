@@ -10,6 +10,7 @@ test "the first screen offers four lakes, and Enter starts the first" {
     == ["Miller’s Pond", "Heron Reservoir", "The Drowned Valley", "The Clay Pit"]
   expect not tab.is_visible("Keep driving")
   expect tab.has_text(css(".how"), "The roof holds two, and each move adds 2 seconds.")
+  expect tab.has_text(css(".how"), "or its button again before it hooks on.")
   tab.press("enter")
   hold(tab, "up", 2s)
   expect metres_left(tab) < 64
