@@ -67,7 +67,33 @@ pub type Crossing {
     old @stage is not :towed(_)
       or @stage is :towed(_)
       or (@stage is :parked and identical(@car.pose, old @refuge))
-      or (old @stage is :towed(tow) and tow.is_coming() and @stage is :driving)
+      or (old @can_call_off() and @stage is :driving)
+  }
+  // Until the tractor hooks on, the car is at rest where it was called, and nothing is moved. So a
+  // call that's taken back has done nothing but stop the car.
+  claim if @stage is :towed(tow) and tow.is_coming() {
+    identical(@car.pose, tow.from) and @car.is_at_rest() and not stands_firm(@car.pose, @ground)
+  }
+  claim every method {
+    if old @can_call_off() and (@can_call_off() or @stage is :driving) {
+      identical(@car, old @car) and identical(@ground, old @ground) and identical(@wood, old @wood)
+    }
+  }
+  // Each call is counted as the tractor sets out. Only calling that same tractor off uncounts it,
+  // so no call is refunded twice, and earlier rescues stand.
+  claim if @stage is :towed(tow) { identical(@rescues.last(), some(tow.from.at)) }
+  claim every method {
+    if old @stage is not :towed(_) and @stage is :towed(_) {
+      identical(@rescues, old @rescues + [@car.pose.at])
+    } else if old @stage is :towed(tow) and @stage is :driving {
+      identical(@rescues + [tow.from.at], old @rescues)
+    } else {
+      identical(@rescues, old @rescues)
+    }
+  }
+  // Nobody is hauled for free: a refund only comes with the car where it was at the call.
+  claim every method {
+    if @rescues.size < old @rescues.size { identical(old @rescues.last(), some(@car.pose.at)) }
   }
   // A parked car is at rest there with all four wheels firm. Only moving a plank changes the
   // ground.
@@ -140,6 +166,8 @@ fn stands_firm(pose: Pose, ground: Ground) -> Bool {
 }
 
 pub fn Crossing.seconds(self) -> Int {
+  claim result == @ticks / 60 + 2 * (@prints.size + @planks_laid) + 20 * @rescues.size
+
   planks_moved = @prints.size + @planks_laid
   @ticks / ticks_per_second + @rescues.size * rescue_seconds + planks_moved * plank_seconds
 }
@@ -232,8 +260,10 @@ pub fn Crossing.can_call_tractor(self) -> Bool {
 
 pub fn Crossing.call_tractor(edit self) {
   claim if old @can_call_tractor() { @stage is :towed(_) } else { identical(self, old self) }
+  claim if old @can_call_tractor() { @stage is :towed(tow) and tow.ticks == 0 }
   claim if old @can_call_tractor() { @seconds() == old @seconds() + 20 and @car.is_at_rest() }
   claim identical(@car.pose, old @car.pose) and identical(@car.roof, old @car.roof)
+  claim identical(@ground, old @ground) and identical(@wood, old @wood)
 
   if not @can_call_tractor() { return }
   @rescues.push(@car.pose.at)
@@ -244,9 +274,31 @@ pub fn Crossing.call_tractor(edit self) {
 }
 
 // Any later, the car would be left short of its refuge, or be hauled there for nothing.
-pub fn Crossing.can_call_off(self) -> Bool { @stage is :towed(tow) and tow.is_coming() }
+pub fn Crossing.can_call_off(self) -> Bool {
+  claim result == (@stage is :towed(tow) and tow.ticks <= 90)
+
+  @stage is :towed(tow) and tow.is_coming()
+}
 
 pub fn Crossing.call_off(edit self) {
+  claim if old @can_call_off() {
+    @seconds() == old @seconds() - 20
+  } else {
+    identical(self, old self)
+  }
+
+  claim if old @can_call_off() {
+    @stage is :driving and @car.is_at_rest() and @can_call_tractor()
+  }
+
+  // It moves no mud and no plank, and nor does it move the car or the refuge.
+  claim identical(self, Crossing {
+    ..old self,
+    stage: @stage,
+    rescues: @rescues,
+    departure: @departure,
+  })
+
   if not @can_call_off() { return }
   if @stage is :towed(tow) { @departure = Departure { tow } }
   _ = @rescues.pop()
@@ -262,7 +314,9 @@ pub fn Crossing.tractor_pose(self) -> Pose? {
 // The car's wheels go on marking the mud as it's dragged.
 fn Crossing.haul(edit self, tow: Tow) {
   proved require identical(tow.to, @refuge)
-  proved require @stage is :towed(was) and tow.ticks == was.ticks + 1
+  proved require @stage is :towed(was)
+    and tow.ticks == was.ticks + 1
+    and identical(tow.from, was.from)
 
   if not tow.is_coming() { @trail = Trail(@refuge) }
   if tow.has_delivered() {
