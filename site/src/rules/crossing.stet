@@ -91,6 +91,8 @@ pub type Crossing {
       identical(@rescues, old @rescues)
     }
   }
+  // No command adds to the time played, or takes from it.
+  claim every method except [advance, drive] { @ticks == old @ticks }
   // Nobody is hauled for free: a refund only comes with the car where it was at the call.
   claim every method {
     if @rescues.size < old @rescues.size { identical(old @rescues.last(), some(@car.pose.at)) }
