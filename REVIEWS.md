@@ -1,5 +1,44 @@
 # Reviews
 
+## 2027-01-09, second review, of 0bb44ed
+
+Three more bugs, all seen in the built page in Chromium, with touch emulation for the phone sizes. The code hasn't changed since the first review, below, so its two bugs still stand.
+
+### Bugs, worst first
+
+**1. On an upright phone, the car goes out of sight behind the dashboard near the south bank.**
+- Input: a window of 390 by 800. In Heron Reservoir, hold ↑ and → for 3.5 seconds, then ↑ alone for 6.5 more, and let go. The car bogs down just south of the two planks in the first mire.
+- Right answer: the car can be seen wherever it can be driven. The player has to see which way it points, and its ruts, to rock it out. README.md says "Everything fits on a phone."
+- What it did: the advice and the Pick up button covered all but a sliver of the car, and the steering covered the gauge that floats by it. The advice said "Stuck? Pick up the outlined plank, rock it…", on top of the car. Nothing pans the view.
+- It was much the same at 320 by 568, 360 by 640 and 390 by 664, and most of the car was covered at 800 by 600. At 360 by 640 it also happened in Miller's Pond (→ for 2.1 of the 10 seconds) and The Clay Pit (3.3). The car could be seen at 568 by 320.
+
+**2. On a small screen the oldest notice shows, and hides newer ones, so a press gets the wrong answer or none.**
+- Input: a window of 568 by 320 or 360 by 640. In Miller's Pond, floor it for 15 seconds. Tap Tractor, then Lay, then "Call off", before the tractor hooks on.
+- Right answer: "Tractor called off. No time lost." The ticket says that a notice confirms it, and README.md that a refusal says why.
+- What it did: the 20 seconds came off, but the only notice said "Wait until the tractor has let go."
+- Likewise, at 390 by 800, call off and then tap Lay. The notice still says "Tractor called off", and not "The roof is empty." At 1280 by 800 both show.
+- Or call, call off and call again at once, and press once more just after the tractor hooks on. That should say that it's too late. No notice showed at all, until the call-off's three seconds had run out.
+
+**3. Four keyboard layouts have no key for one of the commands.** They're all rare, and the buttons still work.
+- Input: German (Dvorak), French (Dvorak), Latvian (modern) or Finnish (DAS). I went through the 750 layouts in XKB, Linux's list, by README.md's rule for keys, and sent the page the key events of the four that came up short.
+- Right answer: README.md says "Every keyboard has keys for the planks, the tractor, the picture and mute." The page follows the order of keys that's given there, but that order doesn't keep this promise.
+- What it did: in the first three, no key opens the picture. The key that types O is in a driving place. The key in O's place calls the tractor in German, for 20 seconds, mutes in French, and lays a plank in Latvian. In Finnish no key lays a plank: L is in a driving place, and the key in L's place opens the picture.
+
+### For the owner to decide
+
+- **With forced colors, as in Windows' high contrast, the levers and the tyres' gauges are blank.** In Chromium's emulation of it, the pedal and the steering were white on near-white, with no green band and hardly a knob. The gauge by the car still shows on soft ground.
+- **A very small window loses controls off the right edge.** At 412 by 380, about half of a phone's split screen, Menu and the pedal run 72 pixels past it. They run 12 past at 280 by 653, and 4 at 480 by 320.
+
+### Tried, and found nothing
+
+- The saved file, after 14 minutes on the clock with 12 rescues and 12 planks laid, and saved while zoomed in. It had the whole lake, and its caption was right and fitted.
+- Two tabs: a quicker time stored from another tab during a crossing was kept, as was another lake's, and the slower finish wasn't called "Your best".
+- Opening the menu or the picture in the moment after finishing, driving a lake again, and declining to give up. The best time was kept, and the new lake bed was clean.
+- Letting go of the pedal outside the window, with a second mouse button down, behind the picture, and after a resize. It never stuck.
+- The keys, after clicking the lake bed, dismissing a notice, closing the menu, and zooming and dragging the picture.
+- Resting the mouse on "Tractor called off" and calling again. The notice didn't come back after the rescue.
+- The driving screen by touch in 33 other sizes, from 568 by 232 to 3440 by 1440. No panel or button overlapped another or left the window.
+
 ## 2027-01-09, of 77f4f57
 
 Two bugs, both on touch screens. They were seen in Chromium with touch emulation and the DevTools protocol's touch input, and not on a real phone.
