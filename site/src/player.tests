@@ -24,6 +24,12 @@ pub fn hold(tab: BrowserTab, key: Str, time: Duration) {
   tab.key_up(key)
 }
 
+// Puts a finger on the middle of something, and keeps it there.
+pub fn touch(tab: BrowserTab, target: Str, finger: Int) {
+  box = tab.bounding_box(target)
+  tab.finger_down(target, box.width / 2.0, box.height / 2.0, finger: finger)
+}
+
 // The color of the stage, so many metres east and south of the middle of the car.
 pub fn color_near_car(tab: BrowserTab, east: F64, south: F64) -> TestColor {
   tab.color_at(css(".stage"), 394.7 + east * 40.0, 440.0 + south * 40.0)
