@@ -1,0 +1,114 @@
+// Every button, pressed in every way, with everything else that can be held down.
+import test_tabs { BrowserTab, css, wait }
+import ./commands { Command }
+import ./player { open_game, touch }
+
+with test_tabs
+
+type Press = tap | click | enter
+type Held = nothing | finger(on: Text) | mouse | key
+
+// When the other thing is taken hold of and let go, in relation to the press.
+type Overlap = throughout | let_go_first | begun_during | brushed_during
+
+fn take_hold(tab: BrowserTab, held: Held) {
+  match held {
+    :nothing => {}
+    :finger(on) => touch(tab, css(on), 1)
+    :mouse => {
+      tab.hover(css(".steering .track"))
+      tab.pointer_down()
+    }
+    :key => tab.key_down("left")
+  }
+}
+
+fn let_go(tab: BrowserTab, held: Held) {
+  match held {
+    :nothing => {}
+    :finger(_) => tab.finger_up()
+    :mouse => tab.pointer_up()
+    :key => tab.key_up("left")
+  }
+}
+
+fn press(tab: BrowserTab, button: Str, how: Press, held: Held, overlap: Overlap) {
+  if overlap is :throughout | :let_go_first { take_hold(tab, held) }
+  if how == :tap { touch(tab, button, 2) }
+  if overlap is :begun_during | :brushed_during { take_hold(tab, held) }
+  if overlap is :let_go_first | :brushed_during { let_go(tab, held) }
+  match how {
+    :tap => tab.finger_up(finger: 2)
+    :click => tab.click(button)
+    :enter => tab.press_in(button, "enter")
+  }
+
+  if overlap is :throughout | :begun_during { let_go(tab, held) }
+}
+
+// Before the crossing begins, each press of a plank's button or the tractor's leaves one notice.
+fn expect_each_button_once(tab: BrowserTab, how: Press, held: Held, overlap: Overlap) {
+  expect tab.count(css("button")) == Command.all.size
+  for command in Command.all {
+    was_muted = tab.attribute("Mute", "aria-pressed")
+    press(tab, command.label, how, held, overlap)
+    match command {
+      :pick_up | :lay | :tractor => {
+        expect tab.count(css(".toast")) == 1
+        press(tab, "Dismiss", how, held, overlap)
+        expect tab.count(css(".toast")) == 0
+      }
+      :mute => expect tab.attribute("Mute", "aria-pressed") != was_muted
+      :overhead | :menu => {
+        expect tab.is_visible(css("dialog.{command.name}"))
+        tab.press("escape")
+      }
+    }
+
+    wait(600ms)
+  }
+}
+
+test "a tap does its command once, wherever another finger is and whenever it comes and goes" {
+  set_time_limit(3m)
+  tab = open_game(has_touch_screen: true)
+  place = each(".pedal .track", ".steering .track", ".wheels")
+  for overlap in Overlap.all { expect_each_button_once(tab, :tap, :finger(place), overlap) }
+}
+
+test "a tap, a click or Enter does its command once, whatever else is held down" {
+  set_time_limit(3m)
+  tab = open_game(has_touch_screen: true)
+  how = each(Press.all)
+  for held in [Held.nothing, :finger(".steering .track"), :mouse, :key] {
+    if how == :click and held == :mouse { continue }
+    expect_each_button_once(tab, how, held, :throughout)
+  }
+}
+
+test "a finger that slides off a button, or is interrupted, presses nothing" {
+  set_time_limit(120s)
+  tab = open_game(has_touch_screen: true)
+  take_hold(tab, each(Held.nothing, Held.finger(".steering .track")))
+  touch(tab, "Mute", 2)
+  tab.finger_move("Mute", 20.0, 90.0, finger: 2)
+  tab.finger_up(finger: 2)
+  touch(tab, "Mute", 2)
+  expect tab.attribute("Mute", "aria-pressed") == "false"
+  tab.cancel_touch()
+  expect tab.attribute("Mute", "aria-pressed") == "false"
+}
+
+test "the picture and the menu let go of a lever, and can be left with that thumb still down" {
+  set_time_limit(120s)
+  tab = open_game(has_touch_screen: true)
+  tab.finger_down(css(".pedal .track"), 20.0, 0.0)
+  wait(500ms)
+  expect tab.attribute(css(".pedal .track"), "aria-valuenow") == "100"
+  for button in [each("Overhead", "Menu"), "Keep driving"] {
+    press(tab, button, :tap, :nothing, :throughout)
+    wait(1500ms)
+  }
+
+  expect tab.attribute(css(".pedal .track"), "aria-valuenow") == "0"
+}
