@@ -41,6 +41,12 @@ main {
   box-shadow: 0 2px 8px rgb(20 12 6 / 0.35);
 }
 
+/* A tap never joins another finger in a pinch, or another tap in a zoom. */
+button.panel, .toast button { touch-action: none }
+
+/* A finger lands on the button itself, and not on an icon that may be gone when it's lifted. */
+button * { pointer-events: none }
+
 kbd.shortcut kbd {
   border: 1px solid #7a6448;
   background: #463424;

@@ -9,6 +9,7 @@ import ./levers { Levers, WaysOn }
 import ./menu { Menu }
 import ./overhead { Overhead }
 import ./stage { Stage }
+import ./taps
 
 // No button, now or later, may wipe out the player's struggle by surprise.
 claim before game.start(_) {
@@ -16,7 +17,12 @@ claim before game.start(_) {
 }
 
 view Page() {
-  <main class="dark" on.keydown={commands.press(event)} on.keyup={input.release(event)}>
+  <main
+    class="dark"
+    on.keydown={commands.press(event)}
+    on.keyup={input.release(event)}
+    on.mount={taps.listen()}
+  >
     <Stage/>
     match game.screen {
       :menu => <Menu/>

@@ -16,7 +16,6 @@ button[aria-disabled="true"] > * { opacity: 0.4 }
 .words { display: flex; align-items: center; gap: 0.5rem }
 
 /* The tractor's button keeps its size when its words change, so a second press finds it. */
-.tractor { touch-action: manipulation }
 .tractor .words { min-width: 5.4rem; justify-content: space-between }
 button.coming { background: var(--caution); color: var(--leather) }
 

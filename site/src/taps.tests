@@ -1,7 +1,7 @@
 // Every button, pressed in every way, with everything else that can be held down.
 import test_tabs { BrowserTab, css, wait }
 import ./commands { Command }
-import ./player { open_game, touch }
+import ./player { hold, open_game, touch }
 
 with test_tabs
 
@@ -46,6 +46,14 @@ fn press(tab: BrowserTab, button: Str, how: Press, held: Held, overlap: Overlap)
   if overlap is :throughout | :begun_during { let_go(tab, held) }
 }
 
+// Few frames are needed, and this is the smallest window that shows several notices at once.
+fn open_at_rest() -> BrowserTab {
+  tab = open_game(has_touch_screen: true)
+  tab.resize(800, 600)
+  tab.set_frame_rate(1)
+  tab
+}
+
 // Before the crossing begins, each press of a plank's button or the tractor's leaves one notice.
 fn expect_each_button_once(tab: BrowserTab, how: Press, held: Held, overlap: Overlap) {
   expect tab.count(css("button")) == Command.all.size
@@ -71,14 +79,14 @@ fn expect_each_button_once(tab: BrowserTab, how: Press, held: Held, overlap: Ove
 
 test "a tap does its command once, wherever another finger is and whenever it comes and goes" {
   set_time_limit(3m)
-  tab = open_game(has_touch_screen: true)
+  tab = open_at_rest()
   place = each(".pedal .track", ".steering .track", ".wheels")
   for overlap in Overlap.all { expect_each_button_once(tab, :tap, :finger(place), overlap) }
 }
 
 test "a tap, a click or Enter does its command once, whatever else is held down" {
   set_time_limit(3m)
-  tab = open_game(has_touch_screen: true)
+  tab = open_at_rest()
   how = each(Press.all)
   for held in [Held.nothing, :finger(".steering .track"), :mouse, :key] {
     if how == :click and held == :mouse { continue }
@@ -111,4 +119,36 @@ test "the picture and the menu let go of a lever, and can be left with that thum
   }
 
   expect tab.attribute(css(".pedal .track"), "aria-valuenow") == "0"
+}
+
+test "a double tap with another finger down doesn't press what its first half brought up" {
+  set_time_limit(120s)
+  tab = open_game(has_touch_screen: true)
+  tab.resize(390, 800)
+  hold(tab, "up", 500ms)
+  for target in ["Menu", "The Drowned Valley"] { tab.click(target) }
+  wait(1s)
+  give_up = tab.bounding_box("Give up")
+  tab.click("Cancel")
+  wait(1s)
+
+  // The other finger is down for the first tap, the second or both.
+  lake = tab.bounding_box("The Drowned Valley")
+  (x, y) = (give_up.x + give_up.width / 2.0, give_up.y + give_up.height / 2.0)
+  for (beside, target, box) in [
+    (".menu h1", "The Drowned Valley", lake),
+    (".confirm", "Give up", give_up),
+  ] {
+    is_held = each(true, false)
+    if is_held { touch(tab, css(beside), 1) }
+    tab.finger_down(target, x - box.x, y - box.y, finger: 2)
+    tab.finger_up(finger: 2)
+    if is_held { tab.finger_up() }
+    wait(200ms)
+    expect tab.is_visible("Give up this crossing?")
+  }
+
+  wait(1s)
+  tab.tap("Give up")
+  expect tab.is_visible("Tractor")
 }
