@@ -48,10 +48,8 @@ fn animate(canvas: HTMLCanvasElement) {
 fn draw(pen: CanvasRenderingContext2D) {
   forget_old_lake()
   car = Car { ..game.crossing.car, pose: game.shown_pose() }
-
-  // Most of what matters is ahead, toward the ramp.
   size = point(F64(pen.canvas.client_width), F64(pen.canvas.client_height))
-  camera = Camera(car.pose.at + point(size.x / 450.0, 1.0), size)
+  camera = Camera.following(car.pose.at, size)
   aim(pen, camera)
   scene.draw(pen, camera.area(), game.crossing, car, edit @relief)
   if game.screen == :driving { planks.draw_outlines(pen, game.crossing, car.pose) }

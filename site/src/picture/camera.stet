@@ -13,6 +13,11 @@ pub fn Camera.new(target: Point, size: Point) -> Camera {
   Camera { centre: target.max(half).min(point(grid.width, grid.height) - half), size, scale }
 }
 
+// Most of what matters is ahead of the car, toward the ramp.
+pub fn Camera.following(car: Point, size: Point) -> Camera {
+  Camera(car + point(size.x / 450.0, 1.0), size)
+}
+
 pub fn Camera.area(self) -> Area {
   half = @size / (2.0 * @scale)
   Area { from: @centre - half, to: @centre + half }
