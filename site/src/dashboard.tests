@@ -1,6 +1,6 @@
 import test_tabs { BoundingBox, BrowserTab, css, wait }
 import ./picture/camera { Camera }
-import ./player { hold, metres_left, open_menu }
+import ./player { hold, metres_left, open_game, open_menu, windows }
 import ./rules/chassis { Wheel }
 import ./rules/crossing { Crossing }
 import ./rules/grid { Point, point }
@@ -68,4 +68,53 @@ test "a car that's bogged by the south bank or the north one can be seen, and so
     red = tab.color_at(css(".stage"), gauge.x + gauge.width * 0.9, gauge.y + gauge.height / 2.0)
     expect (red.r, red.g, red.b) == (143, 58, 36)
   }
+}
+
+// However the car is turned or steered, no part of a tyre is farther than this from its middle.
+const wheels_reach = 1.78
+
+// Whether the wheels would be in sight with the car at every second metre of the map, and with them
+// its gauge, if that's asked for.
+fn is_car_always_in_sight(tab: BrowserTab, width: Int, height: Int, with_gauge: Bool) -> Bool {
+  tab.resize(width, height)
+  panels = tab.bounding_boxes(css(".panel"))
+  for east in 0..=88 by 2 {
+    for south in 0..=48 by 2 {
+      car = point(F64(east), F64(south))
+      camera = Camera.following(car, point(F64(width), F64(height)))
+      wheels = Part { at: car, half: point(wheels_reach, wheels_reach) }
+      if not wheels.is_in_sight(camera, panels) { return false }
+      if with_gauge and not gauge_of(car).is_in_sight(camera, panels) { return false }
+    }
+  }
+
+  true
+}
+
+// The most cramped window of each layout, and two very large ones.
+const other_windows = [
+  (351, 568), (568, 520), (568, 521), (760, 521), (761, 521), (1040, 521), (1041, 521), (1200, 320),
+  (1920, 1080), (3440, 1440),
+]
+
+fn expect_car_always_in_sight(tab: BrowserTab, advice: Str) {
+  expect tab.has_text(css(".advice"), advice)
+  for (width, height) in windows { expect is_car_always_in_sight(tab, width, height, true) }
+  for (width, height) in other_windows { expect is_car_always_in_sight(tab, width, height, false) }
+  tab.resize(568, 320)
+}
+
+test "wherever the car is, in any window and under the longest advice, the dashboard is clear of it" {
+  set_time_limit(3m)
+  tab = open_game(has_touch_screen: each(false, true))
+  expect_car_always_in_sight(tab, "It starts!")
+  hold(tab, "up", 15s)
+  wait(4s)
+  expect_car_always_in_sight(tab, "Pick up the outlined plank")
+  tab.press("p")
+  wait(2s)
+  expect_car_always_in_sight(tab, "Lay a plank")
+  tab.press("t")
+  wait(200ms)
+  expect_car_always_in_sight(tab, "The tractor is taking you")
 }
