@@ -22,3 +22,8 @@ button.coming { background: var(--caution); color: var(--leather) }
 @media (max-width: 1040px), (max-height: 520px) {
   .tools .words, .words > :global(kbd) { display: none }
 }
+
+/* On the smallest sideways phone, these come close to the car and its gauge. */
+@media (max-width: 600px) and (max-height: 520px) {
+  .plank-tools button { padding-inline: 0.55rem }
+}

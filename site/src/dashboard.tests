@@ -67,6 +67,13 @@ test "a car that's bogged by the south bank or the north one can be seen, and so
     gauge = gauge_of(car.at).on_screen(camera)
     red = tab.color_at(css(".stage"), gauge.x + gauge.width * 0.9, gauge.y + gauge.height / 2.0)
     expect (red.r, red.g, red.b) == (143, 58, 36)
+
+    // Beyond the bank there's grass or a tree, right to the window's edge.
+    y = if turn == "right" { F64(height - 1) } else { 0.0 }
+    for x in 0..width by 40 {
+      land = tab.color_at(css(".stage"), F64(x), y)
+      expect land.g > land.r and land.g > land.b + 15
+    }
   }
 }
 

@@ -33,7 +33,7 @@ pub fn draw(pen: Pen, area: Area) {
 }
 
 fn draw_tramway(pen: Pen, area: Area) {
-  for sleeper in 0..126 {
+  for sleeper in -23..149 {
     at = point(F64(sleeper) * 0.7, tramway)
     if area.is_near(at, 1.0) { block(pen, "#5e4630", at.x, at.y, 0.2, 1.15) }
   }

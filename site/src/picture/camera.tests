@@ -1,7 +1,12 @@
-test "the camera never sees past the edge of the map" (x: i8, y: i8, width: u16, height: u16) {
+test "the camera never sees past the 16 m of land that's painted round the map" (
+  x: i8,
+  y: i8,
+  width: u16,
+  height: u16,
+) {
   area = Camera(point(F64(x), F64(y)), point(F64(width) + 1.0, F64(height) + 1.0)).area()
-  expect area.from.x > -1e-9 and area.to.x < 88.0 + 1e-9
-  expect area.from.y > -1e-9 and area.to.y < 48.0 + 1e-9
+  expect area.from.x > -16.0 - 1e-9 and area.to.x < 104.0 + 1e-9
+  expect area.from.y > -16.0 - 1e-9 and area.to.y < 64.0 + 1e-9
 }
 
 test "the view never moves farther than the car does, or changes its scale" (

@@ -14,6 +14,9 @@ import ./splatter
 
 const timbers = ["#a98b62", "#9a7d58", "#b59a72", "#8f7656"]
 
+// This leads away from the top of the ramp, out of the picture.
+const lane = Slab { pose: Pose { at: ramp.pose.offset(14.0, 0.0) }, length: 17.0, width: 4.2 }
+
 // A plank keeps its color wherever it's taken. The tractor's boards have no number, and are new.
 pub fn draw_plank(pen: Pen, plank: Slab, number: Int?) {
   color = if number is some(it) { timbers[it % timbers.size] } else { "#dcbd7e" }
@@ -37,6 +40,7 @@ pub fn draw_plank(pen: Pen, plank: Slab, number: Int?) {
 // Everything that the car drives over.
 pub fn draw_low(pen: Pen, terrain: Terrain, wood: [Timber], ground: Ground, area: Area) {
   palette = palette_of(terrain.setting)
+  if area.is_near(lane.pose.at, lane.length) { placed(pen, lane.pose, () => draw_lane(pen)) }
   if area.is_near(ramp.pose.at, ramp.length) {
     placed(pen, ramp.pose, () => draw_ramp(pen))
     splatter.draw(pen, ramp, ground, palette)
@@ -63,13 +67,24 @@ pub fn draw_high(pen: Pen, terrain: Terrain, area: Area) {
 
 // A tree stands in each three-metre square that's well up the bank.
 fn draw_trees(pen: Pen, terrain: Terrain, area: Area) {
-  for row in 0..=16 {
-    for column in 0..=29 {
+  for row in square_at(area.from.y) - 1..=square_at(area.to.y) + 2 {
+    for column in square_at(area.from.x) - 1..=square_at(area.to.x) + 2 {
       seed = F64(row * 30 + column)
       at = point(F64(column) + scramble(seed) - 0.5, F64(row) + scramble(seed + 0.5) - 0.5) * 3.0
-      if not area.is_near(at, 3.0) or ramp.margin(at) > -2.2 { continue }
+      if not area.is_near(at, 3.0) or max(ramp.margin(at), lane.margin(at)) > -2.2 { continue }
       if terrain.shore_gap(at) < -2.6 { draw_tree(pen, at, seed) }
     }
+  }
+}
+
+fn square_at(metres: F64) -> Int {
+  (metres / 3.0).floor().to_int() else panic("a view isn't a number")
+}
+
+fn draw_lane(pen: Pen) {
+  block(pen, "#b0a084", 0.0, 0.0, lane.length, lane.width)
+  for side in [-0.75, 0.75] {
+    block(pen, "rgb(60 38 18 / 0.14)", 0.0, side, lane.length, 0.5)
   }
 }
 

@@ -1,5 +1,5 @@
 // The look of one spot of ground, lit by a low sun in the north-west.
-import ../rules/grid { Spot }
+import ../rules/grid { Spot, point, spots_per_metre }
 import ../rules/ground { Ground, level, units_per_metre }
 import ../rules/soil { Soil, Tread }
 import ../rules/terrain { Terrain }
@@ -9,10 +9,20 @@ import ./textures { Textures }
 // `cracks` is how many pixels wide they are, and `roughness` is how cloddy the surface is.
 pub data Swatch { color: Color, cracks: F64 = 0.0, roughness: F64, tread: Tread? = none }
 
-pub fn swatch_of(spot: Spot, ground: Ground, terrain: Terrain, textures: Textures) -> Swatch {
+// A column or a row may be off the map. It's all dry land there, which hides the closest spot's
+// soil.
+pub fn swatch_of(
+  column: Int,
+  row: Int,
+  ground: Ground,
+  terrain: Terrain,
+  textures: Textures,
+) -> Swatch {
+  spot = Spot.clamped(column, row)
+  (x, y) = (F64(column), F64(row))
   soil = ground.soil_at(spot)
   palette = palette_of(terrain.setting)
-  patch = patchiness(spot, textures)
+  patch = patchiness(x, y, textures)
   rise = rise_of(spot, ground)
   bed = match soil.surface {
     :crust => crust(soil, palette)
@@ -23,7 +33,8 @@ pub fn swatch_of(spot: Spot, ground: Ground, terrain: Terrain, textures: Texture
     }
   }
 
-  swatch = shored(heaped(bed, rise, palette), terrain.shore_gap(spot.centre()), patch, palette)
+  gap = terrain.shore_gap(point(x + 0.5, y + 0.5) / spots_per_metre)
+  swatch = shored(heaped(bed, rise, palette), gap, patch, palette)
   stain = F64(soil.stain) / (if soil.surface == :crust { 2800.0 } else { 9000.0 })
   light = sunlight(spot, ground) + patch * 0.035 - stain
   Swatch { ..swatch, color: swatch.color * light, tread: soil.tread }
@@ -36,8 +47,7 @@ fn ripple(spot: Spot, patch: F64) -> F64 {
 }
 
 // Broad, soft blotches, from about -1 to 1.
-fn patchiness(spot: Spot, textures: Textures) -> F64 {
-  (x, y) = (F64(spot.column), F64(spot.row))
+fn patchiness(x: F64, y: F64, textures: Textures) -> F64 {
   textures.blotch((x + y * 0.4) / 4.0, y / 5.0) * 0.6
     + textures.blotch(y / 9.0, (x + y * 0.3) / 8.0) * 0.6
 }

@@ -40,12 +40,12 @@ pub fn Textures.new() -> Textures {
 
 // A smooth, knobbly pattern, from about -1 to 1.
 pub fn Textures.lump(self, x: Int, y: Int) -> F64 {
-  @lumps[y % lumps_size * lumps_size + x % lumps_size]
+  @lumps[y.floor_mod(lumps_size) * lumps_size + x.floor_mod(lumps_size)]
 }
 
 // The same pattern between its pixels, so that it stays smooth when it's enlarged.
 pub fn Textures.blotch(self, x: F64, y: F64) -> F64 {
-  (column, row) = (x.to_int_clamped(0, 9999), y.to_int_clamped(0, 9999))
+  (column, row) = (x.floor().to_int_clamped(-9999, 9999), y.floor().to_int_clamped(-9999, 9999))
   top = (@lump(column, row), @lump(column + 1, row))
   bottom = (@lump(column, row + 1), @lump(column + 1, row + 1))
   mix(top.0, top.1, bottom.0, bottom.1, x - F64(column), y - F64(row))
@@ -58,7 +58,7 @@ pub fn mix(a: F64, b: F64, c: F64, d: F64, right: F64, down: F64) -> F64 {
 }
 
 pub fn Textures.flake(self, x: Int, y: Int) -> Flake {
-  @flakes[y % plates_size * plates_size + x % plates_size]
+  @flakes[y.floor_mod(plates_size) * plates_size + x.floor_mod(plates_size)]
 }
 
 // Each square of a grid has one plate of crust, whose middle is somewhere inside it. A pixel

@@ -1,7 +1,7 @@
 // Turns one square metre of ground into pixels.
 import math { pi }
 import vectors { vec3 }
-import ../rules/grid { Spot, direction, spots_per_tile }
+import ../rules/grid { direction, spots_per_tile }
 import ../rules/ground { Ground }
 import ../rules/soil { Tread }
 import ../rules/terrain { Terrain }
@@ -25,7 +25,7 @@ pub fn pixels_of(
   swatches = List.filled_by(swatches_across * swatches_across, i => {
     column = east * spots_per_tile + i % swatches_across - 1
     row = south * spots_per_tile + i / swatches_across - 1
-    swatch_of(Spot.clamped(column, row), ground, terrain, textures)
+    swatch_of(column, row, ground, terrain, textures)
   })
 
   var pixels = List.filled(pixels_per_metre * pixels_per_metre * 4, u8(255))
