@@ -1,5 +1,6 @@
+import random
 import test_tabs { BrowserTab, css, wait }
-import ./player { hold, open_game, progress }
+import ./player { hold, open_game, progress, windows }
 
 with test_tabs
 
@@ -39,4 +40,55 @@ test "on a small screen a press that's too late is told so, after a call-off tha
   wait(1700ms)
   tab.tap("Tractor")
   expect showing(tab) == [too_late] and progress(tab)[3] == "1"
+}
+
+type Step = tractor | lay | dismiss | wait | resize
+
+// What should be showing, newest first. A notice that leaves this list never comes back.
+data Notice { text: Text, age: Duration = 0s }
+
+test "after any presses, in any window, the newest notices show and none that went comes back" {
+  set_time_limit(3m)
+  tab = open_bogged((800, 600))
+  wait(1s)
+  var rng = random.new(each(1, 2))
+  var notices = List<Notice>(), room = 3, is_coming = false
+  for _ in 0..150 {
+    match [Step.tractor, :tractor, :lay, :lay, :dismiss, :wait, :resize][rng.below(7)] {
+      :tractor => {
+        tab.press("t")
+        is_coming = not is_coming
+        if is_coming {
+          notices.retain(notice => notice.text != called_off)
+        } else {
+          notices.insert(0, Notice { text: called_off })
+        }
+      }
+      :lay => {
+        tab.press("l")
+        text = if is_coming { "Wait until the tractor has let go." } else { roof_empty }
+        notices.insert(0, Notice { text })
+      }
+      :dismiss if not notices.is_empty() => {
+        tab.press_in(css(".toast:first-child button"), "enter")
+        tab.focus("Mute")
+        _ = notices.remove(0)
+      }
+      // The tractor is never left to hook on, so the car stays bogged.
+      :wait if not is_coming => {
+        wait(1100ms)
+        for edit notice in notices { notice.age += 1100ms }
+        notices.retain(notice => notice.age < 3s)
+      }
+      :resize => {
+        (width, height) = windows[rng.below(windows.size)]
+        tab.resize(width, height)
+        room = if width > 760 { 3 } else { 1 }
+      }
+      else => continue
+    }
+
+    notices.truncate(room)
+    expect showing(tab) == notices.map(notice => notice.text)
+  }
 }
