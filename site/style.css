@@ -56,7 +56,7 @@ kbd.shortcut kbd {
 
 .toasts { --toasts-inset: 4.5rem 1rem auto auto }
 
-/* A notice can't be taken back, and "Tractor called off" is untrue once it's been called again. */
+/* "Tractor called off" is untrue once it's been called again. */
 .towing .toast[data-kind="success"] { display: none }
 
 .progress { grid-area: progress; place-self: start }
@@ -90,9 +90,9 @@ kbd.shortcut kbd {
   .progress { justify-self: stretch }
   .wheels { align-self: start }
 
-  /* There's only room for the latest notice, clear of the buttons and the pedal. */
+  /* There's only room for the latest notice, which comes first, clear of the buttons and the pedal. */
   .toasts { --toasts-inset: 9.6rem 0.5rem auto auto }
-  .toast:not(:last-child) { display: none }
+  .toast:not(:first-child) { display: none }
 }
 
 @media (max-height: 520px) and (orientation: landscape) {

@@ -1,12 +1,12 @@
 // Out of the Lake Bed. The game's rules are in rules/, and its drawing is in picture/.
 import widgets/dialog
-import widgets/toasts
 import ./commands { PlankTools, Tools }
 import ./dashboard { Advice, Progress, Wheels }
 import ./game
 import ./input
 import ./levers { Levers, WaysOn }
 import ./menu { Menu }
+import ./notices { Notices }
 import ./overhead { Overhead }
 import ./stage { Stage }
 import ./taps
@@ -37,6 +37,6 @@ view Page() {
       }
     }
     <dialog.ConfirmDialog/>
-    <toasts.ToastList class.towing={game.crossing.stage is :towed(_)}/>
+    <Notices/>
   </main>
 }

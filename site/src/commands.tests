@@ -114,7 +114,7 @@ test "a dim button says why, in words that cover no button or lever in any windo
   expect progress(tab)[0] == "0:00" and progress(tab)[4] == "0 of 2"
   for (width, height) in windows {
     tab.resize(width, height)
-    expect fit_apart(tab, css(".toast:last-child, button.panel, .steering, .pedal"), width, height)
+    expect fit_apart(tab, css(".toast, button.panel, .steering, .pedal"), width, height)
   }
 }
 
@@ -238,7 +238,7 @@ test "in any window two taps call and call off, on a button that stays put and l
     expect time_and_rescues(tab) == ["0:30", "1"]
     tab.tap("Call off")
     expect tab.bounding_box("Tractor") == place and time_and_rescues(tab) == ["0:10", "0"]
-    expect fit_apart(tab, css(".toast:last-child, button.panel, .steering, .pedal"), width, height)
+    expect fit_apart(tab, css(".toast, button.panel, .steering, .pedal"), width, height)
   }
 }
 
