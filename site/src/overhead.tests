@@ -67,6 +67,29 @@ test "in any window, the finished picture and all that's round it fit, and nothi
   }
 }
 
+test "on the smallest touch screens, a first finish shows its time and has nothing to scroll" {
+  set_time_limit(6m)
+  tab = open_game(has_touch_screen: true)
+  tab.resize(568, 320)
+  drive_out(tab)
+  wait(2s)
+  for (width, height) in [(568, 320), (320, 568)] {
+    tab.resize(width, height)
+    for key in ["o", "o"] { tab.press(key) }
+    wait(500ms)
+    expect tab.texts(css("h2 .badge, .row button"))
+      == ["Your best", "Save picture", "Drive it again", "On to Heron Reservoir"]
+    expect tab.count(css(".zoomable-buttons button")) == 3 and tab.count(css(".ledger dd")) == 5
+    parts = css("#photograph, .overhead button, h2, .ledger > div")
+    expect fit_apart(tab, parts, width, height)
+    places = tab.bounding_boxes(parts)
+    for way in [-200.0, 200.0] {
+      tab.scroll_by(css(".ledger"), 0.0, way)
+      expect tab.bounding_boxes(parts) == places
+    }
+  }
+}
+
 test "the picture can be saved, which isn't taken for leaving the crossing" {
   set_time_limit(120s)
   tab = open_game()
