@@ -106,5 +106,8 @@ function pageOf(call, events) {
   const keyDown = key => call("Input.dispatchKeyEvent", { type: "keyDown", ...key });
   const keyUp = key => call("Input.dispatchKeyEvent", { type: "keyUp", ...key });
   const press = key => keyDown(key).then(() => keyUp(key));
-  return { call, run, until, next, shows, keyDown, keyUp, press };
+  const screen = { deviceScaleFactor: 1, mobile: false };
+  const resize = (width, height) =>
+    call("Emulation.setDeviceMetricsOverride", { width, height, ...screen });
+  return { call, run, until, next, shows, keyDown, keyUp, press, resize };
 }
