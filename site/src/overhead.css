@@ -15,7 +15,7 @@
   grid-auto-rows: max-content;
 }
 
-.overhead > * { margin: 0 }
+.overhead > *, .overhead > :global(.zoomable) { margin: 0 }
 
 /* The zoom buttons go in the dialog's corner, beside the heading, and not in the picture's. */
 .overhead :global(.zoomable) { position: static }
@@ -35,7 +35,7 @@ canvas { display: block; width: 100%; height: auto }
 }
 
 .ledger { display: flex; flex-wrap: wrap; gap: 0.5rem 1.1rem; margin: 0 }
-.ledger div { display: grid }
+.ledger div { display: grid; line-height: 1.25 }
 
 .ledger dt {
   font-size: 0.66rem;
@@ -58,4 +58,17 @@ canvas { display: block; width: 100%; height: auto }
   .overhead :global(.zoomable-buttons) { inset: 0.5rem 1rem auto auto }
   h2 { grid-column: 1 / -1; font-size: 1.3rem }
   .ledger { display: grid; grid-template-columns: auto auto; gap: 0.5rem 0.8rem }
+}
+
+@media (max-width: 350px) {
+  h2 { font-size: 1.2rem }
+  .ledger { grid-template-columns: auto auto }
+}
+
+/* The smallest screens only have room for two rows of buttons, which stay as tall as a finger. */
+@media (max-width: 350px), (max-height: 520px) and (orientation: landscape) {
+  .below { row-gap: 0.6rem }
+  .row { display: grid; grid-template-columns: auto auto; width: 100% }
+  .row button { padding-inline: 0.5rem; font-size: 0.875rem }
+  .row button:nth-child(3) { grid-column: 1 / -1 }
 }
