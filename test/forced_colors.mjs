@@ -86,3 +86,26 @@ await withPage({ before }, async page => {
     for (const target of Object.keys(usualColors)) await assertPlain(page, target, theme);
   }
 });
+
+// Whatever says something by its background alone, and not by words or an icon.
+function findMarks() {
+  const marks = [...document.querySelectorAll(".panel :empty")].filter(it => {
+    const { backgroundColor, backgroundImage } = getComputedStyle(it);
+    return backgroundColor !== "rgba(0, 0, 0, 0)" || backgroundImage !== "none";
+  });
+
+  marks.forEach((mark, i) => (mark.dataset.mark = i));
+  return marks.map((_, i) => `[data-mark="${i}"]`);
+}
+
+// In the silt the band is short, the knob is past it, and the tyres are soft or spinning.
+await withPage({ before }, async page => {
+  const isBogged = () => /Silt 2\d/.test(document.querySelector(".wheels").textContent);
+  await floorItUntil(page, "the car is bogged", isBogged);
+  const marks = await page.run(findMarks);
+  assert(marks.length >= 8, "there are two bands, two knobs and four levels");
+  for (const theme of ["light", "dark"]) {
+    await setColors(page, "active", theme);
+    for (const mark of marks) await assertPlain(page, mark, theme);
+  }
+});
