@@ -92,3 +92,8 @@
   .name { position: absolute; clip-path: inset(50%) }
   .advice { font-size: 0.85rem }
 }
+
+/* Forced colors would leave the gauges empty. */
+@media (forced-colors: active) {
+  .tyre { forced-color-adjust: none }
+}

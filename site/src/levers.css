@@ -55,3 +55,10 @@ button:hover { background: #463424 }
 @media (max-width: 350px), (max-height: 520px) {
   .steering { justify-self: start; padding: 0.5rem 0.8rem 0.2rem }
 }
+
+/* Forced colors would take these backgrounds away. The edges show against any theme. */
+@media (forced-colors: active) {
+  .track { forced-color-adjust: none; outline: 1px solid CanvasText }
+  .pedal .track { background: repeating-linear-gradient(135deg, #3a140c 0 6px, #0e0a07 6px 12px) }
+  .knob { outline: 2px solid #0e0a07 }
+}
