@@ -1,6 +1,6 @@
 import test_tabs { BoundingBox, BrowserTab, css, wait }
 import ./picture/camera { Camera }
-import ./player { hold, metres_left, open_game, open_menu, windows }
+import ./player { drive_out, hold, metres_left, open_game, open_menu, windows }
 import ./rules/chassis { Wheel }
 import ./rules/crossing { Crossing }
 import ./rules/grid { Point, point }
@@ -124,4 +124,15 @@ test "wherever the car is, in any window and under the longest advice, the dashb
   tab.press("t")
   wait(200ms)
   expect_car_always_in_sight(tab, "The tractor is taking you")
+}
+
+test "the buttons that take the levers' places are clear of a car that's rolling up the ramp" {
+  set_time_limit(6m)
+  tab = open_game(has_touch_screen: true)
+  tab.resize(568, 320)
+  drive_out(tab)
+  expect tab.is_visible("See the picture")
+  for (width, height) in windows[..] + other_windows {
+    expect is_car_always_in_sight(tab, width, height, false)
+  }
 }
