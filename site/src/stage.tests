@@ -1,10 +1,11 @@
 import test_tabs { BrowserTab, TestColor, css, wait }
 import ./player { color_in_picture, color_near_car, hold, open_game, open_menu }
 import ./rules/chassis { Pose }
-import ./rules/crossing { Crossing, boards_in }
+import ./rules/crossing { Crossing }
 import ./rules/grid { Point, Spot, spots_around }
 import ./rules/ground { Ground }
 import ./rules/handling
+import ./rules/helpers { boards_in }
 import ./rules/lakes { Lake }
 import ./rules/terrain { Slab }
 

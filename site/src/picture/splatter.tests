@@ -1,5 +1,5 @@
 import ../rules/chassis { Pose }
-import ../rules/crossing { attempt }
+import ../rules/drivers { attempt }
 import ../rules/grid { spots_around }
 import ../rules/soil { Soil }
 import ../rules/terrain { lay_plank, ramp }

@@ -1,49 +1,22 @@
 import random
-import ./drivers { Driver, Habit }
+import ./drivers { Driver, attempt, waypoint }
 import ./grid { point, spots_around }
 import ./ground { units_per_litre }
 import ./handling
+import ./helpers {
+  be_rescued, boards_in, depth_in_anything, dry_bed, floored, hold, is_about, is_firm_all_round,
+}
 import ./lakes { Lake }
 import ./readings { Summary }
 import ./soil { Soil }
 import ./terrain { Mire, Obstacle, ObstacleKind }
 
-// A lake bed that's all thick crust.
-pub fn dry_bed(start: Pose) -> Terrain {
-  Terrain { seed: 3, start, mires: [], planks: [], obstacles: [] }
-}
-
-fn Crossing.hold(edit self, controls: Controls, seconds: Int) {
-  for _ in 0..seconds * ticks_per_second { @advance(controls) }
-}
-
-// The next place to steer for, on a way to the ramp that misses the walls and boulders.
-fn waypoint(lake: Lake, car: Car) -> Point {
-  bends: List<Point> = match lake {
-    :pond | :clay_pit => []
-    :reservoir => [point(61.0, 21.0)]
-    :valley => [point(37.0, 21.0), point(46.0, 19.9), point(54.0, 18.4), point(63.0, 19.0)]
-  }
-
-  bends.first_where(bend => bend.x > car.pose.at.x + 3.0) else ramp.pose.at
-}
-
-// Gives up after five minutes.
-pub fn attempt(lake: Lake, habit: Habit) -> Crossing {
-  var crossing = Crossing(lake.terrain()), driver = Driver { habit }
-  while crossing.stage != :out and crossing.seconds() < 300 {
-    crossing.advance(driver.drive(crossing.car, crossing.ground, waypoint(lake, crossing.car)))
-  }
-
-  crossing
-}
-
 test "neither the clock nor the water runs until the pedal is touched" {
   var crossing = Crossing(Lake.pond.terrain())
-  crossing.hold(Controls { steering: 1.0 }, 20)
+  hold(edit crossing, Controls { steering: 1.0 }, 20)
   expect crossing.seconds() == 0 and crossing.car.flood.litres() == 400
-  crossing.hold(Controls { pedal: 0.3 }, 1)
-  crossing.hold(Controls {}, 4)
+  hold(edit crossing, Controls { pedal: 0.3 }, 1)
+  hold(edit crossing, Controls {}, 4)
   expect crossing.seconds() == 5 and crossing.car.flood.litres() < 400
 }
 
@@ -53,7 +26,7 @@ test "the car is out only once all four wheels are on the ramp, and then the clo
   while crossing.stage != :out { crossing.advance(Controls { pedal: 0.5 }) }
   expect 78.2 <= crossing.car.pose.at.x < 78.3 and crossing.metres_left() == 0.0
   seconds = crossing.seconds()
-  crossing.hold(Controls { pedal: -1.0 }, 10)
+  hold(edit crossing, Controls { pedal: -1.0 }, 10)
   expect crossing.seconds() == seconds and crossing.stage == :out and crossing.car.pose.at.x > 78.3
 }
 
@@ -61,7 +34,7 @@ test "a boulder stops the car" {
   boulder = Obstacle { kind: :boulder, at: point(30.0, 24.0) }
   var crossing =
     Crossing(Terrain { ..dry_bed(Pose { at: point(20.0, 24.0) }), obstacles: [boulder] })
-  crossing.hold(Controls { pedal: 0.6 }, 8)
+  hold(edit crossing, Controls { pedal: 0.6 }, 8)
   expect crossing.car.pose.at.x.is_near(30.0 - 0.85 - 1.9, 0.05)
 }
 
@@ -82,7 +55,7 @@ test "the car can't climb the bank" {
   heading = F64(each(2, 3, 4, 5, 6, 7, 9, 10))
   var crossing = Crossing(dry_bed(Pose { at: point(43.0, 24.0), heading }))
   for _ in 0..20 {
-    crossing.hold(Controls { pedal: 1.0 }, 1)
+    hold(edit crossing, Controls { pedal: 1.0 }, 1)
     expect crossing.stage == :out or crossing.terrain.shore_gap(crossing.car.pose.at) > 0.5
   }
 }
@@ -108,47 +81,28 @@ test "a light foot is enough for the pond, but not for the valley" {
   expect attempt(:valley, :feather).stage == :driving
 }
 
-fn Crossing.wait_for_tractor(edit self) {
-  @call_tractor()
-  for _ in 0..10 * ticks_per_second {
-    if @stage is not :towed(_) { return }
-    @advance(Controls { pedal: 1.0, steering: 1.0 })
-  }
-
-  panic("the tractor never let go")
-}
-
-pub fn is_firm_all_round(crossing: Crossing) -> Bool {
-  Wheel.all.count(wheel => crossing.car.contact(wheel, crossing.ground).soil.is_firm()) == 4
-}
+// A rescue goes the same way whatever the player is holding.
+const hard_over = Controls { pedal: 1.0, steering: 1.0 }
 
 test "the tractor takes a bogged car back to the edge of the silt, for twenty seconds" {
-  var crossing = Crossing(Lake.pond.terrain())
-  crossing.hold(Controls { pedal: 1.0 }, 15)
+  var crossing = floored(:pond, 15)
   bogged = crossing.car.pose.at
   dug = crossing.ground.earthworks().dug
-  crossing.wait_for_tractor()
+  _ = be_rescued(edit crossing, controls: hard_over)
   expect 24.0 < crossing.car.pose.at.x < 28.0 and bogged.x > 33.0
   expect crossing.seconds() == 35 and crossing.rescues == [bogged]
   expect crossing.ground.earthworks().dug > dug * 9 / 10
 }
 
-// Calls the tractor, and touches nothing until it lets go.
-fn Crossing.be_rescued(edit self) {
-  @call_tractor()
-  while @stage is :towed(_) { @advance(Controls {}) }
-}
-
 test "a rescued car stays where it's set down until the pedal is touched" {
-  var crossing = Crossing(Lake.reservoir.terrain())
-  crossing.hold(Controls { pedal: 1.0 }, 30)
-  crossing.be_rescued()
+  var crossing = floored(:reservoir, 30)
+  _ = be_rescued(edit crossing)
   set_down = crossing.car
-  crossing.hold(Controls {}, 10)
+  hold(edit crossing, Controls {}, 10)
   expect crossing.car.pose == set_down.pose and is_firm_all_round(crossing)
   expect crossing.seconds() == 60 and crossing.car.flood.litres() < set_down.flood.litres()
 
-  crossing.hold(Controls { steering: 1.0 }, 2)
+  hold(edit crossing, Controls { steering: 1.0 }, 2)
   expect crossing.car.pose == set_down.pose and crossing.car.controls.steering == 1.0
   crossing.call_tractor()
   expect crossing.rescues.size == 1
@@ -157,16 +111,15 @@ test "a rescued car stays where it's set down until the pedal is touched" {
 }
 
 test "a pedal that's already down drives off as soon as the tractor lets go" {
-  var crossing = Crossing(Lake.pond.terrain())
-  crossing.hold(Controls { pedal: 1.0 }, 15)
-  crossing.wait_for_tractor()
+  var crossing = floored(:pond, 15)
+  _ = be_rescued(edit crossing, controls: hard_over)
   crossing.advance(Controls { pedal: 1.0 })
   expect crossing.stage == :driving and crossing.car.speed() > 0.0
 }
 
 test "a hauled car leaves ruts and tread marks on the way back" {
   var crossing = Crossing(dry_bed(Pose { at: point(20.0, 24.0) }))
-  crossing.hold(Controls { pedal: 0.01 }, 1)
+  hold(edit crossing, Controls { pedal: 0.01 }, 1)
 
   // The car is stood at the far side of some silt, so that only the haul can mark what's between.
   for spot in spots_around(point(28.0, 24.0), 5.0) {
@@ -174,7 +127,7 @@ test "a hauled car leaves ruts and tread marks on the way back" {
   }
 
   crossing.car.park(Pose { at: point(31.0, 24.0) })
-  crossing.wait_for_tractor()
+  _ = be_rescued(edit crossing, controls: hard_over)
   for track in [point(26.0, 23.3), point(26.0, 24.7)] {
     soil = crossing.ground.soil_at(Spot.under(track))
     expect crossing.ground.height_at(track) < -0.03 and soil.packing > 0 and soil.tread == 0
@@ -183,47 +136,19 @@ test "a hauled car leaves ruts and tread marks on the way back" {
   expect crossing.ground.height_at(point(26.0, 26.0)) == 0.0
 }
 
-// How many metres the car is inside an obstacle or the bank. It's three circles, 1.6 m wide.
-fn depth_in_anything(pose: Pose, terrain: Terrain) -> F64 {
-  var depth = 0.0
-  for ahead in [-1.1, 0.0, 1.1] {
-    at = pose.offset(ahead, 0.0)
-    depth = max(depth, 0.8 - max(terrain.shore_gap(at), ramp.margin(at)))
-    for it in terrain.obstacles {
-      depth = max(depth, 0.8 + it.kind.radius - (at - it.at).length())
-    }
-  }
-
-  depth
-}
-
-// Calls the tractor, and returns where the car is then and after each tick until it's let go.
-fn Crossing.watch_rescue(edit self) -> List<Pose> {
-  var poses: List<Pose> = [@car.pose]
-  @call_tractor()
-  while @stage is :towed(_) {
-    @advance(Controls {})
-    poses.push(@car.pose)
-  }
-
-  poses
-}
-
 test "the tractor hauls the car round a boulder or a rock that's in the way" {
   (lake, steering, refuge) =
     each((Lake.valley, -1.0, point(14.1, 19.7)), (Lake.pond, 1.0, point(16.6, 27.5)))
-  var crossing = Crossing(lake.terrain())
-  crossing.hold(Controls { pedal: 1.0, steering }, 8)
-  poses = crossing.watch_rescue()
+  var crossing = floored(lake, 8, steering: steering)
+  poses = be_rescued(edit crossing)
   for pose in poses { expect depth_in_anything(pose, crossing.terrain) < 0.01 }
   expect (crossing.car.pose.at - refuge).length() < 0.1 and poses.size < 9 * ticks_per_second
 }
 
 test "the wheels mark the way that they're really hauled" {
-  var crossing = Crossing(Lake.valley.terrain())
-  crossing.hold(Controls { pedal: 1.0, steering: -1.0 }, 8)
+  var crossing = floored(:valley, 8, steering: -1.0)
   before = crossing.ground
-  places = crossing.watch_rescue().flat_map(pose => Wheel.all.map(wheel => pose.place_of(wheel)))
+  places = be_rescued(edit crossing).flat_map(pose => Wheel.all.map(wheel => pose.place_of(wheel)))
   for at in places {
     expect crossing.ground.soil_at(Spot.under(at)).stain > 0 or is_boarded(crossing, at)
   }
@@ -234,26 +159,21 @@ test "the wheels mark the way that they're really hauled" {
   }
 }
 
-pub fn boards_in(crossing: Crossing) -> List<Slab> {
-  crossing.wood.filter(timber => timber.number is none).map(timber => timber.slab)
-}
-
 fn is_boarded(crossing: Crossing, at: Point) -> Bool {
   boards_in(crossing).any(board => board.margin(at) > -0.1)
 }
 
 test "with nothing in the way, the haul is straight" {
-  var crossing = Crossing(Lake.pond.terrain())
-  crossing.hold(Controls { pedal: 1.0 }, 15)
+  var crossing = floored(:pond, 15)
   (from, way) = (crossing.car.pose.at, crossing.refuge.at - crossing.car.pose.at)
-  poses = crossing.watch_rescue()
+  poses = be_rescued(edit crossing)
   expect way.length().is_near(12.2, 0.05) and poses.size == 1 + 400
   expect poses.all(pose => way.cross(pose.at - from).abs() < 1e-9)
 }
 
 test "a car that has wandered in a circle is hauled round the short way" {
   var crossing = Crossing(Lake.pond.terrain()), driver = Driver { habit: :rock }
-  crossing.hold(Controls { pedal: 0.9 }, 5)
+  hold(edit crossing, Controls { pedal: 0.9 }, 5)
   while (crossing.car.pose.heading - crossing.refuge.heading).abs().to_degrees() < 330.0 {
     pedal = driver.drive(crossing.car, crossing.ground, finish).pedal
     crossing.advance(Controls { pedal, steering: -pedal.sign() })
@@ -281,20 +201,14 @@ test "thrown mud doesn't make crust or wood slippery" {
 test "the tractor doesn't come for a car that stands firm, or come twice" {
   var crossing = Crossing(Lake.pond.terrain())
   crossing.call_tractor()
-  crossing.hold(Controls { pedal: 0.5 }, 1)
+  hold(edit crossing, Controls { pedal: 0.5 }, 1)
   crossing.call_tractor()
   expect crossing.rescues.is_empty()
-  crossing.hold(Controls { pedal: 1.0 }, 15)
+  hold(edit crossing, Controls { pedal: 1.0 }, 15)
   crossing.call_tractor()
-  crossing.hold(Controls {}, 1)
+  hold(edit crossing, Controls {}, 1)
   crossing.call_tractor()
   expect crossing.rescues.size == 1
-}
-
-fn floored(lake: Lake, seconds: Int, steering: F64 = 0.0) -> Crossing {
-  var crossing = Crossing(lake.terrain())
-  crossing.hold(Controls { pedal: 1.0, steering }, seconds)
-  crossing
 }
 
 fn Crossing.wait(edit self, ticks: Int) {
@@ -306,8 +220,6 @@ fn Crossing.call_and_call_off(edit self) {
   @wait(30)
   @call_off()
 }
-
-fn is_about(at: Point, x: F64, y: F64) -> Bool { (at - point(x, y)).length() < 0.1 }
 
 test "calling the tractor off gives back its twenty seconds, once, and it's no rescue" {
   var crossing = floored(:pond, 15)
@@ -345,7 +257,7 @@ test "a tractor that's called again hauls the car round the boulder, as after a 
   var once = floored(:valley, 8, steering: -1.0)
   var twice = copy once
   twice.call_and_call_off()
-  expect twice.watch_rescue() == once.watch_rescue() and twice == once
+  expect be_rescued(edit twice) == be_rescued(edit once) and twice == once
   expect is_about(twice.car.pose.at, 14.1, 19.7) and twice.seconds() == 28
   expect twice.rescues.size == 1 and Summary(twice).litres_dug == 411
 }
@@ -353,15 +265,15 @@ test "a tractor that's called again hauls the car round the boulder, as after a 
 test "the way back round the boulder is kept when the car drives on after calling off" {
   var crossing = floored(:valley, 8, steering: -1.0)
   crossing.call_and_call_off()
-  crossing.hold(Controls { pedal: 0.3 }, 1)
-  for pose in crossing.watch_rescue() { expect depth_in_anything(pose, crossing.terrain) < 0.01 }
+  hold(edit crossing, Controls { pedal: 0.3 }, 1)
+  for pose in be_rescued(edit crossing) { expect depth_in_anything(pose, crossing.terrain) < 0.01 }
   expect is_about(crossing.car.pose.at, 14.1, 19.7)
 }
 
 test "an earlier rescue still counts, and keeps its flag" {
   var crossing = floored(:reservoir, 15)
-  crossing.be_rescued()
-  crossing.hold(Controls { pedal: 1.0 }, 10)
+  _ = be_rescued(edit crossing)
+  hold(edit crossing, Controls { pedal: 1.0 }, 10)
   crossing.call_and_call_off()
   crossing.call_off()
   expect crossing.seconds() == 45 and crossing.rescues.size == 1
@@ -478,16 +390,16 @@ test "however the tractor is called and called off, the clock adds up" (steps: [
 
 test "a refuge that has been dug up is boarded, so the car can leave it" {
   var crossing = Crossing(dry_bed(Pose { at: point(20.0, 24.0) }))
-  crossing.hold(Controls { pedal: 0.01 }, 1)
+  hold(edit crossing, Controls { pedal: 0.01 }, 1)
   for spot in spots_around(point(18.8, 24.0), 1.0) {
     crossing.ground.set_soil(spot, Soil { surface: :silt, softness: 100 })
   }
 
-  crossing.hold(Controls { pedal: 1.0 }, 8)
+  hold(edit crossing, Controls { pedal: 1.0 }, 8)
   expect crossing.car.speed() < 0.05
-  crossing.wait_for_tractor()
+  _ = be_rescued(edit crossing, controls: hard_over)
   expect boards_in(crossing).size == 2 and is_firm_all_round(crossing)
-  crossing.hold(Controls { pedal: 0.7 }, 3)
+  hold(edit crossing, Controls { pedal: 0.7 }, 3)
   expect crossing.car.pose.at.x > 23.0
 }
 
@@ -530,7 +442,7 @@ test "after any driving, a rescue ends where all four last stood firm" (moves: [
     }
   }
 
-  crossing.wait_for_tractor()
+  _ = be_rescued(edit crossing, controls: hard_over)
   expect crossing.car.pose == last_firm and is_firm_all_round(crossing)
 }
 
@@ -538,7 +450,7 @@ test "after any driving, a rescue ends where all four last stood firm" (moves: [
 fn after_a_wild_drive(lake: Lake, turns: [(u8, i8); 3]) -> Crossing {
   var crossing = Crossing(lake.terrain())
   for (seconds, steering) in turns {
-    crossing.hold(Controls { pedal: 1.0, steering: F64(steering) / 128.0 }, 3 + seconds % 8)
+    hold(edit crossing, Controls { pedal: 1.0, steering: F64(steering) / 128.0 }, 3 + seconds % 8)
   }
 
   crossing
@@ -551,10 +463,10 @@ test "after any rescue, nothing but the pedal moves the car or the ground" (
 ) {
   var crossing = after_a_wild_drive(lake, turns)
   if not crossing.can_call_tractor() { return }
-  crossing.be_rescued()
+  _ = be_rescued(edit crossing)
   set_down = crossing
   for position in steering {
-    crossing.hold(Controls { steering: F64(position) / 128.0 }, 1)
+    hold(edit crossing, Controls { steering: F64(position) / 128.0 }, 1)
   }
 
   expect crossing.car.pose == set_down.car.pose and is_firm_all_round(crossing)
@@ -599,7 +511,7 @@ test "a haul keeps out of everything, without a jump, and is straight if it can 
 
   if not crossing.can_call_tractor() { return }
   (from, to) = (crossing.car.pose, crossing.refuge)
-  poses = crossing.watch_rescue()
+  poses = be_rescued(edit crossing)
   expect crossing.car.pose == to and poses.size < 9 * ticks_per_second
 
   // A car that was driven through a tight spot went a hair deeper between two ticks than at either.
@@ -619,8 +531,7 @@ test "a haul keeps out of everything, without a jump, and is straight if it can 
 // This player floors it until the car is bogged, and from then on taps the keys six times a second,
 // with a heavier foot than is wise.
 test "every lake can be crossed on the keys, after a bad start" (lake: Lake) {
-  var crossing = Crossing(lake.terrain()), driver = Driver { habit: :rock }
-  crossing.hold(Controls { pedal: 1.0 }, 15)
+  var crossing = floored(lake, 15), driver = Driver { habit: :rock }
   while crossing.stage != :out and crossing.seconds() < 200 {
     wanted = driver.drive(crossing.car, crossing.ground, waypoint(lake, crossing.car))
     is_tapped = crossing.car.controls.pedal / wanted.pedal < 1.2

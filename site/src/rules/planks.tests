@@ -1,27 +1,13 @@
 import ./car { Controls, ticks_per_second }
-import ./crossing { Crossing, attempt, boards_in, dry_bed, is_firm_all_round }
-import ./drivers { Driver, Habit }
+import ./crossing { Crossing }
+import ./drivers { Driver, Habit, attempt }
 import ./grid { Point, point, spots_around }
+import ./helpers { be_rescued, boards_in, dry_bed, floored, hold, is_about, is_firm_all_round }
 import ./lakes { Lake }
 import ./readings { Summary, wheel_reading }
 import ./soil { Soil }
 import ./terrain { Obstacle, ObstacleKind, ramp }
 import ./wood { lift }
-
-fn hold(edit crossing: Crossing, pedal: F64, seconds: Int) {
-  for _ in 0..seconds * ticks_per_second { crossing.advance(Controls { pedal }) }
-}
-
-fn floored(lake: Lake, seconds: Int) -> Crossing {
-  var crossing = Crossing(lake.terrain())
-  hold(edit crossing, 1.0, seconds)
-  crossing
-}
-
-fn be_rescued(edit crossing: Crossing) {
-  crossing.call_tractor()
-  while crossing.stage is :towed(_) { crossing.advance(Controls {}) }
-}
 
 // A car that has just been started on thick crust, at (20, 24) and facing east.
 fn started_among(planks: List<Slab>) -> Crossing {
@@ -33,8 +19,6 @@ fn started_among(planks: List<Slab>) -> Crossing {
 fn plank(x: F64, y: F64, length: F64) -> Slab {
   Slab { pose: Pose { at: point(x, y) }, length, width: 0.62 }
 }
-
-fn is_about(at: Point, x: F64, y: F64) -> Bool { (at - point(x, y)).length() < 0.1 }
 
 fn total_load(crossing: Crossing) -> Int {
   Wheel.all.sum(wheel => crossing.car.contact(wheel, crossing.ground).load)
@@ -110,11 +94,11 @@ test "a plank with any wheel on it is left, but one between the wheels can be ta
 
 test "a rescued car takes a plank and not a board, and goes on waiting" {
   var crossing = floored(:pond, 15)
-  be_rescued(edit crossing)
+  _ = be_rescued(edit crossing)
   (set_down, boards) = (crossing.car.pose, boards_in(crossing))
   taken = fetch(edit crossing)
   expect is_about(taken.pose.at, 19.5, 20.0) and taken.length == 3.2 and crossing.seconds() == 37
-  hold(edit crossing, 0.0, 10)
+  hold(edit crossing, Controls {}, 10)
   expect crossing.car.pose == set_down and is_firm_all_round(crossing) and crossing.stage == :parked
   expect not boards.is_empty() and boards_in(crossing) == boards
 }
@@ -137,7 +121,7 @@ test "nothing is picked up before the start, at speed, from too far, under tow o
 
   var out = started_among([plank(76.0, 28.0, 4.0)])
   while out.stage != :out { out.advance(Controls { pedal: 0.5 }) }
-  hold(edit out, 0.0, 10)
+  hold(edit out, Controls {}, 10)
   expect_no_pick_up(out, :already_out)
 }
 
@@ -222,7 +206,7 @@ test "lifted planks leave the holes that they bridged, and the tractor boards th
     expect crossing.ground.height_of(hole) < -0.25
   }
 
-  be_rescued(edit crossing)
+  _ = be_rescued(edit crossing)
   expect crossing.car.pose == last_firm and is_firm_all_round(crossing)
   expect not boards_in(crossing).is_empty() and crossing.car.roof.size == 2
 }
@@ -234,7 +218,7 @@ test "one plank goes under the wheel with less grip, and doesn't move the refuge
   crossing.lay()
   expect footings(crossing) == ["Plank", "Silt", "Plank", "Silt"]
   expect is_about(fetch(edit crossing).pose.at, 20.6, 28.6) and crossing.seconds() == 21
-  be_rescued(edit crossing)
+  _ = be_rescued(edit crossing)
   expect is_about(crossing.car.pose.at, 13.5, 22.9)
 }
 
@@ -303,20 +287,20 @@ test "nothing is laid with both rear wheels on wood, at speed, under tow or once
   expect_no_lay(towed, :under_tow)
 
   var crossing = carrying_one(dry_bed(Pose { at: point(60.0, 24.0) }))
-  hold(edit crossing, 0.5, 1)
+  hold(edit crossing, Controls { pedal: 0.5 }, 1)
   expect_no_lay(crossing, :too_fast)
   while crossing.stage != :out { crossing.advance(Controls { pedal: 0.5 }) }
-  hold(edit crossing, 0.0, 10)
+  hold(edit crossing, Controls {}, 10)
   expect_no_lay(crossing, :already_out)
 }
 
 test "laying a plank doesn't end a rescued car's wait" {
   var crossing = floored(:valley, 15)
   crossing.pick_up()
-  be_rescued(edit crossing)
+  _ = be_rescued(edit crossing)
   set_down = crossing.car.pose
   crossing.lay()
-  hold(edit crossing, 0.0, 5)
+  hold(edit crossing, Controls {}, 5)
   expect crossing.stage == :parked and crossing.car.pose == set_down and crossing.seconds() == 44
 }
 
@@ -422,7 +406,7 @@ test "however planks are moved, none is lost, wood is where it lies, and the gro
     match move {
       :pick_up => crossing.pick_up() catch _ { expect crossing == before }
       :lay => crossing.lay() catch _ { expect crossing == before }
-      :tractor => be_rescued(edit crossing)
+      :tractor => _ = be_rescued(edit crossing)
       :drive(pedal, steering) => {
         controls = Controls { pedal: 0.4 + F64(pedal) / 220.0, steering: F64(steering) / 128.0 }
         for tick in 0..150 {
