@@ -1,6 +1,7 @@
 import test_tabs { TestColor, css, wait }
 import ./player {
-  color_near_car, fit_apart, hold, metres_left, number_in, open_game, progress, windows,
+  at_the_start, color_near_car, fit_apart, hold, metres_left, number_in, open_game, progress,
+  windows,
 }
 
 with test_tabs
@@ -29,7 +30,7 @@ test "the dashboard starts with a full car on crust, and waits for the pedal" {
   set_time_limit(120s)
   tab = open_game()
   hold(tab, "left", 2s)
-  expect progress(tab) == ["0:00", "65 m", "400 L", "0", "0 of 2"]
+  expect progress(tab) == at_the_start("65 m")
   expect tab.texts(css(".wheels .name")) == ["Front left", "Front right", "Rear left", "Rear right"]
   expect tab.texts(css(".footing")) == ["Crust", "Crust", "Crust", "Crust"]
   (front, rear) = ("288 kg · 1921 N grip", "352 kg · 2348 N grip")
@@ -40,11 +41,11 @@ test "at full throttle the rear wheels spin and dig themselves in, and the water
   set_time_limit(120s)
   tab = open_game()
   hold(tab, "up", 14500ms)
-  expect progress(tab)[0] == "0:14" and 35 < metres_left(tab) < 42
+  expect progress(tab).time == "0:14" and 35 < metres_left(tab) < 42
   expect tab.texts(css(".spinning .name")) == ["Rear left", "Rear right"]
   expect tab.texts(css(".spinning .footing")).all(text => text.starts_with("Silt 2"))
   expect tab.texts(css(".advice")) == ["Wheelspin is digging you in. Ease off!"]
-  litres = number_in(progress(tab)[2])
+  litres = number_in(progress(tab).water)
   expect litres < 370 and tab.texts(css(".figures")).sum(number_in) == 880 + litres
 }
 

@@ -1,13 +1,10 @@
 import test_tabs { BrowserTab, TestColor, css, wait }
 import ./player {
-  color_in_picture, color_near_car, fit_apart, hold, metres_left, number_in, open_game, progress,
-  windows,
+  called_off, color_in_picture, color_near_car, fit_apart, hold, ledger, metres_left, number_in,
+  open_bogged, open_game, progress, too_late, windows,
 }
 
 with test_tabs
-
-const called_off = "Tractor called off. No time lost."
-const too_late = "It’s too late to call off: the tractor has moved the car."
 
 test "the tractor hauls a bogged car to firm ground, once, and adds twenty seconds" {
   set_time_limit(120s)
@@ -24,11 +21,11 @@ test "the tractor hauls a bogged car to firm ground, once, and adds twenty secon
   tab.click("Tractor")
   expect tab.is_visible(too_late)
   wait(4200ms)
-  expect progress(tab)[0] == "0:30"
-  expect progress(tab)[3] == "1" and metres_left(tab) > bogged_at + 8
+  expect progress(tab).time == "0:30"
+  expect progress(tab).rescues == "1" and metres_left(tab) > bogged_at + 8
   expect tab.count(css(".wheels .soft")) == 0
   tab.click("Overhead")
-  expect tab.texts(css(".ledger dd"))[3] == "1"
+  expect ledger(tab).rescues == "1"
   expect tab.name_of(css("#photograph")).contains("Still in after 0:30, with 1 rescue and")
 }
 
@@ -42,17 +39,18 @@ test "a rescued car waits for the pedal, with the clock running and the crossing
   hold(tab, "right", 3s)
   expect tab.attribute(css(".steering .track"), "aria-valuenow") == "100"
   expect color_near_car(tab, 0.0, -3.0) == ground and tab.count(css(".wheels .soft")) == 0
-  expect (set_down[0], progress(tab)[0]) == ("0:30", "0:33")
+  expect (set_down.time, progress(tab).time) == ("0:30", "0:33")
 
   tab.press("t")
-  expect tab.is_visible("All four wheels are on firm ground already.") and progress(tab)[3] == "1"
+  expect tab.is_visible("All four wheels are on firm ground already.")
+    and progress(tab).rescues == "1"
   tab.click("Menu")
   tab.click("Heron Reservoir")
   expect tab.is_visible("Give up this crossing?")
   tab.click("Cancel")
   tab.click("Keep driving")
   hold(tab, "down", 3s)
-  expect metres_left(tab) > number_in(set_down[1])
+  expect metres_left(tab) > number_in(set_down.to_ramp)
 }
 
 test "the tractor doesn't come to a car on firm ground, and the page says why" {
@@ -61,14 +59,7 @@ test "the tractor doesn't come to a car on firm ground, and the page says why" {
   hold(tab, "up", 500ms)
   tab.click("Tractor")
   expect tab.is_visible("All four wheels are on firm ground already.")
-  expect progress(tab)[0] == "0:00" and progress(tab)[3] == "0"
-}
-
-// The car is bogged in the pond's stream bed, with two planks to the north.
-fn open_bogged() -> BrowserTab {
-  tab = open_game()
-  hold(tab, "up", 15500ms)
-  tab
+  expect progress(tab).time == "0:00" and progress(tab).rescues == "0"
 }
 
 fn dim_buttons(tab: BrowserTab) -> List<Text> {
@@ -77,30 +68,30 @@ fn dim_buttons(tab: BrowserTab) -> List<Text> {
 }
 
 fn load_beyond_water(tab: BrowserTab) -> Int {
-  tab.texts(css(".figures")).sum(number_in) - number_in(progress(tab)[2])
+  tab.texts(css(".figures")).sum(number_in) - number_in(progress(tab).water)
 }
 
 test "planks are picked up and laid by key or by button, at two seconds each" {
   set_time_limit(120s)
   tab = open_bogged()
-  expect dim_buttons(tab) == ["Lay"] and progress(tab)[0] == "0:15"
+  expect dim_buttons(tab) == ["Lay"] and progress(tab).time == "0:15"
   tab.press("p")
-  expect dim_buttons(tab).is_empty() and progress(tab)[4] == "1 of 2"
+  expect dim_buttons(tab).is_empty() and progress(tab).planks == "1 of 2"
   tab.click("Pick up")
-  expect dim_buttons(tab) == ["Pick up"] and progress(tab)[4] == "2 of 2"
+  expect dim_buttons(tab) == ["Pick up"] and progress(tab).planks == "2 of 2"
   tab.press("p")
   expect tab.is_visible("The roof is full.")
-  expect progress(tab)[0] == "0:19" and load_beyond_water(tab) == 920
+  expect progress(tab).time == "0:19" and load_beyond_water(tab) == 920
 
   tab.press("l")
   tab.click("Lay")
   expect tab.texts(css(".footing")) == ["Plank", "Plank", "Plank", "Plank"]
-  expect dim_buttons(tab) == ["Pick up", "Lay"] and progress(tab)[4] == "0 of 2"
+  expect dim_buttons(tab) == ["Pick up", "Lay"] and progress(tab).planks == "0 of 2"
   for key in ["t", "l", "p"] { tab.press(key) }
   expect tab.is_visible("All four wheels are on firm ground already.")
   expect tab.is_visible("The roof is empty.")
     and tab.is_visible("There’s no free plank within 8 m.")
-  expect progress(tab)[0] == "0:23" and load_beyond_water(tab) == 880
+  expect progress(tab).time == "0:23" and load_beyond_water(tab) == 880
   tab.press("o")
   expect tab.texts(css(".ledger div:last-child > *")) == ["Planks laid", "2"]
 }
@@ -111,7 +102,7 @@ test "a dim button says why, in words that cover no button or lever in any windo
   tab.click("Lay")
   expect tab.is_visible("Touch the pedal first, to begin the crossing.")
   for _ in 0..2 { tab.click("Pick up") }
-  expect progress(tab)[0] == "0:00" and progress(tab)[4] == "0 of 2"
+  expect progress(tab).time == "0:00" and progress(tab).planks == "0 of 2"
   for (width, height) in windows {
     tab.resize(width, height)
     expect fit_apart(tab, css(".toast, button.panel, .steering, .pedal"), width, height)
@@ -133,7 +124,7 @@ test "no plank is moved from behind the picture or the menu" {
   }
 }
 
-fn time_and_rescues(tab: BrowserTab) -> List<Text> { [progress(tab)[0], progress(tab)[3]] }
+fn time_and_rescues(tab: BrowserTab) -> List<Text> { [progress(tab).time, progress(tab).rescues] }
 
 fn is_red(color: TestColor) -> Bool { color.r > color.g + 90 }
 
@@ -142,8 +133,7 @@ fn picture_has_flag(tab: BrowserTab) -> Bool { is_red(color_in_picture(tab, 39.8
 
 test "a second press calls the tractor off, and leaves no time, rescue or flag" {
   set_time_limit(120s)
-  tab = open_bogged()
-  tab.resize(1280, 800)
+  tab = open_bogged(window: (1280, 800))
   tab.press("t")
   expect time_and_rescues(tab) == ["0:35", "1"] and tab.texts(css(".tractor")) == ["Call off T"]
   tab.press("o")
@@ -154,7 +144,7 @@ test "a second press calls the tractor off, and leaves no time, rescue or flag" 
   expect time_and_rescues(tab) == ["0:15", "0"] and tab.texts(css(".tractor")) == ["Tractor T"]
   expect tab.is_visible(called_off)
   tab.press("o")
-  expect not picture_has_flag(tab) and tab.texts(css(".ledger dd"))[3] == "0"
+  expect not picture_has_flag(tab) and ledger(tab).rescues == "0"
   expect tab.name_of(css("#photograph")).contains("Still in after 0:15, with no help and")
 }
 
@@ -164,7 +154,7 @@ test "the player has the car back while the tractor is seen driving away" {
   tab.press("t")
   wait(500ms)
   for key in ["t", "p", "p"] { tab.press(key) }
-  expect progress(tab)[0] == "0:19" and progress(tab)[4] == "2 of 2"
+  expect progress(tab).time == "0:19" and progress(tab).planks == "2 of 2"
 
   // The tractor's bonnet is six metres back along the car's tracks, and then nine.
   wait(1s)
@@ -173,7 +163,7 @@ test "the player has the car back while the tractor is seen driving away" {
   wait(200ms)
   expect is_red(color_near_car(tab, -8.6, 1.2)) and not is_red(color_near_car(tab, -6.3, 0.95))
   wait(3800ms)
-  expect progress(tab)[0] == "0:24" and not is_red(color_near_car(tab, -8.6, 1.2))
+  expect progress(tab).time == "0:24" and not is_red(color_near_car(tab, -8.6, 1.2))
 }
 
 test "the tractor can be called again at once, and then no notice says that it's called off" {

@@ -1,6 +1,7 @@
 import test_tabs { BrowserTab, css, wait }
 import ./player {
-  color_near_car, drive_out, fit_apart, hold, metres_left, open_game, progress, touch, windows,
+  called_off, color_near_car, drive_out, fit_apart, hold, metres_left, open_game, progress, touch,
+  windows,
 }
 
 with test_tabs
@@ -52,12 +53,12 @@ test "the tractor is called off while a thumb is on the steering, which still fo
   tab.resize(568, 320)
   hold(tab, "up", 15200ms)
   tab.tap("Tractor")
-  expect progress(tab)[0] == "0:35" and progress(tab)[3] == "1"
+  expect progress(tab).time == "0:35" and progress(tab).rescues == "1"
   touch(tab, css(steering_track), 1)
   wait(500ms)
   tap_with_other_thumb(tab, "Call off")
-  expect progress(tab)[0] == "0:15" and progress(tab)[3] == "0"
-  expect tab.is_visible("Tractor called off. No time lost.")
+  expect progress(tab).time == "0:15" and progress(tab).rescues == "0"
+  expect tab.is_visible(called_off)
   tab.finger_move(css(steering_track), 38.0, 20.0)
   wait(500ms)
   expect position(tab, steering_track) == "-50"
@@ -70,12 +71,12 @@ test "a plank, mute and the tractor are each one tap while a thumb floors the pe
   tab.finger_down(css(pedal_track), 20.0, 0.0)
   wait(15200ms)
   tap_with_other_thumb(tab, "Pick up")
-  expect progress(tab)[0] == "0:17" and progress(tab)[4] == "1 of 2"
+  expect progress(tab).time == "0:17" and progress(tab).planks == "1 of 2"
   tap_with_other_thumb(tab, "Mute")
   wait(200ms)
   expect tab.attribute("Mute", "aria-pressed") == "true" and position(tab, pedal_track) == "100"
   tap_with_other_thumb(tab, "Tractor")
-  expect progress(tab)[0] == "0:37" and progress(tab)[3] == "1"
+  expect progress(tab).time == "0:37" and progress(tab).rescues == "1"
 }
 
 test "the keys move the levers too" {

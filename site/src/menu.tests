@@ -1,5 +1,7 @@
 import test_tabs { css, wait }
-import ./player { color_near_car, drive_out, hold, metres_left, open_game, open_menu, progress }
+import ./player {
+  at_the_start, color_near_car, drive_out, hold, metres_left, open_game, open_menu, progress,
+}
 
 with test_tabs
 
@@ -40,7 +42,7 @@ test "the game stays paused if Escape is held down" {
   tab.key_up("escape")
   wait(3s)
   tab.click("Keep driving")
-  expect progress(tab)[0] == "0:01"
+  expect progress(tab).time == "0:01"
 }
 
 test "a crossing is only given up after asking, and the next has a fresh lake bed" {
@@ -52,12 +54,12 @@ test "a crossing is only given up after asking, and the next has a fresh lake be
   tab.click("The Drowned Valley")
   tab.click("Cancel")
   tab.click("Keep driving")
-  expect progress(tab)[0] == "0:01"
+  expect progress(tab).time == "0:01"
   tab.click("Menu")
   tab.click("The Drowned Valley")
   tab.click("Give up")
   wait(300ms)
-  expect progress(tab) == ["0:00", "68 m", "400 L", "0", "0 of 2"]
+  expect progress(tab) == at_the_start("68 m")
 
   // The pond has crust here, and the valley has silt.
   expect color_near_car(tab, 11.0, -6.0).r < 140
@@ -71,7 +73,7 @@ test "a finished crossing's picture is only left behind after asking, and the me
   set_time_limit(6m)
   tab = open_game()
   drive_out(tab)
-  time = progress(tab)[0]
+  time = progress(tab).time
 
   // The menu is opened before the picture has come up.
   tab.click("Menu")
@@ -85,7 +87,7 @@ test "a finished crossing's picture is only left behind after asking, and the me
   tab.click("Menu")
   tab.click("Heron Reservoir")
   tab.click("Leave it")
-  expect progress(tab) == ["0:00", "67 m", "400 L", "0", "0 of 2"]
+  expect progress(tab) == at_the_start("67 m")
 }
 
 test "best times are shown beside their lakes, and damaged ones are ignored" {

@@ -1,25 +1,16 @@
 import random
 import test_tabs { BrowserTab, css, wait }
-import ./player { hold, open_game, progress, windows }
+import ./player { called_off, open_bogged, progress, too_late, windows }
 
 with test_tabs
 
-const called_off = "Tractor called off. No time lost."
-const too_late = "It’s too late to call off: the tractor has moved the car."
 const roof_empty = "The roof is empty."
-
-fn open_bogged(window: (Int, Int)) -> BrowserTab {
-  tab = open_game(has_touch_screen: true)
-  tab.resize(window.0, window.1)
-  hold(tab, "up", 15s)
-  tab
-}
 
 fn showing(tab: BrowserTab) -> List<Text> { tab.texts(css(".toast > span")) }
 
 test "on a small screen the latest notice shows, and no other takes its place" {
   set_time_limit(120s)
-  tab = open_bogged(each((568, 320), (360, 640)))
+  tab = open_bogged(window: each((568, 320), (360, 640)), has_touch_screen: true)
   for button in ["Tractor", "Lay", "Call off"] { tab.tap(button) }
   expect showing(tab) == [called_off]
   tab.tap("Lay")
@@ -34,12 +25,12 @@ test "on a small screen the latest notice shows, and no other takes its place" {
 
 test "on a small screen a press that's too late is told so, after a call-off that was undone" {
   set_time_limit(120s)
-  tab = open_bogged(each((568, 320), (360, 640)))
+  tab = open_bogged(window: each((568, 320), (360, 640)), has_touch_screen: true)
   for button in ["Tractor", "Call off", "Tractor"] { tab.tap(button) }
   expect showing(tab).is_empty()
   wait(1700ms)
   tab.tap("Tractor")
-  expect showing(tab) == [too_late] and progress(tab)[3] == "1"
+  expect showing(tab) == [too_late] and progress(tab).rescues == "1"
 }
 
 type Step = tractor | lay | dismiss | wait | resize
@@ -49,7 +40,7 @@ data Notice { text: Text, age: Duration = 0s }
 
 test "after any presses, in any window, the newest notices show and none that went comes back" {
   set_time_limit(3m)
-  tab = open_bogged((800, 600))
+  tab = open_bogged(window: (800, 600), has_touch_screen: true)
   wait(1s)
   var rng = random.new(each(1, 2))
   var notices = List<Notice>(), room = 3, is_coming = false

@@ -1,6 +1,7 @@
 import test_tabs { BrowserTab, TestColor, becomes_true, css, wait }
 import ./player {
-  color_in_picture, drive_out, fit_apart, hold, number_in, open_game, open_menu, progress, windows,
+  Ledger, at_the_start, color_in_picture, drive_out, fit_apart, hold, ledger, number_in, open_game,
+  open_menu, progress, windows,
 }
 
 with test_tabs
@@ -22,15 +23,16 @@ test "the picture keeps the ruts that were dug, and nothing else changes" {
   set_time_limit(120s)
   tab = open_game()
   tab.press("o")
-  expect tab.texts(css(".ledger dd")) == ["0 L", "0 L", "0 L", "0", "0"]
+  expect ledger(tab)
+    == Ledger { dug: "0 L", piled: "0 L", drained: "0 L", rescues: "0", planks: "0" }
   (on_route, elsewhere) = (column_of_picture(tab, 31.0, 21.3), column_of_picture(tab, 31.0, 30.0))
   tab.press("o")
   hold(tab, "up", 10s)
-  water = number_in(progress(tab)[2])
+  water = number_in(progress(tab).water)
   tab.click("Overhead")
   expect tab.is_visible("The struggle so far")
-  ledger = tab.texts(css(".ledger dd"))
-  expect ledger[0] == ledger[1] and number_in(ledger[0]) > 300 and ledger[2] == "{400 - water} L"
+  expect ledger(tab).dug == ledger(tab).piled and number_in(ledger(tab).dug) > 300
+  expect ledger(tab).drained == "{400 - water} L"
   expect darkest(column_of_picture(tab, 31.0, 21.3)) < darkest(on_route) - 15
   expect column_of_picture(tab, 31.0, 30.0) == elsewhere
 }
@@ -40,7 +42,7 @@ test "the picture stops the clock and the car, and the tractor can't be called b
   tab = open_game()
   hold(tab, "up", 9500ms)
   before = progress(tab)
-  expect before[0] == "0:09" and tab.count(css(".wheels .soft")) > 0
+  expect before.time == "0:09" and tab.count(css(".wheels .soft")) > 0
   tab.press("o")
   tab.press("t")
   wait(3s)
@@ -109,11 +111,11 @@ test "reaching the ramp shows the picture, saves the time, and leads on to the n
   set_time_limit(6m)
   tab = open_game()
   drive_out(tab)
-  time = progress(tab)[0]
+  time = progress(tab).time
   wait(2s)
   expect tab.texts(css("h2")) == ["Out of the lake bed in {time} Your best"]
   tab.click("On to Heron Reservoir")
-  expect progress(tab) == ["0:00", "67 m", "400 L", "0", "0 of 2"]
+  expect progress(tab) == at_the_start("67 m")
   tab.reload()
   expect tab.texts(css(".best")) == ["Best {time} →", "Drive →", "Drive →", "Drive →"]
 }
@@ -132,13 +134,13 @@ test "the clay pit is red, and crossing it on planks leaves prints and a best ti
       laid += 2
     }
 
-    expect laid < 20 and not progress(tab)[0].starts_with("3:")
+    expect laid < 20 and not progress(tab).time.starts_with("3:")
   }
 
   tab.pointer_up()
-  time = progress(tab)[0]
+  time = progress(tab).time
   wait(2s)
-  expect laid >= 8 and tab.texts(css(".ledger dd"))[3..] == ["0", "{laid}"]
+  expect laid >= 8 and ledger(tab).rescues == "0" and ledger(tab).planks == "{laid}"
   clay = color_in_picture(tab, 44.0, 34.0)
   expect clay.r > clay.g + 45
 

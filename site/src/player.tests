@@ -1,6 +1,9 @@
 // Steps that the page's tests share.
 import test_tabs { BrowserTab, TestColor, css, open_blank_tab, wait }
 
+pub const called_off = "Tractor called off. No time lost."
+pub const too_late = "It’s too late to call off: the tractor has moved the car."
+
 // In a window of this size, a metre is 40 pixels.
 pub fn open_menu(has_touch_screen: Bool = false) -> BrowserTab {
   tab = open_blank_tab()
@@ -15,6 +18,14 @@ pub fn open_menu(has_touch_screen: Bool = false) -> BrowserTab {
 pub fn open_game(has_touch_screen: Bool = false) -> BrowserTab {
   tab = open_menu(has_touch_screen: has_touch_screen)
   tab.click("Miller’s Pond")
+  tab
+}
+
+// The car is bogged in the pond's stream bed, with two planks to the north.
+pub fn open_bogged(window: (Int, Int) = (960, 960), has_touch_screen: Bool = false) -> BrowserTab {
+  tab = open_game(has_touch_screen: has_touch_screen)
+  tab.resize(window.0, window.1)
+  hold(tab, "up", 15500ms)
   tab
 }
 
@@ -59,13 +70,33 @@ pub fn fit_apart(tab: BrowserTab, target: Str, width: Int, height: Int) -> Bool 
   true
 }
 
-// The time, the distance to the ramp, the water, the rescues and the planks on the roof.
-pub fn progress(tab: BrowserTab) -> List<Text> { tab.texts(css(".progress dd")) }
+// The figures at the top of the dashboard. `planks` are those on the roof.
+pub data Progress { time: Text, to_ramp: Text, water: Text, rescues: Text, planks: Text }
+
+pub fn progress(tab: BrowserTab) -> Progress {
+  [time, to_ramp, water, rescues, planks] =
+    tab.texts(css(".progress dd")) else panic("the dashboard should have five figures")
+  Progress { time, to_ramp, water, rescues, planks }
+}
+
+// What those say before the pedal is touched.
+pub fn at_the_start(to_ramp: Str) -> Progress {
+  Progress { time: "0:00", to_ramp, water: "400 L", rescues: "0", planks: "0 of 2" }
+}
+
+// The figures that go with the overhead picture. `planks` are those that were laid.
+pub data Ledger { dug: Text, piled: Text, drained: Text, rescues: Text, planks: Text }
+
+pub fn ledger(tab: BrowserTab) -> Ledger {
+  [dug, piled, drained, rescues, planks] =
+    tab.texts(css(".ledger dd")) else panic("the picture should have five figures")
+  Ledger { dug, piled, drained, rescues, planks }
+}
 
 // The number that a figure such as "65 m" begins with.
 pub fn number_in(figure: Str) -> Int { figure.cut(' ').0.to_int() else panic("it's no number") }
 
-pub fn metres_left(tab: BrowserTab) -> Int { number_in(progress(tab)[1]) }
+pub fn metres_left(tab: BrowserTab) -> Int { number_in(progress(tab).to_ramp) }
 
 // Drives to the ramp as the page says to: by the compass, with the pedal in the green, and backing
 // up for another run whenever the car stalls.
