@@ -4,8 +4,8 @@ import ./player { drive_out, hold, metres_left, open_game, open_menu, windows }
 import ./rules/chassis { Wheel }
 import ./rules/crossing { Crossing }
 import ./rules/grid { Point, point }
-import ./rules/handling
 import ./rules/lakes { Lake }
+import ./twin { Steering, drive_both }
 
 with test_tabs
 
@@ -27,29 +27,19 @@ fn Part.is_in_sight(self, camera: Camera, panels: [BoundingBox]) -> Bool {
     and not panels.any(panel => panel.overlaps(box))
 }
 
-// Drives both the page and a twin of its crossing, which says where the car is.
-fn bog_by_the_bank(tab: BrowserTab, turn: Str) -> Crossing {
+fn bog_by_the_bank(tab: BrowserTab, turn: Steering) -> Crossing {
   tab.click("Heron Reservoir")
-  tab.key_down("up")
-  hold(tab, turn, 3500ms)
-  wait(6500ms)
-  tab.key_up("up")
-  wait(4s)
-
   var twin = Crossing(Lake.reservoir.terrain())
-  for tick in 0..14 * 60 {
-    pedal = if tick < 600 { 1.0 } else { 0.0 }
-    steering = if tick >= 210 { 0.0 } else if turn == "right" { 1.0 } else { -1.0 }
-    twin.advance(handling.eased(twin.car.controls, :keys(pedal), :keys(steering)))
-  }
-
+  drive_both(tab, edit twin, 3500ms, is_floored: true, steering: turn)
+  drive_both(tab, edit twin, 6500ms, is_floored: true)
+  drive_both(tab, edit twin, 4s)
   twin
 }
 
 test "a car that's bogged by the south bank or the north one can be seen, and so can its gauge" {
   set_time_limit(120s)
   tab = open_menu(has_touch_screen: true)
-  (turn, metres) = each(("right", 57), ("left", 61))
+  (turn, metres) = each((Steering.right, 57), (Steering.left, 61))
   car = bog_by_the_bank(tab, turn).car.pose
   expect metres_left(tab) == metres
   for (width, height) in [(390, 800), (320, 568), (800, 600)] {
@@ -69,7 +59,7 @@ test "a car that's bogged by the south bank or the north one can be seen, and so
     expect (red.r, red.g, red.b) == (143, 58, 36)
 
     // Beyond the bank there's grass or a tree, right to the window's edge.
-    y = if turn == "right" { F64(height - 1) } else { 0.0 }
+    y = if turn == :right { F64(height - 1) } else { 0.0 }
     for x in 0..width by 40 {
       land = tab.color_at(css(".stage"), F64(x), y)
       expect land.g > land.r and land.g > land.b + 15

@@ -4,10 +4,10 @@ import ./rules/chassis { Pose }
 import ./rules/crossing { Crossing }
 import ./rules/grid { Point, Spot, spots_around }
 import ./rules/ground { Ground }
-import ./rules/handling
 import ./rules/helpers { boards_in }
 import ./rules/lakes { Lake }
 import ./rules/terrain { Slab }
+import ./twin { drive_both }
 
 with test_tabs
 
@@ -32,17 +32,6 @@ test "mud that's thrown onto a plank shows there, in play and in the picture" {
   expect color_near_car(tab, 8.2, 5.9).r < 110 and color_near_car(tab, 6.4, 5.5).r > 130
   tab.press("o")
   expect color_in_picture(tab, 21.7, 28.9).r < 110 and color_in_picture(tab, 19.9, 28.5).r > 130
-}
-
-// Drives both the page and a twin of its crossing, which the test can look into. The steering is
-// held `x` pixels along its track, which is 152 wide.
-fn drive_both(tab: BrowserTab, edit twin: Crossing, is_floored: Bool, x: F64, seconds: Int) {
-  tab.point_at(css(".steering .track"), x, 20.0)
-  if is_floored { hold(tab, "up", 1s * seconds) } else { wait(1s * seconds) }
-  key = if is_floored { 1.0 } else { 0.0 }
-  for _ in 0..seconds * 60 {
-    twin.advance(handling.eased(twin.car.controls, :keys(key), :lever(x / 76.0 - 1.0)))
-  }
 }
 
 // A spot of wood in the overhead picture, and the millimetres of mud that have been thrown onto it.
@@ -83,13 +72,13 @@ test "planks and boards show the mud that's been thrown onto them, and no other"
   set_time_limit(3m)
   tab = open_valley()
   var twin = Crossing(Lake.valley.terrain())
-  drive_both(tab, edit twin, false, 84.0, 1)
-  drive_both(tab, edit twin, true, 84.0, 20)
+  drive_both(tab, edit twin, 1s, steering: :dragged(84.0))
+  drive_both(tab, edit twin, 20s, is_floored: true, steering: :dragged(84.0))
   tab.press("t")
   twin.call_tractor()
-  drive_both(tab, edit twin, false, 114.0, 9)
+  drive_both(tab, edit twin, 9s, steering: :dragged(114.0))
   boarded = twin.ground
-  drive_both(tab, edit twin, true, 114.0, 12)
+  drive_both(tab, edit twin, 12s, is_floored: true, steering: :dragged(114.0))
   tab.press("o")
 
   samples = sample_wood(tab, twin, boarded)
@@ -108,8 +97,8 @@ test "planks and boards show the mud that's been thrown onto them, and no other"
 // Bogs both the page and a twin of its crossing in the pond, and lets the flying mud settle.
 fn bog_both(tab: BrowserTab) -> Crossing {
   var twin = Crossing(Lake.pond.terrain())
-  drive_both(tab, edit twin, true, 76.0, 15)
-  drive_both(tab, edit twin, false, 76.0, 4)
+  drive_both(tab, edit twin, 15s, is_floored: true)
+  drive_both(tab, edit twin, 4s)
   twin
 }
 
