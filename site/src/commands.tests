@@ -1,7 +1,7 @@
 import test_tabs { BrowserTab, TestColor, css, wait }
 import ./player {
   called_off, color_in_picture, color_near_car, fit_apart, hold, ledger, metres_left, number_in,
-  open_bogged, open_game, progress, too_late, windows,
+  open_bogged, open_game, position_of, progress, too_late, windows,
 }
 
 with test_tabs
@@ -37,7 +37,7 @@ test "a rescued car waits for the pedal, with the clock running and the crossing
   wait(7s)
   (set_down, ground) = (progress(tab), color_near_car(tab, 0.0, -3.0))
   hold(tab, "right", 3s)
-  expect tab.attribute(css(".steering .track"), "aria-valuenow") == "100"
+  expect position_of(tab, ".steering") == 100
   expect color_near_car(tab, 0.0, -3.0) == ground and tab.count(css(".wheels .soft")) == 0
   expect (set_down.time, progress(tab).time) == ("0:30", "0:33")
 

@@ -1,7 +1,7 @@
 import test_tabs { BrowserTab, css, wait }
 import ./player {
-  called_off, color_near_car, drive_out, fit_apart, hold, metres_left, open_game, progress, touch,
-  windows,
+  called_off, color_near_car, drive_out, fit_apart, hold, metres_left, open_game, percent_green,
+  position_of, progress, touch, windows,
 }
 
 with test_tabs
@@ -9,25 +9,21 @@ with test_tabs
 const pedal_track = ".pedal .track"
 const steering_track = ".steering .track"
 
-fn position(tab: BrowserTab, track: Str) -> Text {
-  tab.attribute(css(track), "aria-valuenow") else panic("a lever has no position")
-}
-
 test "the pedal goes where it's dragged, even past its end, and springs back" {
   set_time_limit(120s)
   tab = open_game()
   tab.point_at(css(pedal_track), 20.0, 56.0)
   wait(300ms)
-  expect position(tab, pedal_track) == "0"
+  expect position_of(tab, ".pedal") == 0
   tab.pointer_down()
   wait(2s)
-  expect position(tab, pedal_track) == "50" and metres_left(tab) < 64
+  expect position_of(tab, ".pedal") == 50 and metres_left(tab) < 64
   tab.point_at(css(pedal_track), -100.0, 260.0)
   wait(500ms)
-  expect position(tab, pedal_track) == "-100"
+  expect position_of(tab, ".pedal") == -100
   tab.pointer_up()
   wait(1500ms)
-  expect position(tab, pedal_track) == "0"
+  expect position_of(tab, ".pedal") == 0
 }
 
 test "two thumbs work both levers, and an interruption lets go of them" {
@@ -36,10 +32,10 @@ test "two thumbs work both levers, and an interruption lets go of them" {
   tab.finger_down(css(pedal_track), 20.0, 56.0)
   tab.finger_down(css(steering_track), 38.0, 20.0, finger: 2)
   wait(500ms)
-  expect [pedal_track, steering_track].map(track => position(tab, track)) == ["50", "-50"]
+  expect position_of(tab, ".pedal") == 50 and position_of(tab, ".steering") == -50
   tab.cancel_touch()
   wait(1500ms)
-  expect [pedal_track, steering_track].map(track => position(tab, track)) == ["0", "0"]
+  expect position_of(tab, ".pedal") == 0 and position_of(tab, ".steering") == 0
 }
 
 fn tap_with_other_thumb(tab: BrowserTab, target: Str) {
@@ -61,7 +57,7 @@ test "the tractor is called off while a thumb is on the steering, which still fo
   expect tab.is_visible(called_off)
   tab.finger_move(css(steering_track), 38.0, 20.0)
   wait(500ms)
-  expect position(tab, steering_track) == "-50"
+  expect position_of(tab, ".steering") == -50
 }
 
 test "a plank, mute and the tractor are each one tap while a thumb floors the pedal" {
@@ -74,7 +70,7 @@ test "a plank, mute and the tractor are each one tap while a thumb floors the pe
   expect progress(tab).time == "0:17" and progress(tab).planks == "1 of 2"
   tap_with_other_thumb(tab, "Mute")
   wait(200ms)
-  expect tab.attribute("Mute", "aria-pressed") == "true" and position(tab, pedal_track) == "100"
+  expect tab.attribute("Mute", "aria-pressed") == "true" and position_of(tab, ".pedal") == 100
   tap_with_other_thumb(tab, "Tractor")
   expect progress(tab).time == "0:37" and progress(tab).rescues == "1"
 }
@@ -83,7 +79,7 @@ test "the keys move the levers too" {
   set_time_limit(120s)
   tab = open_game()
   hold(tab, each("right", "d"), 600ms)
-  expect position(tab, steering_track) == "100"
+  expect position_of(tab, ".steering") == 100
 }
 
 test "the pedal's green band shrinks in the silt, and the knob shows when it's past that" {
@@ -94,7 +90,7 @@ test "the pedal's green band shrinks in the silt, and the knob shows when it's p
 
   // A rear wheel has about 330 kg on silt that gives 23%, less a quarter since it's spinning,
   // against the engine's 2,000 N.
-  expect 0.25 < tab.bounding_box(css(".safe.ahead")).height / 112.0 < 0.31
+  expect 25.0 < percent_green(tab, ".safe.ahead") < 31.0
   expect tab.count(css(".over")) == 1
 
   // The gauge below the car is 2.6 m long, so it turns from green to red 0.6 m left of its middle.

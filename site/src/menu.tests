@@ -1,6 +1,6 @@
 import test_tabs { css, wait }
 import ./player {
-  at_the_start, color_near_car, drive_out, hold, metres_left, open_game, open_menu, progress,
+  at_the_start, color_near_car, drive_out, hold, metres_left, open_game, open_menu, position_of, progress,
 }
 
 with test_tabs
@@ -30,7 +30,7 @@ test "the menu pauses the game, and lets go of a key that was down" {
   tab.click("Keep driving")
   expect progress(tab) == before
   wait(1500ms)
-  expect tab.attribute(css(".pedal .track"), "aria-valuenow") == "0"
+  expect position_of(tab, ".pedal") == 0
 }
 
 test "the game stays paused if Escape is held down" {

@@ -74,6 +74,7 @@ test "on the smallest touch screens, a first finish shows its time and has nothi
   tab = open_game(has_touch_screen: true)
   tab.resize(568, 320)
   drive_out(tab)
+  expect progress(tab).time == "0:31"
   wait(2s)
   for (width, height) in [(568, 320), (320, 568)] {
     tab.resize(width, height)

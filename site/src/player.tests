@@ -98,6 +98,17 @@ pub fn number_in(figure: Str) -> Int { figure.cut(' ').0.to_int() else panic("it
 
 pub fn metres_left(tab: BrowserTab) -> Int { number_in(progress(tab).to_ramp) }
 
+// Where the pedal or the steering is, from -100 to 100.
+pub fn position_of(tab: BrowserTab, lever: Str) -> Int {
+  number_in(tab.attribute(css("{lever} .track"), "aria-valuenow") else panic("it's no lever"))
+}
+
+// What percentage of its half of the pedal's track a green band fills.
+pub fn percent_green(tab: BrowserTab, band: Str) -> F64 {
+  half_track = tab.bounding_box(css(".pedal .track")).height / 2.0
+  tab.bounding_box(css(band)).height * 100.0 / half_track
+}
+
 // Drives to the ramp as the page says to: by the compass, with the pedal in the green, and backing
 // up for another run whenever the car stalls.
 pub fn drive_out(tab: BrowserTab) {
@@ -119,8 +130,7 @@ pub fn drive_out(tab: BrowserTab) {
   panic("the car didn't get out: {tab.screen()}")
 }
 
-fn feather(tab: BrowserTab, key: Str, green: Str) {
-  pedal = number_in(tab.attribute(css(".pedal .track"), "aria-valuenow") else "")
-  is_in_green = F64(pedal.abs()) < tab.bounding_box(css(green)).height / 1.12
+fn feather(tab: BrowserTab, key: Str, band: Str) {
+  is_in_green = F64(position_of(tab, ".pedal").abs()) < percent_green(tab, band)
   if is_in_green { hold(tab, key, 200ms) } else { wait(200ms) }
 }

@@ -1,7 +1,7 @@
 // Every button, pressed in every way, with everything else that can be held down.
 import test_tabs { BrowserTab, css, wait }
 import ./commands { Command }
-import ./player { hold, open_game, touch }
+import ./player { hold, open_game, position_of, touch }
 
 with test_tabs
 
@@ -112,13 +112,13 @@ test "the picture and the menu let go of a lever, and can be left with that thum
   tab = open_game(has_touch_screen: true)
   tab.finger_down(css(".pedal .track"), 20.0, 0.0)
   wait(500ms)
-  expect tab.attribute(css(".pedal .track"), "aria-valuenow") == "100"
+  expect position_of(tab, ".pedal") == 100
   for button in [each("Overhead", "Menu"), "Keep driving"] {
     press(tab, button, :tap, :nothing, :throughout)
     wait(1500ms)
   }
 
-  expect tab.attribute(css(".pedal .track"), "aria-valuenow") == "0"
+  expect position_of(tab, ".pedal") == 0
 }
 
 test "a double tap with another finger down doesn't press what its first half brought up" {
