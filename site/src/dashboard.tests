@@ -1,6 +1,9 @@
 import test_tabs { BoundingBox, BrowserTab, css, wait }
 import ./picture/camera { Camera }
-import ./player { drive_out, hold, metres_left, open_game, open_menu, windows }
+import ./player {
+  at_the_start, drive_out, fit_apart, hold, metres_left, number_in, open_game, open_menu, progress,
+  windows,
+}
 import ./rules/chassis { Wheel }
 import ./rules/crossing { Crossing }
 import ./rules/grid { Point, point }
@@ -8,6 +11,46 @@ import ./rules/lakes { Lake }
 import ./twin { Steering, drive_both }
 
 with test_tabs
+
+// The full car weighs 1,280 kg, with 45% of that in front, and crust gives 68% of a load as grip.
+test "the dashboard starts with a full car on crust, and waits for the pedal" {
+  set_time_limit(120s)
+  tab = open_game()
+  hold(tab, "left", 2s)
+  expect progress(tab) == at_the_start("65 m")
+  expect tab.texts(css(".wheels .name")) == ["Front left", "Front right", "Rear left", "Rear right"]
+  expect tab.texts(css(".footing")) == ["Crust", "Crust", "Crust", "Crust"]
+  (front, rear) = ("288 kg · 1921 N grip", "352 kg · 2348 N grip")
+  expect tab.texts(css(".figures")) == [front, front, rear, rear]
+}
+
+test "at full throttle the rear wheels spin and dig themselves in, and the water runs out" {
+  set_time_limit(120s)
+  tab = open_game()
+  hold(tab, "up", 14500ms)
+  expect progress(tab).time == "0:14" and 35 < metres_left(tab) < 42
+  expect tab.texts(css(".spinning .name")) == ["Rear left", "Rear right"]
+  expect tab.texts(css(".spinning .footing")).all(text => text.starts_with("Silt 2"))
+  expect tab.texts(css(".advice")) == ["Wheelspin is digging you in. Ease off!"]
+  litres = number_in(progress(tab).water)
+  expect litres < 370 and tab.texts(css(".figures")).sum(number_in) == 880 + litres
+}
+
+test "in any window the instruments fit, and none covers another" {
+  set_time_limit(120s)
+  tab = open_game()
+
+  // The advice and the wheels' readings are at their longest once the car is stuck.
+  if each(false, true) {
+    hold(tab, "up", 15s)
+    wait(4s)
+  }
+
+  for (width, height) in windows {
+    tab.resize(width, height)
+    expect fit_apart(tab, css(".panel"), width, height)
+  }
+}
 
 // A part of the car or its gauge, which reaches `half` each way from a point, in metres.
 data Part { at: Point, half: Point }

@@ -1,7 +1,7 @@
-import test_tabs { BrowserTab, css, wait }
+import test_tabs { css, wait }
 import ./player {
-  called_off, color_near_car, drive_out, fit_apart, hold, metres_left, open_game, percent_green,
-  position_of, progress, touch, windows,
+  color_near_car, drive_out, fit_apart, hold, metres_left, open_game, percent_green, position_of,
+  progress, windows,
 }
 
 with test_tabs
@@ -36,43 +36,6 @@ test "two thumbs work both levers, and an interruption lets go of them" {
   tab.cancel_touch()
   wait(1500ms)
   expect position_of(tab, ".pedal") == 0 and position_of(tab, ".steering") == 0
-}
-
-fn tap_with_other_thumb(tab: BrowserTab, target: Str) {
-  touch(tab, target, 2)
-  tab.finger_up(finger: 2)
-}
-
-test "the tractor is called off while a thumb is on the steering, which still follows it" {
-  set_time_limit(120s)
-  tab = open_game(has_touch_screen: true)
-  tab.resize(568, 320)
-  hold(tab, "up", 15200ms)
-  tab.tap("Tractor")
-  expect progress(tab).time == "0:35" and progress(tab).rescues == "1"
-  touch(tab, css(steering_track), 1)
-  wait(500ms)
-  tap_with_other_thumb(tab, "Call off")
-  expect progress(tab).time == "0:15" and progress(tab).rescues == "0"
-  expect tab.is_visible(called_off)
-  tab.finger_move(css(steering_track), 38.0, 20.0)
-  wait(500ms)
-  expect position_of(tab, ".steering") == -50
-}
-
-test "a plank, mute and the tractor are each one tap while a thumb floors the pedal" {
-  set_time_limit(120s)
-  tab = open_game(has_touch_screen: true)
-  tab.resize(390, 800)
-  tab.finger_down(css(pedal_track), 20.0, 0.0)
-  wait(15200ms)
-  tap_with_other_thumb(tab, "Pick up")
-  expect progress(tab).time == "0:17" and progress(tab).planks == "1 of 2"
-  tap_with_other_thumb(tab, "Mute")
-  wait(200ms)
-  expect tab.attribute("Mute", "aria-pressed") == "true" and position_of(tab, ".pedal") == 100
-  tap_with_other_thumb(tab, "Tractor")
-  expect progress(tab).time == "0:37" and progress(tab).rescues == "1"
 }
 
 test "the keys move the levers too" {

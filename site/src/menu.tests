@@ -1,6 +1,7 @@
 import test_tabs { css, wait }
 import ./player {
-  at_the_start, color_near_car, drive_out, hold, metres_left, open_game, open_menu, position_of, progress,
+  at_the_start, color_near_car, drive_out, hold, metres_left, open_game, open_menu, position_of,
+  progress,
 }
 
 with test_tabs

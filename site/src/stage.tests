@@ -2,7 +2,7 @@ import test_tabs { BrowserTab, TestColor, css, wait }
 import ./player { color_in_picture, color_near_car, hold, open_game, open_menu }
 import ./rules/chassis { Pose }
 import ./rules/crossing { Crossing }
-import ./rules/grid { Point, Spot, spots_around }
+import ./rules/grid { Point, spots_around }
 import ./rules/ground { Ground }
 import ./rules/helpers { boards_in }
 import ./rules/lakes { Lake }
@@ -10,6 +10,25 @@ import ./rules/terrain { Slab }
 import ./twin { drive_both }
 
 with test_tabs
+
+fn is_car_paint(color: TestColor) -> Bool { color.g > color.r + 50 }
+
+test "the car starts on pale crust, with dark silt to the south-east" {
+  set_time_limit(120s)
+  tab = open_game()
+  expect color_near_car(tab, -2.0, -5.0).r > 160
+  expect color_near_car(tab, 9.0, 7.0).r < 140
+}
+
+test "the view follows the car into the silt, where it leaves ruts" {
+  set_time_limit(120s)
+  tab = open_game()
+  hold(tab, each("up", "w"), 10s)
+  expect is_car_paint(color_near_car(tab, 1.1, -0.05))
+  untouched = color_near_car(tab, -1.2, -3.0)
+  expect untouched.r < 125
+  expect color_near_car(tab, -4.0, -0.15) != untouched
+}
 
 // With the steering a tenth of the way to the right, the car runs over the valley's first planks.
 fn open_valley() -> BrowserTab {

@@ -1,7 +1,7 @@
 // Every button, pressed in every way, with everything else that can be held down.
 import test_tabs { BrowserTab, css, wait }
 import ./commands { Command }
-import ./player { hold, open_game, position_of, touch }
+import ./player { called_off, hold, open_game, position_of, progress, touch }
 
 with test_tabs
 
@@ -94,6 +94,43 @@ test "a tap, a click or Enter does its command once, whatever else is held down"
   }
 }
 
+fn tap_with_other_thumb(tab: BrowserTab, target: Str) {
+  touch(tab, target, 2)
+  tab.finger_up(finger: 2)
+}
+
+test "the tractor is called off while a thumb is on the steering, which still follows it" {
+  set_time_limit(120s)
+  tab = open_game(has_touch_screen: true)
+  tab.resize(568, 320)
+  hold(tab, "up", 15200ms)
+  tab.tap("Tractor")
+  expect progress(tab).time == "0:35" and progress(tab).rescues == "1"
+  touch(tab, css(".steering .track"), 1)
+  wait(500ms)
+  tap_with_other_thumb(tab, "Call off")
+  expect progress(tab).time == "0:15" and progress(tab).rescues == "0"
+  expect tab.is_visible(called_off)
+  tab.finger_move(css(".steering .track"), 38.0, 20.0)
+  wait(500ms)
+  expect position_of(tab, ".steering") == -50
+}
+
+test "a plank, mute and the tractor are each one tap while a thumb floors the pedal" {
+  set_time_limit(120s)
+  tab = open_game(has_touch_screen: true)
+  tab.resize(390, 800)
+  tab.finger_down(css(".pedal .track"), 20.0, 0.0)
+  wait(15200ms)
+  tap_with_other_thumb(tab, "Pick up")
+  expect progress(tab).time == "0:17" and progress(tab).planks == "1 of 2"
+  tap_with_other_thumb(tab, "Mute")
+  wait(200ms)
+  expect tab.attribute("Mute", "aria-pressed") == "true" and position_of(tab, ".pedal") == 100
+  tap_with_other_thumb(tab, "Tractor")
+  expect progress(tab).time == "0:37" and progress(tab).rescues == "1"
+}
+
 test "a finger that slides off a button, or is interrupted, presses nothing" {
   set_time_limit(120s)
   tab = open_game(has_touch_screen: true)
@@ -114,7 +151,7 @@ test "the picture and the menu let go of a lever, and can be left with that thum
   wait(500ms)
   expect position_of(tab, ".pedal") == 100
   for button in [each("Overhead", "Menu"), "Keep driving"] {
-    press(tab, button, :tap, :nothing, :throughout)
+    tap_with_other_thumb(tab, button)
     wait(1500ms)
   }
 

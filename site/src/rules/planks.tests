@@ -1,7 +1,7 @@
 import ./car { Controls, ticks_per_second }
 import ./crossing { Crossing }
 import ./drivers { Driver, Habit, attempt }
-import ./grid { Point, point, spots_around }
+import ./grid { point, spots_around }
 import ./helpers { be_rescued, boards_in, dry_bed, floored, hold, is_about, is_firm_all_round }
 import ./lakes { Lake }
 import ./readings { Summary, wheel_reading }
