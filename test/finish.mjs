@@ -2,7 +2,8 @@
 // All of a finished picture's dialog shows without scrolling, in every window and on every lake.
 // Only the pond is driven. The other lakes' words, and longer figures, are then put in its place.
 import assert from "node:assert/strict";
-import { enter, withPage } from "./chromium.mjs";
+import { withPage } from "./chromium.mjs";
+import { positionOf, startPond } from "./player.mjs";
 
 // Each window, and the narrowest that its picture may be.
 const windows = [
@@ -18,6 +19,7 @@ const before = `{
     if (time !== latest) [frames, latest] = [frames + 1, time];
     draw(frames * 100);
   });
+  window.positionOf = ${positionOf};
 }`;
 
 // Steers by the compass with the pedal in the green, and backs up for another run after a stall.
@@ -31,10 +33,7 @@ async function driveOut() {
     const compass = find(".compass")?.ariaLabel;
     if (!compass) return;
     const keys = [];
-    if (Math.abs(find(".pedal .track").ariaValueNow) < parseInt(find(green).style.height)) {
-      keys.push(pedal);
-    }
-
+    if (Math.abs(positionOf(".pedal")) < parseInt(find(green).style.height)) keys.push(pedal);
     if (steers && parseInt(compass) > 3) keys.push(/left$/.test(compass) ? "KeyA" : "KeyD");
     for (const key of keys) send("keydown", key);
     await new Promise(requestAnimationFrame);
@@ -84,8 +83,7 @@ await withPage({ before }, async page => {
   await page.resize(568, 320);
   const lakes = await page.run(lakeNames);
   const waysOn = [...lakes.slice(1).map(lake => `On to ${lake}`), "Choose a lake"];
-  await page.press(enter);
-  await page.shows(".pedal");
+  await startPond(page);
   await page.run(driveOut);
   await page.shows(".overhead[open] .badge");
   await page.until("the dialog is still", () => document.getAnimations().length === 0);

@@ -4,7 +4,8 @@
 import assert from "node:assert/strict";
 import { setTimeout as sleep } from "node:timers/promises";
 import { inflateSync } from "node:zlib";
-import { enter, up, withPage } from "./chromium.mjs";
+import { withPage } from "./chromium.mjs";
+import { floorIt, startPond } from "./player.mjs";
 
 // This stops the game, so that the screen holds still.
 const before = `{
@@ -61,14 +62,13 @@ const usualColors = {
   ...Object.fromEntries([1, 2, 3, 4].map(n => [`li:nth-child(${n}) .tyre span`, [169, 209, 120]])),
 };
 
-const isFloored = () => document.querySelector(".pedal .track").ariaValueNow === "100";
-
-async function floorItUntil(page, what, code) {
+async function setOff(page) {
   await page.resize(1280, 800);
-  await page.press(enter);
-  await page.shows(".pedal");
-  await page.keyDown(up);
-  await page.until(what, code);
+  await startPond(page);
+  await floorIt(page);
+}
+
+async function stopGame(page) {
   await page.run(() => void (window.isStopped = true));
 
   // The green band takes a moment to settle.
@@ -76,7 +76,8 @@ async function floorItUntil(page, what, code) {
 }
 
 await withPage({ before }, async page => {
-  await floorItUntil(page, "the pedal is on the floor", isFloored);
+  await setOff(page);
+  await stopGame(page);
   for (const [target, color] of Object.entries(usualColors)) {
     assert.deepEqual(await colorOf(page, target), color, target);
   }
@@ -101,7 +102,9 @@ function findMarks() {
 // In the silt the band is short, the knob is past it, and the tyres are soft or spinning.
 await withPage({ before }, async page => {
   const isBogged = () => /Silt 2\d/.test(document.querySelector(".wheels").textContent);
-  await floorItUntil(page, "the car is bogged", isBogged);
+  await setOff(page);
+  await page.until("the car is bogged", isBogged);
+  await stopGame(page);
   const marks = await page.run(findMarks);
   assert(marks.length >= 8, "there are two bands, two knobs and four levels");
   for (const theme of ["light", "dark"]) {

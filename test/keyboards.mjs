@@ -2,10 +2,9 @@
 // The driving keys go by their place on the keyboard, and the commands by the letter that's typed or
 // else by their place. A page test only has a keyboard on which those agree.
 import assert from "node:assert/strict";
-import { enter, letter, up, withPage } from "./chromium.mjs";
+import { letter, up, withPage } from "./chromium.mjs";
+import { positionOf, startPond, untilLeverIsAt } from "./player.mjs";
 
-const isAt = (lever, end) => document.querySelector(`${lever} .track`)?.ariaValueNow === end;
-const isOffCentre = lever => document.querySelector(`${lever} .track`).ariaValueNow !== "0";
 const isGone = target => !document.querySelector(target);
 
 const hasToast = () => document.querySelector(".toast")?.textContent.includes("firm ground already");
@@ -13,21 +12,20 @@ const says = words => document.querySelector(".toasts").textContent.includes(wor
 const ctrl = 2;
 
 const drivingKeys = [
-  ["KeyS", ".pedal", "-100"],
-  ["KeyW", ".pedal", "100"],
-  ["KeyA", ".steering", "-100"],
-  ["KeyD", ".steering", "100"],
+  ["KeyS", ".pedal", -100],
+  ["KeyW", ".pedal", 100],
+  ["KeyA", ".steering", -100],
+  ["KeyD", ".steering", 100],
 ];
 
 await withPage({}, async page => {
-  await page.press(enter);
-  await page.shows(".pedal");
+  await startPond(page);
 
   // A driving key drives and does nothing else, whatever it types. Dvorak has O in the place of S.
   for (const typed of ["o", "t", "m", "p", "l", "ы"]) {
     for (const [place, lever, end] of drivingKeys) {
       await page.keyDown(letter(typed, place));
-      await page.until(`${place} drives when it types ${typed}`, isAt, lever, end);
+      await untilLeverIsAt(page, lever, end, `${place} drives when it types ${typed}`);
       await page.keyUp(letter(typed, place));
       assert(await page.run(isGone, "[aria-pressed=true]"), `${place} muted the sound`);
     }
@@ -58,8 +56,7 @@ await withPage({}, async page => {
 
 // The car is on firm ground, so a call for the tractor is answered in words.
 await withPage({}, async page => {
-  await page.press(enter);
-  await page.shows(".pedal");
+  await startPond(page);
   for (const key of [letter("е", "KeyT"), letter("t", "KeyK")]) {
     await page.press(key);
     await page.until(`${key.key} calls the tractor`, hasToast);
@@ -70,8 +67,7 @@ await withPage({}, async page => {
 // In the silt, the Russian key in the place of T calls the tractor and calls it off. The tractor
 // hooks on after a second and a half of frames, so both presses are sent without waiting.
 await withPage({}, async page => {
-  await page.press(enter);
-  await page.shows(".pedal");
+  await startPond(page);
   await page.keyDown(up);
   await page.shows(".wheels .soft:last-child");
   const key = letter("е", "KeyT");
@@ -90,12 +86,11 @@ for (const [pickUp, lay] of [
   [letter("p", "KeyR"), letter("l", "KeyP")],
 ]) {
   await withPage({}, async page => {
-    await page.press(enter);
-    await page.shows(".pedal");
+    await startPond(page);
     await page.keyDown(up);
-    await page.until("the pedal is touched", isOffCentre, ".pedal");
+    await page.until("the pedal is touched", positionOf, ".pedal");
     await page.keyUp(up);
-    await page.until("the car has stopped", isAt, ".pedal", "0");
+    await untilLeverIsAt(page, ".pedal", 0);
     await page.until("a plank can be picked up", isReady, "Pick up");
 
     await page.press(lay);

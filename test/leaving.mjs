@@ -1,9 +1,9 @@
 #!/usr/bin/env node
 // The browser asks before a crossing is left. A page test always agrees, so this one stays.
 import assert from "node:assert/strict";
-import { enter, up, withPage } from "./chromium.mjs";
+import { withPage } from "./chromium.mjs";
+import { floorIt, startPond, untilLeverIsAt } from "./player.mjs";
 
-const isPedalAt = end => document.querySelector(".pedal .track").ariaValueNow === end;
 const litres = () => parseInt(document.querySelector(".water dd").textContent);
 
 const waysToLeave = {
@@ -15,19 +15,17 @@ const waysToLeave = {
 const before = `addEventListener("blur", event => event.stopImmediatePropagation(), true)`;
 
 await withPage({ before }, async page => {
-  await page.press(enter);
-  await page.shows(".pedal");
+  await startPond(page);
   for (const [way, leave] of Object.entries(waysToLeave)) {
     // The key is released while the question is up, so the page never hears of that.
-    await page.keyDown(up);
-    await page.until("the pedal is on the floor", isPedalAt, "100");
+    await floorIt(page);
     const water = await page.run(litres);
     const asked = page.next("Page.javascriptDialogOpening");
     await page.run(leave);
     assert.equal((await asked).type, "beforeunload");
     await page.call("Page.handleJavaScriptDialog", { accept: false });
 
-    await page.until(`the pedal springs back after ${way}`, isPedalAt, "0");
+    await untilLeverIsAt(page, ".pedal", 0, `the pedal springs back after ${way}`);
     assert(water < 400 && (await page.run(litres)) <= water, `${way} refilled the car`);
   }
 });
