@@ -109,6 +109,31 @@ test "a dim button says why, in words that cover no button or lever in any windo
   }
 }
 
+test "no plank is picked up at speed, and that costs no time" {
+  set_time_limit(120s)
+  tab = open_game()
+  tab.key_down("up")
+  wait(2500ms)
+  tab.press("p")
+  expect tab.is_visible("The car is going too fast for moving planks.")
+  expect progress(tab).time == "0:02" and progress(tab).planks == "0 of 2"
+}
+
+test "holding down Enter on a plank's button is one press" {
+  set_time_limit(120s)
+  tab = open_game()
+  hold(tab, "up", 15200ms)
+  tab.focus("Pick up")
+  tab.key_down("enter")
+  for _ in 0..5 {
+    wait(100ms)
+    tab.key_repeat("enter")
+  }
+
+  tab.key_up("enter")
+  expect progress(tab).time == "0:17" and progress(tab).planks == "1 of 2"
+}
+
 test "no plank is moved from behind the picture or the menu" {
   set_time_limit(120s)
   tab = open_bogged()

@@ -1,12 +1,37 @@
 import random
 import test_tabs { BrowserTab, css, wait }
-import ./player { called_off, open_bogged, progress, too_late, windows }
+import ./player { called_off, open_bogged, open_game, progress, too_late, windows }
 
 with test_tabs
 
 const roof_empty = "The roof is empty."
+const roof_full = "The roof is full."
 
 fn showing(tab: BrowserTab) -> List<Text> { tab.texts(css(".toast > span")) }
+
+test "of three notices, a new call takes away just the call-off's, and a small window the oldest" {
+  set_time_limit(120s)
+  tab = open_bogged(window: (1280, 800))
+  for key in ["l", "t", "t", "p", "p", "p"] { tab.press(key) }
+  expect showing(tab) == [roof_full, called_off, roof_empty]
+  tab.press("t")
+  expect showing(tab) == [roof_full, roof_empty]
+  expect progress(tab).time == "0:39" and progress(tab).rescues == "1"
+  expect progress(tab).planks == "2 of 2"
+  tab.resize(390, 800)
+  tab.resize(1280, 800)
+  expect showing(tab) == [roof_full]
+}
+
+test "only a window that's over 760 wide and 520 high has room for more than one notice" {
+  set_time_limit(120s)
+  tab = open_game()
+  for (width, height, room) in [(761, 521, 3), (760, 521, 1), (761, 520, 1)] {
+    tab.resize(width, height)
+    for _ in 0..4 { tab.press("l") }
+    expect showing(tab).size == room
+  }
+}
 
 test "on a small screen the latest notice shows, and no other takes its place" {
   set_time_limit(120s)

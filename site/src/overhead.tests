@@ -1,7 +1,7 @@
 import test_tabs { BrowserTab, TestColor, becomes_true, css, wait }
 import ./player {
-  Ledger, at_the_start, color_in_picture, drive_out, fit_apart, hold, ledger, number_in, open_game,
-  open_menu, progress, windows,
+  Ledger, Progress, at_the_start, color_in_picture, drive_out, fit_apart, hold, ledger, number_in,
+  open_game, open_menu, progress, windows,
 }
 
 with test_tabs
@@ -35,6 +35,31 @@ test "the picture keeps the ruts that were dug, and nothing else changes" {
   expect ledger(tab).drained == "{400 - water} L"
   expect darkest(column_of_picture(tab, 31.0, 21.3)) < darkest(on_route) - 15
   expect column_of_picture(tab, 31.0, 30.0) == elsewhere
+}
+
+test "the picture's figures and caption tell of a rescue in the clay pit" {
+  set_time_limit(120s)
+  tab = open_menu()
+  tab.click("The Clay Pit")
+  hold(tab, "up", 15500ms)
+  bogged = Progress {
+    time: "0:15",
+    to_ramp: "53 m",
+    water: "345 L",
+    rescues: "0",
+    planks: "0 of 2",
+  }
+
+  expect progress(tab) == bogged
+  tab.press("t")
+  wait(9s)
+  expect progress(tab)
+    == Progress { ..bogged, time: "0:38", to_ramp: "62 m", water: "343 L", rescues: "1" }
+  tab.press("o")
+  expect ledger(tab)
+    == Ledger { dug: "744 L", piled: "744 L", drained: "57 L", rescues: "1", planks: "0" }
+  expect tab.name_of(css("#photograph"))
+    == "The Clay Pit from above. Still in after 0:38, with 1 rescue and 744 litres of mud moved"
 }
 
 test "the picture stops the clock and the car, and the tractor can't be called behind it" {
@@ -119,6 +144,23 @@ test "reaching the ramp shows the picture, saves the time, and leads on to the n
   expect progress(tab) == at_the_start("67 m")
   tab.reload()
   expect tab.texts(css(".best")) == ["Best {time} →", "Drive →", "Drive →", "Drive →"]
+}
+
+test "a slower finish leaves the best time, and driving it again starts afresh without asking" {
+  set_time_limit(6m)
+  tab = open_menu()
+  tab.store(:local, "records", `{"best":{"pond":20}}`)
+  tab.click("Miller’s Pond")
+  drive_out(tab)
+  wait(2s)
+  expect tab.texts(css("h2")) == ["Out of the lake bed in 0:31"]
+  tab.click("Drive it again")
+  expect tab.count(css("dialog[open]")) == 0 and progress(tab) == at_the_start("65 m")
+  tab.press("o")
+  expect ledger(tab).dug == "0 L"
+  tab.press("o")
+  tab.click("Menu")
+  expect tab.texts(css(".best")) == ["Best 0:20 →", "Drive →", "Drive →", "Drive →"]
 }
 
 test "the clay pit is red, and crossing it on planks leaves prints and a best time" {

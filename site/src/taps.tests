@@ -1,7 +1,7 @@
 // Every button, pressed in every way, with everything else that can be held down.
 import test_tabs { BrowserTab, css, wait }
 import ./commands { Command }
-import ./player { called_off, hold, open_game, position_of, progress, touch }
+import ./player { called_off, hold, open_bogged, open_game, position_of, progress, touch }
 
 with test_tabs
 
@@ -129,6 +129,20 @@ test "a plank, mute and the tractor are each one tap while a thumb floors the pe
   expect tab.attribute("Mute", "aria-pressed") == "true" and position_of(tab, ".pedal") == 100
   tap_with_other_thumb(tab, "Tractor")
   expect progress(tab).time == "0:37" and progress(tab).rescues == "1"
+}
+
+test "with a finger on each lever, a third taps a button, and so do a third and fourth together" {
+  set_time_limit(120s)
+  tab = open_bogged(window: (390, 800), has_touch_screen: true)
+  touch(tab, css(".pedal .track"), 1)
+  touch(tab, css(".steering .track"), 2)
+  touch(tab, "Pick up", 3)
+  tab.finger_up(finger: 3)
+  expect progress(tab).planks == "1 of 2"
+  touch(tab, "Pick up", 3)
+  touch(tab, "Mute", 4)
+  for finger in [3, 4] { tab.finger_up(finger: finger) }
+  expect progress(tab).planks == "2 of 2" and tab.attribute("Mute", "aria-pressed") == "true"
 }
 
 test "a finger that slides off a button, or is interrupted, presses nothing" {
