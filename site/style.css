@@ -56,9 +56,6 @@ kbd.shortcut kbd {
 
 .toasts { --toasts-inset: 4.5rem 1rem auto auto }
 
-/* "Tractor called off" is untrue once it's been called again. */
-.towing .toast[data-kind="success"] { display: none }
-
 .progress { grid-area: progress; place-self: start }
 .advice { grid-area: coach; place-self: end center }
 .wheels { grid-area: wheels; place-self: end start }
@@ -90,9 +87,8 @@ kbd.shortcut kbd {
   .progress { justify-self: stretch }
   .wheels { align-self: start }
 
-  /* There's only room for the latest notice, which comes first, clear of the buttons and the pedal. */
+  /* One notice fits here, clear of the buttons and the pedal. */
   .toasts { --toasts-inset: 9.6rem 0.5rem auto auto }
-  .toast:not(:first-child) { display: none }
 }
 
 @media (max-height: 520px) and (orientation: landscape) {

@@ -1,9 +1,9 @@
 // What the player can do besides driving, by a button or by its key.
 import icons { Icon }
 import widgets/shortcuts
-import widgets/toasts
 import ./game
 import ./input
+import ./notices
 import ./sound
 
 // `keys` is what a command's key types, and `place` is where that is on a US keyboard.
@@ -49,8 +49,8 @@ pub fn press(event: KeyEvent) {
 
 fn run(command: Command) {
   match command {
-    :pick_up => game.pick_up() catch refusal { explain(refusal.words) }
-    :lay => game.lay() catch refusal { explain(refusal.words) }
+    :pick_up => game.pick_up() catch refusal { notices.show(:refused(refusal.words)) }
+    :lay => game.lay() catch refusal { notices.show(:refused(refusal.words)) }
     :tractor => call_or_call_off()
     :overhead => game.show(:overhead)
     :mute => sound.toggle()
@@ -64,17 +64,17 @@ fn call_or_call_off() {
     game.call_tractor()
   } else if game.crossing.can_call_off() {
     game.call_off()
-    toasts.show("Tractor called off. No time lost.", kind: :success, duration: 3s)
+    notices.show(:called_off)
   } else {
-    explain(match game.crossing.stage {
+    why = match game.crossing.stage {
       :waiting | :driving | :parked => "All four wheels are on firm ground already."
       :towed(_) => "It’s too late to call off: the tractor has moved the car."
       :out => "The car is out, and needs no tractor."
-    })
+    }
+
+    notices.show(:refused(why))
   }
 }
-
-fn explain(why: Str) { toasts.show(why, duration: 3s) }
 
 // A dim button can still be pressed, and then says why it's dim.
 pub view PlankTools() {

@@ -61,14 +61,14 @@ test "on a small screen a press that's too late is told so, after a call-off tha
 type Step = tractor | lay | dismiss | wait | resize
 
 // What should be showing, newest first. A notice that leaves this list never comes back.
-data Notice { text: Text, age: Duration = 0s }
+data Expected { text: Text, age: Duration = 0s }
 
 test "after any presses, in any window, the newest notices show and none that went comes back" {
   set_time_limit(3m)
   tab = open_bogged(window: (800, 600), has_touch_screen: true)
   wait(1s)
   var rng = random.new(each(1, 2))
-  var notices = List<Notice>(), room = 3, is_coming = false
+  var notices = List<Expected>(), room = 3, is_coming = false
   for _ in 0..150 {
     match [Step.tractor, :tractor, :lay, :lay, :dismiss, :wait, :resize][rng.below(7)] {
       :tractor => {
@@ -77,13 +77,13 @@ test "after any presses, in any window, the newest notices show and none that we
         if is_coming {
           notices.retain(notice => notice.text != called_off)
         } else {
-          notices.insert(0, Notice { text: called_off })
+          notices.insert(0, Expected { text: called_off })
         }
       }
       :lay => {
         tab.press("l")
         text = if is_coming { "Wait until the tractor has let go." } else { roof_empty }
-        notices.insert(0, Notice { text })
+        notices.insert(0, Expected { text })
       }
       :dismiss if not notices.is_empty() => {
         tab.press_in(css(".toast:first-child button"), "enter")

@@ -3,10 +3,10 @@ import browser
 import icons { Icon }
 import extra/zoomable { Zoomable }
 import widgets/dialog
-import widgets/toasts
 import ./commands { Command, command_for }
 import ./game
 import ./menu
+import ./notices
 import ./picture/photograph
 import ./rules/readings { Summary, clock }
 import ./stage
@@ -77,6 +77,6 @@ fn save() {
   if await canvas.blob("image/png") is some(image) {
     Files.download(File([image], name, type: "image/png"))
   } else {
-    toasts.show("This browser wouldn’t save the picture.", kind: :error)
+    notices.show(:not_saved)
   }
 }
