@@ -49,6 +49,8 @@ pub fn press(event: KeyEvent) {
 
 fn run(command: Command) {
   match command {
+    // The crossing is paused behind the menu and the picture, and nothing may change it there.
+    :pick_up | :lay | :tractor if game.screen != :driving => {}
     :pick_up => game.pick_up() catch refusal { notices.show(:refused(refusal.words)) }
     :lay => game.lay() catch refusal { notices.show(:refused(refusal.words)) }
     :tractor => call_or_call_off()
@@ -59,7 +61,6 @@ fn run(command: Command) {
 }
 
 fn call_or_call_off() {
-  if game.screen != :driving { return }
   if game.crossing.can_call_tractor() {
     game.call_tractor()
   } else if game.crossing.can_call_off() {

@@ -90,13 +90,9 @@ pub fn call_tractor() { @crossing.call_tractor() }
 
 pub fn call_off() { @crossing.call_off() }
 
-pub fn pick_up() {
-  if @screen == :driving { @crossing.pick_up() }
-}
+pub fn pick_up() { @crossing.pick_up() }
 
-pub fn lay() {
-  if @screen == :driving { @crossing.lay() }
-}
+pub fn lay() { @crossing.lay() }
 
 // Frames fall between ticks, so the car is drawn between its last two poses.
 pub fn shown_pose() -> Pose {
