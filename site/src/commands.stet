@@ -115,8 +115,6 @@ view TractorTool() {
     label={if @is_coming { "Call off" } else { Command.tractor.label }}
     class="tractor"
     class.coming={@is_coming}
-    // An Enter that's held down would click the button over and over.
-    on.keydown={if event.repeat and event.key == "Enter" { event.prevent_default() }}
   />
 }
 
