@@ -5,7 +5,7 @@ import ../rules/chassis { Pose }
 import ../rules/crossing { Crossing }
 import ../rules/grid { point }
 import ../rules/terrain { Slab, Terrain }
-import ./scenery { draw_plank }
+import ./scenery { draw_timber }
 import ./shapes { Pen, block, line, placed, shade, shadow_of }
 
 const yellow = "#ffd23c"
@@ -18,7 +18,7 @@ pub fn draw_on_roof(pen: Pen, car: Car, terrain: Terrain) {
     pose = Pose { ..car.pose, at: car.pose.offset(-0.36, if i == 0 { -0.3 } else { 0.3 }) }
     plank = Slab { ..terrain.planks[number], pose, width: 0.26 }
     placed(pen, shadow_of(pose, 0.9), () => block(pen, shade, 0.0, 0.0, plank.length, plank.width))
-    draw_plank(pen, plank, number)
+    draw_timber(pen, plank, number)
   }
 
   placed(pen, car.pose, () => {

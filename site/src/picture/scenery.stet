@@ -12,20 +12,20 @@ import ./relief { Area }
 import ./shapes { Pen, block, disc, placed, polygon, scramble, shade, shadow_of }
 import ./splatter
 
-const timbers = ["#a98b62", "#9a7d58", "#b59a72", "#8f7656"]
+const plank_colors = ["#a98b62", "#9a7d58", "#b59a72", "#8f7656"]
 
 // This leads away from the top of the ramp, out of the picture.
 const lane = Slab { pose: Pose { at: ramp.pose.offset(14.0, 0.0) }, length: 17.0, width: 4.2 }
 
 // A plank keeps its color wherever it's taken. The tractor's boards have no number, and are new.
-pub fn draw_plank(pen: Pen, plank: Slab, number: Int?) {
-  color = if number is some(it) { timbers[it % timbers.size] } else { "#dcbd7e" }
-  (length, width) = (plank.length + 0.14, plank.width + 0.08)
-  placed(pen, shadow_of(plank.pose, 0.2), () => block(pen, shade, 0.0, 0.0, length, width))
-  placed(pen, plank.pose, () => {
+pub fn draw_timber(pen: Pen, slab: Slab, number: Int?) {
+  color = if number is some(it) { plank_colors[it % plank_colors.size] } else { "#dcbd7e" }
+  (length, width) = (slab.length + 0.14, slab.width + 0.08)
+  placed(pen, shadow_of(slab.pose, 0.2), () => block(pen, shade, 0.0, 0.0, length, width))
+  placed(pen, slab.pose, () => {
     block(pen, color, 0.0, 0.0, length, width, round: 0.03)
     for grain in [-0.3, -0.08, 0.12, 0.32] {
-      along = (scramble(plank.pose.at.y + grain) - 0.5) * length * 0.3
+      along = (scramble(slab.pose.at.y + grain) - 0.5) * length * 0.3
       block(pen, "rgb(60 38 18 / 0.22)", along, grain * width, length * 0.66, 0.025)
     }
 
@@ -48,7 +48,7 @@ pub fn draw_low(pen: Pen, terrain: Terrain, wood: [Timber], ground: Ground, area
 
   for timber in wood {
     if not area.is_near(timber.slab.pose.at, timber.slab.length) { continue }
-    draw_plank(pen, timber.slab, timber.number)
+    draw_timber(pen, timber.slab, timber.number)
     splatter.draw(pen, timber.slab, ground, palette)
   }
 }

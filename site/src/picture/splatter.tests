@@ -2,7 +2,8 @@ import ../rules/chassis { Pose }
 import ../rules/drivers { attempt }
 import ../rules/grid { spots_around }
 import ../rules/soil { Soil }
-import ../rules/terrain { lay_plank, ramp }
+import ../rules/terrain { ramp }
+import ../rules/wood { cover_ground }
 
 test "a crossing of the valley leaves mud on the planks that it used, and none on the others" {
   crossing = attempt(:valley, :rock)
@@ -23,11 +24,11 @@ test "a board is laid clean on a heap or a hole, and all that lands on it afterw
   var ground = Ground(_ => Soil { surface: :silt })
   (heap, hole) = (Spot.under(board.pose.offset(0.3, 0.0)), Spot.under(board.pose.offset(-0.3, 0.0)))
   ground.dig(hole, heap, 1500)
-  lay_plank(edit ground, board)
+  cover_ground(edit ground, board)
   expect splats_on(board, ground).is_empty()
 
   for spot in spots_around(board.pose.at, 2.0) {
-    if ground.soil_at(spot).surface != :plank { continue }
+    if ground.soil_at(spot).surface != :wood { continue }
     ground.dig(
       Spot.under(spot.centre() + direction(board.pose.heading).perpendicular() * 0.8),
       spot,
@@ -37,7 +38,7 @@ test "a board is laid clean on a heap or a hole, and all that lands on it afterw
   }
 
   // So is one that's laid on another.
-  lay_plank(edit ground, board)
+  cover_ground(edit ground, board)
   expect splats_on(board, ground).is_empty()
 }
 

@@ -27,7 +27,7 @@ pub fn swatch_of(
   bed = match soil.surface {
     :crust => crust(soil, palette)
     :silt => silt(soil, rise, patch, ripple(spot, patch), palette)
-    :plank | :stone => Swatch {
+    :wood | :stone => Swatch {
       color: palette.damp_silt.mix(palette.wet_silt, 0.6),
       roughness: 0.05,
     }

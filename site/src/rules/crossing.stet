@@ -7,10 +7,10 @@ import ./grid { Point, Spot }
 import ./ground { Ground, is_same_bed }
 import ./planks { Refusal, can_be_taken, nearest_plank, place_for }
 import ./ruts
-import ./terrain { Slab, Terrain, lay_plank, only_boards, ramp }
+import ./terrain { Slab, Terrain, ramp }
 import ./tow { Departure, Tow }
 import ./trail { Trail }
-import ./wood { Timber, lies_on, lift, put_down }
+import ./wood { Timber, cover_ground, lies_on, lift, only_gains_wood, put_down, untouched_ground }
 
 // What a rescue adds to the clock, and what picking up a plank or laying one does.
 pub const rescue_seconds = 20
@@ -119,7 +119,7 @@ pub type Crossing {
     is_same_bed(old @ground, @ground) or identical(@ground, marked(old @ground, @car))
   }
   claim every method except [pick_up] {
-    only_boards(old @ground, @ground) or identical(@ground, marked(old @ground, @car))
+    only_gains_wood(old @ground, @ground) or identical(@ground, marked(old @ground, @car))
   }
   // No plank is lost or copied. Each is on the roof or in one place, and keeps its size.
   claim every method { identical(@terrain, old @terrain) }
@@ -137,7 +137,7 @@ pub fn Crossing.new(take terrain: Terrain) -> Crossing {
   claim result.stage is :waiting and result.seconds() == 0
   claim identical(result.refuge, result.car.pose)
 
-  (start, ground) = (terrain.start, terrain.untouched_ground())
+  (start, ground) = (terrain.start, untouched_ground(terrain))
   Crossing {
     wood: List.filled_by(terrain.planks.size, i => Timber(terrain.planks[i], i, ground)),
     ground,
@@ -183,7 +183,7 @@ pub fn Crossing.metres_left(self) -> F64 {
 pub fn Crossing.advance(edit self, controls: Controls) {
   claim if old @stage is :towed(_) { identical(@refuge, old @refuge) }
   claim if old @stage is :towed(was) and @stage is :towed(now) { now.ticks == was.ticks + 1 }
-  claim if stands_firm(old @refuge, old @ground) { lay_plank never called }
+  claim if stands_firm(old @refuge, old @ground) { cover_ground never called }
   claim terminates
 
   // Only the pedal ends a rescued car's wait. Meanwhile the steering turns, and the water drains.
@@ -338,7 +338,7 @@ fn Crossing.haul(edit self, tow: Tow) {
 // would be no rescue. So a board goes under each wheel whose ground is no longer firm.
 fn shore_up(edit wood: List<Timber>, edit ground: Ground, refuge: Pose) {
   claim stands_firm(refuge, ground)
-  claim only_boards(old ground, ground) and is_same_bed(old ground, ground)
+  claim only_gains_wood(old ground, ground) and is_same_bed(old ground, ground)
   claim if lies_on(old wood, old ground) { lies_on(wood, ground) }
   claim (wood.size == old wood.size) == stands_firm(refuge, old ground)
   claim if wood.size == old wood.size { identical(ground, old ground) }
@@ -369,7 +369,7 @@ fn shore_up(edit wood: List<Timber>, edit ground: Ground, refuge: Pose) {
 
 // Laying wood never takes the firm ground from under a wheel.
 proof fn wood_keeps_firm(before: Ground, after: Ground, pose: Pose) {
-  require only_boards(before, after)
+  require only_gains_wood(before, after)
   claim every wheel: Wheel { stays_firm(before, after, Spot.under(pose.place_of(wheel))) }
 }
 

@@ -411,7 +411,7 @@ test "only the wheel whose ground has gone gets a board, even at the edge of the
   var wood = List<Timber>()
   shore_up(edit wood, edit ground, refuge)
   boards = wood.map(timber => timber.slab)
-  expect boards.size == 1 and ground.soil_at(hole).surface == :plank
+  expect boards.size == 1 and ground.soil_at(hole).surface == :wood
   expect Spot.under(boards[0].pose.at) == hole and boards[0].pose.heading == refuge.heading
 }
 
@@ -424,7 +424,7 @@ test "a board reaches a metre ahead of its wheel and behind it, and covers nothi
   shore_up(edit wood, edit ground, refuge)
   for spot in spots_around(wheel, 100.0) {
     away = (spot.centre() - wheel).abs()
-    expect (ground.soil_at(spot).surface == :plank) == (away.x <= 1.0 and away.y <= 0.25)
+    expect (ground.soil_at(spot).surface == :wood) == (away.x <= 1.0 and away.y <= 0.25)
   }
 }
 

@@ -31,7 +31,7 @@ pub type Ground {
   claim every method except [set_soil, cover, uncover] { @soil == old @soil }
   // What's under wood is kept from everything that happens on top.
   claim every method except [cover, uncover] { identical(@covered, old @covered) }
-  claim every _, soil in @covered { soil.surface != :plank }
+  claim every _, soil in @covered { soil.surface != :wood }
   // The picture only repaints a tile when its revision changes, so no change may go unannounced.
   claim @revisions.size == tiles_across * tiles_down
   claim every method { announces(old self, self) }
@@ -78,7 +78,7 @@ pub fn Ground.set_soil(edit self, spot: Spot, soil: Soil) {
   revise(edit @revisions, spot)
 }
 
-pub fn Ground.has_wood_at(self, spot: Spot) -> Bool { @soil_at(spot).surface == :plank }
+pub fn Ground.has_wood_at(self, spot: Spot) -> Bool { @soil_at(spot).surface == :wood }
 
 // The lake bed's own soil at a spot, whether or not it has wood on it.
 pub spec fn Ground.bed_at(self, spot: Spot) -> Soil? {
@@ -101,13 +101,13 @@ pub spec fn keeps_wood(before: Ground, after: Ground) -> Bool {
 // Puts wood on a spot. Any mud that's more than `laid_on` units above the first level is on top.
 pub fn Ground.cover(edit self, spot: Spot, laid_on: Int) {
   claim is_same_bed(old self, self)
-  claim @soil_at(spot) == Soil { surface: :plank, laid_on }
+  claim @soil_at(spot) == Soil { surface: :wood, laid_on }
   claim every other: Spot {
     other == spot or @soil_at(other) == (old self).soil_at(other)
   }
 
   if not @has_wood_at(spot) { @covered[spot] = @soil_at(spot) }
-  @set_soil(spot, Soil { surface: :plank, laid_on })
+  @set_soil(spot, Soil { surface: :wood, laid_on })
 }
 
 pub fn Ground.uncover(edit self, spot: Spot) {
@@ -164,13 +164,13 @@ pub fn Ground.dig(edit self, rut: Spot, toward: Spot, units: Size) {
 // The units of mud that have been thrown onto the wood or stone at a spot.
 pub fn Ground.mud_on_top(self, spot: Spot) -> Int {
   soil = @soil_at(spot)
-  if soil.surface is :plank | :stone { @mud_at(spot) - level - soil.laid_on } else { 0 }
+  if soil.surface is :wood | :stone { @mud_at(spot) - level - soil.laid_on } else { 0 }
 }
 
-// How far above the untouched lake bed a wheel would stand on this spot, in metres. A plank bridges
+// How far above the untouched lake bed a wheel would stand on this spot, in metres. Wood bridges
 // whatever is under it.
 pub fn Ground.height_of(self, spot: Spot) -> F64 {
-  if @soil_at(spot).surface == :plank { 0.0 } else { F64(@mud_at(spot) - level) / units_per_metre }
+  if @soil_at(spot).surface == :wood { 0.0 } else { F64(@mud_at(spot) - level) / units_per_metre }
 }
 
 // The same for any point, blended from the four spots around it.

@@ -36,7 +36,7 @@ test "heights blend between spots, and a plank bridges a hole" {
   ground.dig(middle, Spot { column: 105, row: 100 }, 2000)
   expect ground.height_at(middle.centre()).is_near(-0.2, 1e-9)
   expect ground.height_at(middle.centre() + point(0.0625, 0.0)).is_near(-0.1, 1e-9)
-  ground.set_soil(middle, Soil { surface: :plank })
+  ground.set_soil(middle, Soil { surface: :wood })
   expect ground.height_at(middle.centre()) == 0.0
 }
 
@@ -50,7 +50,7 @@ test "a change revises its own tile and one that it borders, and no other" {
 
 test "new soil in the corner of a tile revises the four tiles that meet there" {
   var ground = silt_bed()
-  ground.set_soil(Spot { column: 9, row: 14 }, Soil { surface: :plank })
+  ground.set_soil(Spot { column: 9, row: 14 }, Soil { surface: :wood })
   revised = List.filled_by(88 * 48, tile => tile).filter(tile => ground.revision_of(tile) > 0)
   expect revised == [88, 89, 176, 177]
 }

@@ -1,13 +1,14 @@
 import ./chassis { Wheel }
 import ./grid { Spot, rows }
 import ./terrain { ramp }
+import ./wood { untouched_ground }
 
 expect Lake.all.map(lake => lake.next())
   == [some(Lake.reservoir), some(Lake.valley), some(Lake.clay_pit), none]
 
 test "every lake starts with the car on thick crust, and ends at a stone ramp" (lake: Lake) {
   terrain = lake.terrain()
-  ground = terrain.untouched_ground()
+  ground = untouched_ground(terrain)
   for wheel in Wheel.all {
     soil = ground.soil_at(Spot.under(terrain.start.place_of(wheel)))
     expect soil.surface == :crust and soil.strength > 450
@@ -19,16 +20,16 @@ test "every lake starts with the car on thick crust, and ends at a stone ramp" (
 
 test "planks and obstacles lie inside the shore, and planks are ground" (lake: Lake) {
   terrain = lake.terrain()
-  ground = terrain.untouched_ground()
+  ground = untouched_ground(terrain)
   expect terrain.obstacles.all(obstacle => terrain.shore_gap(obstacle.at) > 0.0)
-  for board in terrain.planks {
-    expect terrain.shore_gap(board.pose.at) > 2.0
-    expect ground.soil_at(Spot.under(board.pose.offset(1.2, 0.0))).surface == :plank
+  for stranded in terrain.planks {
+    expect terrain.shore_gap(stranded.pose.at) > 2.0
+    expect ground.soil_at(Spot.under(stranded.pose.offset(1.2, 0.0))).surface == :wood
   }
 }
 
 test "the pond has open silt in its stream bed, and thin crust in the north-east" {
-  ground = Lake.pond.terrain().untouched_ground()
+  ground = untouched_ground(Lake.pond.terrain())
   stream = ground.soil_at(Spot.under(point(37.0, 22.0)))
   expect stream.surface == :silt and 73 <= stream.softness <= 81
   thin = ground.soil_at(Spot.under(point(62.0, 10.0)))
@@ -38,7 +39,7 @@ test "the pond has open silt in its stream bed, and thin crust in the north-east
 // Silt that's as wet as it can be still varies by a few percent from place to place.
 test "the clay pit has 40 m of the wettest silt, no way round, and two long planks" {
   terrain = Lake.clay_pit.terrain()
-  ground = terrain.untouched_ground()
+  ground = untouched_ground(terrain)
   for row in 0..rows {
     for column in 25 * 8..=65 * 8 {
       soil = ground.soil_at(Spot { column, row })

@@ -79,17 +79,17 @@ pub spec fn can_be_taken(timber: Timber, car: Pose) -> Bool {
 pub fn wheel_in_need(car: Car, ground: Ground) -> Wheel? {
   spec on_left = car.contact(:rear_left, ground)
   spec on_right = car.contact(:rear_right, ground)
-  claim (result is none) == (on_left.soil.surface == :plank and on_right.soil.surface == :plank)
+  claim (result is none) == (on_left.soil.surface == :wood and on_right.soil.surface == :wood)
   claim if result is some(wheel) {
-    not wheel.is_front and car.contact(wheel, ground).soil.surface != :plank
+    not wheel.is_front and car.contact(wheel, ground).soil.surface != :wood
   }
 
-  claim if on_left.soil.surface != :plank and on_right.soil.surface != :plank {
+  claim if on_left.soil.surface != :wood and on_right.soil.surface != :wood {
     (result == Wheel.rear_right) == (on_right.grip < on_left.grip)
   }
 
   [Wheel.rear_left, :rear_right]
-    .filter(wheel => car.contact(wheel, ground).soil.surface != :plank)
+    .filter(wheel => car.contact(wheel, ground).soil.surface != :wood)
     .min_by(wheel => car.contact(wheel, ground).grip)
 }
 

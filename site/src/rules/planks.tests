@@ -7,7 +7,7 @@ import ./lakes { Lake }
 import ./readings { Summary, wheel_reading }
 import ./soil { Soil }
 import ./terrain { Obstacle, ObstacleKind, ramp }
-import ./wood { lift }
+import ./wood { lift, untouched_ground }
 
 // A car that has just been started on thick crust, at (20, 24) and facing east.
 fn started_among(planks: List<Slab>) -> Crossing {
@@ -59,7 +59,7 @@ test "a car that's bogged in the pond takes the two nearest planks, and then its
 
 test "each stranded plank uncovers that place's own silt or crust" (lake: Lake) {
   terrain = lake.terrain()
-  bare = Terrain { ..terrain, planks: [] }.untouched_ground()
+  bare = terrain.bare_ground()
   fresh = Crossing(terrain)
   var wood = fresh.wood, ground = fresh.ground
   while not wood.is_empty() { lift(edit wood, wood.size / 2, edit ground) }
@@ -104,7 +104,7 @@ test "a rescued car takes a plank and not a board, and goes on waiting" {
 }
 
 test "a board is left even when no wheel is on it" {
-  ground = Lake.pond.terrain().untouched_ground()
+  ground = untouched_ground(Lake.pond.terrain())
   board = Timber(plank(20.0, 27.0, 2.0), none, ground)
   expect nearest_plank([board], Pose { at: point(20.0, 24.0) }) is none
 }
@@ -244,8 +244,7 @@ test "the last plank picked up goes on the left in a tie, and the other on the r
 }
 
 test "the rear wheel that's in need is the one with less grip, unless it's on wood" {
-  (silt, crust, wood) =
-    (Soil { surface: :silt }, Soil { surface: :crust }, Soil { surface: :plank })
+  (silt, crust, wood) = (Soil { surface: :silt }, Soil { surface: :crust }, Soil { surface: :wood })
   (left, right, wheel) = each<(Soil, Soil, Wheel?)>(
     (silt, crust, some(Wheel.rear_left)),
     (crust, silt, some(Wheel.rear_right)),

@@ -69,7 +69,7 @@ spec fn is_tyre_of(car: Car, wheel: Wheel, tyre: Tyre) -> Bool {
 // Wood and stone bear any wheel. A crust bears one that's within its strength, and isn't slipping.
 spec fn bears(soil: Soil, load: Int, slip: F64) -> Bool {
   match soil.surface {
-    :plank | :stone => true
+    :wood | :stone => true
     :crust => soil.strength >= max(load, least_strength) and slip == 0.0
     :silt => false
   }
@@ -129,12 +129,12 @@ fn Tyre.fury(self) -> F64 { @slip.abs().powi(3) / 7.0 }
 
 fn Tyre.worked(self, soil: Soil, share: F64) -> Soil {
   claim if bears(soil, @load, @slip) { result == soil }
-  claim (result.surface == :plank) == (soil.surface == :plank)
+  claim (result.surface == :wood) == (soil.surface == :wood)
 
   match soil.surface {
     :crust => @cracked(soil, share)
     :silt => @packed(soil, share)
-    :plank | :stone => soil
+    :wood | :stone => soil
   }
 }
 

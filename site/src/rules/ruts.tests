@@ -3,7 +3,8 @@ import ./drivers { Driver, Habit, drained_to }
 import ./grid { point }
 import ./ground { level }
 import ./lakes { Lake }
-import ./terrain { Slab, lay_plank }
+import ./terrain { Slab }
+import ./wood { cover_ground }
 
 const thick_crust = Soil { surface: :crust, strength: 1000 }
 
@@ -205,7 +206,7 @@ test "each wheel of a standing car sinks by its own load" {
 }
 
 test "no wheel digs a plank or a stone" {
-  soil = Soil { surface: each(:plank, :stone) }
+  soil = Soil { surface: each(:wood, :stone) }
   var ground = Ground(_ => soil)
   tyre = Tyre { pose: Pose { at: point(20.0, 20.0) }, load: 600, speed: 1.0, slip: 4.0 }
   for _ in 0..60 { tyre.press(edit ground) }
@@ -247,7 +248,7 @@ test "planks carry a car over silt that would stop it" {
   var trial = Trial(silt(100))
   for side in [23.3, 24.7] {
     plank = Slab { pose: Pose { at: point(22.0, side) }, length: 14.0, width: 0.62 }
-    lay_plank(edit trial.ground, plank)
+    cover_ground(edit trial.ground, plank)
   }
 
   trial.run(:feather, 8)

@@ -3,10 +3,11 @@
 pub type Percent = Int where 0 <= it <= 100
 pub type Permille = Int where 0 <= it <= 1000
 
+// `wood` is a plank or one of the tractor's boards, and the dashboard has one word for both.
 pub table Surface | label: Str {
   crust           | "Crust"
   silt            | "Silt"
-  plank           | "Plank"
+  wood            | "Plank"
   stone           | "Stone"
 }
 
@@ -24,10 +25,11 @@ pub data Soil {
   packing: Permille = 0,
   // The kilograms that a crust can bear without cracking.
   strength: Permille = 0,
-  // The rest are only for the picture: how wet the car has left it, the print of a tyre, and how
-  // many units above the lake bed's first level the mud stood when a plank was laid on it.
+  // The rest are only for the picture. These are how wet the car has left it, and a tyre's print.
   stain: Permille = 0,
   tread: Tread? = none,
+  // For wood, this is a copy of the top piece's `Timber.laid_on`. Every frame asks how much mud is
+  // on each spot of wood, and the copy saves it from searching for that piece.
   laid_on: Int = 0,
 }
 
@@ -38,7 +40,7 @@ pub fn Soil.friction(self) -> Percent {
 
   match @surface {
     :stone => 90
-    :plank => 75
+    :wood => 75
     :crust => 68
     :silt => 30 - @softness / 10 + @packing * 30 / 1000
   }
@@ -48,7 +50,7 @@ pub fn Soil.is_firm(self) -> Bool {
   claim result == not (@surface == :silt and @packing < firm_packing)
 
   match @surface {
-    :crust | :plank | :stone => true
+    :crust | :wood | :stone => true
     :silt => @packing >= firm_packing
   }
 }

@@ -2,7 +2,7 @@
 import extra/perlin
 import ./chassis { Pose }
 import ./grid { Point, Spot, direction, point, spots_around }
-import ./ground { Ground, is_same_bed, level }
+import ./ground { Ground }
 import ./soil { Percent, Permille, Soil }
 
 // A stretch of wet silt, which reaches `radius` metres from a line and is wettest along it. If it
@@ -106,29 +106,6 @@ pub fn Slab.spots(self) -> List<Spot> {
     + spots_around(@pose.at, @reach()).filter(spot => @margin(spot.centre()) >= 0.0)
 }
 
-pub fn lay_plank(edit ground: Ground, plank: Slab) {
-  claim ground.soil_at(Spot.under(plank.pose.at)).surface == :plank
-  claim only_boards(old ground, ground) and is_same_bed(old ground, ground)
-  claim every spot: Spot {
-    ground.has_wood_at(spot) == ((old ground).has_wood_at(spot) or plank.covers(spot))
-  }
-
-  // The wood is clean, whether it's laid on a heap or over a hole.
-  claim every spot: Spot {
-    ground.soil_at(spot) == (old ground).soil_at(spot) or ground.mud_on_top(spot) == 0
-  }
-
-  for spot in plank.spots() { ground.cover(spot, ground.mud_at(spot) - level) }
-}
-
-// The only change is that some spots have been covered with wood. No mud has moved.
-pub spec fn only_boards(before: Ground, after: Ground) -> Bool {
-  every spot: Spot {
-    after.mud_at(spot) == before.mud_at(spot)
-      and (after.soil_at(spot) == before.soil_at(spot) or after.soil_at(spot).surface == :plank)
-  }
-}
-
 // Roughly how many metres inside the old shoreline a point is. It's negative up on the bank. The
 // lake is a rounded oblong, with bays along its sides.
 pub fn Terrain.shore_gap(self, at: Point) -> F64 {
@@ -140,14 +117,11 @@ pub fn Terrain.shore_gap(self, at: Point) -> F64 {
   (1.0 - (out.x + out.y).cbrt()) * radius + bays * 1.1 * min(sideways * 4.0, 1.0)
 }
 
-pub fn Terrain.untouched_ground(self) -> Ground {
-  claim every spot: Spot {
-    result.has_wood_at(spot) == @planks.any(plank => plank.covers(spot))
-  }
+// The lake bed as it would be with no planks on it.
+pub fn Terrain.bare_ground(self) -> Ground {
+  claim every spot: Spot { not result.has_wood_at(spot) }
 
-  var ground = Ground(spot => @soil_at(spot.centre()))
-  for plank in @planks { lay_plank(edit ground, plank) }
-  ground
+  Ground(spot => @soil_at(spot.centre()))
 }
 
 fn Terrain.soil_at(self, at: Point) -> Soil {

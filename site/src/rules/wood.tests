@@ -1,7 +1,7 @@
 import ./chassis { Pose }
 import ./grid { point, spots_around }
 import ./ruts { Tyre }
-import ./soil { Soil }
+import ./soil { Soil, Surface }
 
 const middle = point(20.0, 20.0)
 
@@ -28,6 +28,21 @@ fn Site.throw_mud(edit self, units: Size) {
 fn Site.spin_a_wheel(edit self, east: F64, south: F64) {
   tyre = Tyre { pose: Pose { at: middle + point(east, south) }, load: 350, speed: 1.0, slip: 2.0 }
   for _ in 0..60 { tyre.press(edit @ground) }
+}
+
+test "a plank is ground from end to end, and no farther than its edges" {
+  pose = Pose { at: point(20.0, 20.0), heading: each(0.0, 0.6, -2.0) }
+  var ground = Ground(_ => Soil { surface: :silt })
+  cover_ground(edit ground, Slab { pose, length: 6.0, width: 0.6 })
+
+  // A spot's centre is at most 9 cm from any point in it.
+  covered = [(0.0, 0.0), (2.9, 0.2), (2.9, -0.2), (-2.9, 0.2), (-2.9, -0.2)]
+  bare = [(3.1, 0.0), (-3.1, 0.0), (0.0, 0.4), (0.0, -0.4)]
+  for (places, surface) in [(covered[..], Surface.wood), (bare[..], Surface.silt)] {
+    for (ahead, right) in places {
+      expect ground.soil_at(Spot.under(pose.offset(ahead, right))).surface == surface
+    }
+  }
 }
 
 test "a plank uncovers the ruts, packing and broken crust that it covered, whatever ran over it" {
