@@ -46,7 +46,11 @@ pub data Car {
 
 pub fn Car.speed(self) -> F64 { @velocity.length() }
 
-pub fn Car.weight(self) -> Weight { @flood.car_weight() + @roof.size * plank_weight }
+pub fn Car.weight(self) -> Weight {
+  claim result == 880 + @flood.litres() + 20 * @roof.size
+
+  dry_weight + @flood.litres() + @roof.size * plank_weight
+}
 
 pub fn Car.slip(self, wheel: Wheel) -> F64 { @slips[Int(wheel)] }
 

@@ -1,5 +1,5 @@
 // The lake water that's still inside the car. It sloshes about, and runs out through the doors.
-import ./chassis { Lean, Weight, dry_weight, flooded_litres }
+import ./chassis { Lean, flooded_litres }
 import ./grid { Point, point }
 
 type Millilitres = Int where 0 <= it <= flooded_litres * 1000
@@ -14,13 +14,6 @@ pub fn Flood.new() -> Flood {
 }
 
 pub fn Flood.litres(self) -> Int { @millilitres.ceil_div(1000) }
-
-// This leaves out whatever is on the roof.
-pub fn Flood.car_weight(self) -> Weight {
-  claim result == 880 + @litres()
-
-  dry_weight + @litres()
-}
 
 // Even a dry car leans on its springs, and a full one leans twice as far.
 pub fn Flood.lean(self) -> Lean {
@@ -43,7 +36,7 @@ spec fn follows(swing: Int, slosh: F64) -> Bool {
 // Lets one tick pass. The water swings against the car's acceleration, which is measured along the
 // car and across it. It trickles from a car that's standing, and pours from one that's moving.
 pub fn Flood.drain(edit self, acceleration: Point, speed: F64) {
-  claim @car_weight() <= old @car_weight()
+  claim @litres() <= old @litres()
   claim if old @millilitres > 0 { @millilitres < old @millilitres }
   claim swings_against(acceleration.x, old @slosh.x, @slosh.x)
   claim swings_against(acceleration.y, old @slosh.y, @slosh.y)

@@ -1,3 +1,5 @@
+import ./car { Car }
+import ./chassis { Pose }
 import ./drivers { drained_to }
 
 fn swung(take flood: Flood, acceleration: Point) -> Lean {
@@ -7,7 +9,8 @@ fn swung(take flood: Flood, acceleration: Point) -> Lean {
 
 test "the last drop still counts as a litre, and an empty car weighs 880 kg" {
   left = [400_000, 399_001, 1, 0].map(millilitres => Flood { millilitres, slosh: point(0.0, 0.0) })
-  expect left.map(flood => flood.car_weight()) == [1280, 1280, 881, 880]
+  pose = Pose { at: point(20.0, 24.0) }
+  expect left.map(flood => Car { pose, flood }.weight()) == [1280, 1280, 881, 880]
 }
 
 test "a full car leans away from a hard push by a tenth of its weight, and a dry one by half that" {
