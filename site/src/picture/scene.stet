@@ -21,7 +21,7 @@ pub fn draw(
   for print in prints { planks.draw_print(pen, print) }
   scenery.draw_low(pen, crossing.terrain, crossing.wood, crossing.ground, area)
   if crossing.can_call_tractor() or crossing.stage is :towed(_) {
-    rescue.draw_refuge(pen, crossing.refuge)
+    rescue.draw_refuge(pen, crossing.refuge.pose)
   }
 
   scenery.draw_high(pen, crossing.terrain, area)

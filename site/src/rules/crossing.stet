@@ -6,10 +6,10 @@ import ./flood { Flood }
 import ./grid { Point, Spot }
 import ./ground { Ground, is_same_bed }
 import ./planks { Refusal, can_be_taken, nearest_plank, place_for }
+import ./refuge { Refuge, stands_firm }
 import ./ruts
 import ./terrain { Slab, Terrain, ramp }
 import ./tow { Departure, Tow }
-import ./trail { Trail }
 import ./wood { Timber, cover_ground, lies_on, lift, only_gains_wood, put_down, untouched_ground }
 
 // What a rescue adds to the clock, and what picking up a plank or laying one does.
@@ -30,8 +30,7 @@ pub type Crossing {
   pub readonly ground: Ground,
   pub readonly car: Car,
   pub readonly stage: Stage = :waiting,
-  // The last place where all four wheels stood firm.
-  pub readonly refuge: Pose,
+  pub readonly refuge: Refuge,
   // Where the car was each time that the tractor was called, and not called off.
   pub readonly rescues: List<Point> = [],
   // The planks that are lying about and the tractor's boards, in the order that they were laid.
@@ -39,34 +38,35 @@ pub type Crossing {
   // Where each plank was lying when it was picked up.
   pub readonly prints: List<Slab> = [],
   pub readonly planks_laid: Int = 0,
-  trail: Trail,
   departure: Departure? = none,
   ticks: Int = 0,
 }
   // The refuge only ever moves to where the car is, and only if all four wheels are firm there.
   claim every method {
-    identical(@refuge, old @refuge)
-      or (identical(@refuge, @car.pose) and stands_firm(@refuge, @ground))
+    identical(@refuge.pose, old @refuge.pose)
+      or (identical(@refuge.pose, @car.pose) and stands_firm(@refuge.pose, @ground))
   }
   // While the car is driven, no such place is missed.
-  claim if @stage is :driving and stands_firm(@car.pose, @ground) { identical(@refuge, @car.pose) }
+  claim if @stage is :driving and stands_firm(@car.pose, @ground) {
+    identical(@refuge.pose, @car.pose)
+  }
   // The trail leads from there to the car, ready for the tractor to follow back. It's kept until
   // the tractor hooks on, in case that's called off and called again.
-  claim if @stage is :waiting | :driving | :parked { @trail.joins(@refuge, @car.pose) }
+  claim if @stage is :waiting | :driving | :parked { @refuge.leads_to(@car.pose) }
   claim if @stage is :towed(tow) {
-    @trail.joins(@refuge, if tow.is_coming() { @car.pose } else { @refuge })
+    @refuge.leads_to(if tow.is_coming() { @car.pose } else { @refuge.pose })
   }
   // The tractor is only ever headed for the refuge.
-  claim if @stage is :towed(tow) { identical(tow.to, @refuge) }
+  claim if @stage is :towed(tow) { identical(tow.to, @refuge.pose) }
   // From the moment that the car is set down, it's there, with all four wheels on firm ground.
   claim if @stage is :towed(tow) and tow.has_delivered() {
-    identical(@car.pose, @refuge) and stands_firm(@car.pose, @ground)
+    identical(@car.pose, @refuge.pose) and stands_firm(@car.pose, @ground)
   }
   // A rescue only ends with the car parked at the refuge, unless it's called off in time.
   claim every method {
     old @stage is not :towed(_)
       or @stage is :towed(_)
-      or (@stage is :parked and identical(@car.pose, old @refuge))
+      or (@stage is :parked and identical(@car.pose, old @refuge.pose))
       or (old @can_call_off() and @stage is :driving)
   }
   // Until the tractor hooks on, the car is at rest where it was called, and nothing is moved. So a
@@ -100,7 +100,7 @@ pub type Crossing {
   // A parked car is at rest there with all four wheels firm. Only moving a plank changes the
   // ground.
   claim if @stage is :parked {
-    identical(@car.pose, @refuge) and @car.is_at_rest() and stands_firm(@car.pose, @ground)
+    identical(@car.pose, @refuge.pose) and @car.is_at_rest() and stands_firm(@car.pose, @ground)
   }
   claim every method except [pick_up, lay] {
     if old @stage is :parked and @stage is :parked {
@@ -135,15 +135,14 @@ pub type Crossing {
 
 pub fn Crossing.new(take terrain: Terrain) -> Crossing {
   claim result.stage is :waiting and result.seconds() == 0
-  claim identical(result.refuge, result.car.pose)
+  claim identical(result.refuge.pose, result.car.pose)
 
   (start, ground) = (terrain.start, untouched_ground(terrain))
   Crossing {
     wood: List.filled_by(terrain.planks.size, i => Timber(terrain.planks[i], i, ground)),
     ground,
     car: Car { pose: start },
-    refuge: start,
-    trail: Trail(start),
+    refuge: Refuge(start),
     terrain,
   }
 }
@@ -161,12 +160,6 @@ spec fn is_whole(timber: Timber, terrain: Terrain) -> Bool {
   identical(timber.slab.length, plank.length) and identical(timber.slab.width, plank.width)
 }
 
-fn stands_firm(pose: Pose, ground: Ground) -> Bool {
-  claim result == every wheel: Wheel { ground.soil_at(Spot.under(pose.place_of(wheel))).is_firm() }
-
-  Wheel.all.all(wheel => ground.soil_at(Spot.under(pose.place_of(wheel))).is_firm())
-}
-
 pub fn Crossing.seconds(self) -> Int {
   claim result == @ticks / 60 + 2 * (@prints.size + @planks_laid) + 20 * @rescues.size
 
@@ -181,9 +174,9 @@ pub fn Crossing.metres_left(self) -> F64 {
 
 // Lets one tick pass. Nothing starts, not even the clock, until the pedal is touched.
 pub fn Crossing.advance(edit self, controls: Controls) {
-  claim if old @stage is :towed(_) { identical(@refuge, old @refuge) }
+  claim if old @stage is :towed(_) { identical(@refuge.pose, old @refuge.pose) }
   claim if old @stage is :towed(was) and @stage is :towed(now) { now.ticks == was.ticks + 1 }
-  claim if stands_firm(old @refuge, old @ground) { cover_ground never called }
+  claim if stands_firm(old @refuge.pose, old @ground) { cover_ground never called }
   claim terminates
 
   // Only the pedal ends a rescued car's wait. Meanwhile the steering turns, and the water drains.
@@ -233,12 +226,7 @@ fn Crossing.drive(edit self, controls: Controls) {
 
   move(edit @car, edit @ground, @terrain, controls)
   @ticks += 1
-  if stands_firm(@car.pose, @ground) {
-    (@refuge, @trail) = (@car.pose, Trail(@car.pose))
-  } else {
-    @trail.extend(@car.pose, @terrain)
-  }
-
+  @refuge.follow(@car.pose, @ground, @terrain)
   @stage = if is_on_ramp(@car) { :out } else { :driving }
 }
 
@@ -270,9 +258,9 @@ pub fn Crossing.call_tractor(edit self) {
   if not @can_call_tractor() { return }
   @rescues.push(@car.pose.at)
   @car.park(@car.pose)
-  bends = @trail.bends_back(@terrain)
+  bends = @refuge.bends_back(@terrain)
   tractor_from = @departure.take().map(departure => departure.tractor_pose())
-  @stage = :towed(Tow { from: @car.pose, bends, to: @refuge, tractor_from })
+  @stage = :towed(Tow { from: @car.pose, bends, to: @refuge.pose, tractor_from })
 }
 
 // Any later, the car would be left short of its refuge, or be hauled there for nothing.
@@ -315,12 +303,12 @@ pub fn Crossing.tractor_pose(self) -> Pose? {
 
 // The car's wheels go on marking the mud as it's dragged.
 fn Crossing.haul(edit self, tow: Tow) {
-  proved require identical(tow.to, @refuge)
+  proved require identical(tow.to, @refuge.pose)
   proved require @stage is :towed(was)
     and tow.ticks == was.ticks + 1
     and identical(tow.from, was.from)
 
-  if not tow.is_coming() { @trail = Trail(@refuge) }
+  if not tow.is_coming() { @refuge = Refuge(@refuge.pose) }
   if tow.has_delivered() {
     @car.park(tow.to)
     shore_up(edit @wood, edit @ground, tow.to)
@@ -427,7 +415,7 @@ pub fn Crossing.pick_up(edit self) {
   // It moves no mud and mends no rut. Nor does it move the car or the refuge, or end a wait.
   claim is_same_bed(old @ground, @ground)
   claim identical(@car, Car { ..old @car, roof: @car.roof })
-  claim identical(@refuge, old @refuge) and identical(@stage, old @stage)
+  claim identical(@refuge.pose, old @refuge.pose) and identical(@stage, old @stage)
 
   index = @choose_plank()
   @car.roof.push(@wood[index].number else panic("a board is never chosen"))
@@ -469,5 +457,5 @@ pub fn Crossing.lay(edit self) {
   put_down(edit @wood, place, @car.roof.pop(), edit @ground)
   proof wood_keeps_firm(old @ground, @ground, @car.pose)
   @planks_laid += 1
-  if stands_firm(@car.pose, @ground) { (@refuge, @trail) = (@car.pose, Trail(@car.pose)) }
+  _ = @refuge.move_if_firm(@car.pose, @ground)
 }

@@ -153,7 +153,7 @@ test "the wheels mark the way that they're really hauled" {
     expect crossing.ground.soil_at(Spot.under(at)).stain > 0 or is_boarded(crossing, at)
   }
 
-  for spot in spots_around(crossing.refuge.at, 15.0) {
+  for spot in spots_around(crossing.refuge.pose.at, 15.0) {
     if crossing.ground.soil_at(spot).tread == before.soil_at(spot).tread { continue }
     expect places.any(at => (at - spot.centre()).length() < 1.1)
   }
@@ -165,7 +165,7 @@ fn is_boarded(crossing: Crossing, at: Point) -> Bool {
 
 test "with nothing in the way, the haul is straight" {
   var crossing = floored(:pond, 15)
-  (from, way) = (crossing.car.pose.at, crossing.refuge.at - crossing.car.pose.at)
+  (from, way) = (crossing.car.pose.at, crossing.refuge.pose.at - crossing.car.pose.at)
   poses = be_rescued(edit crossing)
   expect way.length().is_near(12.2, 0.05) and poses.size == 1 + 400
   expect poses.all(pose => way.cross(pose.at - from).abs() < 1e-9)
@@ -174,7 +174,7 @@ test "with nothing in the way, the haul is straight" {
 test "a car that has wandered in a circle is hauled round the short way" {
   var crossing = Crossing(Lake.pond.terrain()), driver = Driver { habit: :rock }
   hold(edit crossing, Controls { pedal: 0.9 }, 5)
-  while (crossing.car.pose.heading - crossing.refuge.heading).abs().to_degrees() < 330.0 {
+  while (crossing.car.pose.heading - crossing.refuge.pose.heading).abs().to_degrees() < 330.0 {
     pedal = driver.drive(crossing.car, crossing.ground, finish).pedal
     crossing.advance(Controls { pedal, steering: -pedal.sign() })
     expect crossing.seconds() < 300
@@ -184,7 +184,7 @@ test "a car that has wandered in a circle is hauled round the short way" {
   crossing.call_tractor()
   while crossing.stage is :towed(_) {
     crossing.advance(Controls {})
-    expect (crossing.car.pose.heading - crossing.refuge.heading).cos() > 0.85
+    expect (crossing.car.pose.heading - crossing.refuge.pose.heading).cos() > 0.85
   }
 }
 
@@ -510,7 +510,7 @@ test "a haul keeps out of everything, without a jump, and is straight if it can 
   }
 
   if not crossing.can_call_tractor() { return }
-  (from, to) = (crossing.car.pose, crossing.refuge)
+  (from, to) = (crossing.car.pose, crossing.refuge.pose)
   poses = be_rescued(edit crossing)
   expect crossing.car.pose == to and poses.size < 9 * ticks_per_second
 

@@ -175,7 +175,7 @@ test "two planks laid under a bogged car make it firm, move no mud, and let it d
   expect crossing.seconds() == 23 and total_load(crossing) == 1198
   expect footings(crossing) == ["Plank", "Plank", "Plank", "Plank"]
   expect (summary.litres_dug, summary.litres_piled, summary.planks_laid) == (796, 796, 2)
-  expect not crossing.can_call_tractor() and crossing.refuge == crossing.car.pose
+  expect not crossing.can_call_tractor() and crossing.refuge.pose == crossing.car.pose
   expect_no_lay(crossing, :roof_empty)
   expect_no_pick_up(crossing, :none_in_reach)
   for timber in crossing.wood {
@@ -399,7 +399,7 @@ test "however planks are moved, none is lost, wood is where it lies, and the gro
   moves: [Move; 14],
 ) {
   set_time_limit(120s)
-  var crossing = floored(:valley, 12), notes = Notes(), last_firm = crossing.refuge
+  var crossing = floored(:valley, 12), notes = Notes(), last_firm = crossing.refuge.pose
   for move in moves {
     before = crossing
     match move {
@@ -416,7 +416,7 @@ test "however planks are moved, none is lost, wood is where it lies, and the gro
     }
 
     if is_firm_all_round(crossing) { last_firm = crossing.car.pose }
-    expect crossing.refuge == last_firm
+    expect crossing.refuge.pose == last_firm
     if crossing.seconds() == before.seconds() + 2 and move is :pick_up | :lay {
       check_move(before, crossing, edit notes)
     }
