@@ -23,7 +23,7 @@ pub fn draw(pen: Pen, crossing: Crossing, edit relief: Relief, title: Str, capti
   pen.begin_path()
   pen.rect(0, 0, whole_lake.to.x, whole_lake.to.y)
   pen.clip()
-  scene.draw(pen, whole_lake, crossing, crossing.car, edit relief, prints: crossing.prints)
+  scene.draw(pen, whole_lake, crossing, crossing.car, edit relief, prints: crossing.pick_ups)
   pen.restore()
 
   pen.fill_style = "#35281c"

@@ -35,8 +35,8 @@ pub type Crossing {
   pub readonly rescues: List<Point> = [],
   // The planks that are lying about and the tractor's boards, in the order that they were laid.
   pub readonly wood: List<Timber>,
-  // Where each plank was lying when it was picked up.
-  pub readonly prints: List<Slab> = [],
+  // Where the plank was lying each time that one was picked up.
+  pub readonly pick_ups: List<Slab> = [],
   pub readonly planks_laid: Int = 0,
   departure: Departure? = none,
   ticks: Int = 0,
@@ -160,10 +160,12 @@ spec fn is_whole(timber: Timber, terrain: Terrain) -> Bool {
   identical(timber.slab.length, plank.length) and identical(timber.slab.width, plank.width)
 }
 
+// The rescues and the pick-ups are counted from the same lists that the picture draws its flags and
+// prints from, so the two can't disagree.
 pub fn Crossing.seconds(self) -> Int {
-  claim result == @ticks / 60 + 2 * (@prints.size + @planks_laid) + 20 * @rescues.size
+  claim result == @ticks / 60 + 2 * (@pick_ups.size + @planks_laid) + 20 * @rescues.size
 
-  planks_moved = @prints.size + @planks_laid
+  planks_moved = @pick_ups.size + @planks_laid
   @ticks / ticks_per_second + @rescues.size * rescue_seconds + planks_moved * plank_seconds
 }
 
@@ -203,7 +205,7 @@ pub fn Crossing.advance(edit self, controls: Controls) {
   // The clock only runs while it's driven or parked.
   claim @ticks == old @ticks + (if is_driven or is_left_parked { 1 } else { 0 })
   claim identical(@rescues, old @rescues)
-  claim identical(@prints, old @prints) and @planks_laid == old @planks_laid
+  claim identical(@pick_ups, old @pick_ups) and @planks_laid == old @planks_laid
 
   // Planks stay aboard, even through a rescue.
   claim identical(@car.roof, old @car.roof)
@@ -409,7 +411,7 @@ pub fn Crossing.pick_up(edit self) {
     nearest_plank(old @wood, @car.pose) is some(i)
       and (old @wood)[i].number is some(number)
       and @car.roof == old @car.roof + [number]
-      and identical(@prints, old @prints + [(old @wood)[i].slab])
+      and identical(@pick_ups, old @pick_ups + [(old @wood)[i].slab])
   }
 
   // It moves no mud and mends no rut. Nor does it move the car or the refuge, or end a wait.
@@ -419,7 +421,7 @@ pub fn Crossing.pick_up(edit self) {
 
   index = @choose_plank()
   @car.roof.push(@wood[index].number else panic("a board is never chosen"))
-  @prints.push(@wood[index].slab)
+  @pick_ups.push(@wood[index].slab)
   lift(edit @wood, index, edit @ground)
 }
 

@@ -28,7 +28,7 @@ fn total_load(crossing: Crossing) -> Int {
 fn fetch(edit crossing: Crossing) -> Slab {
   outlined = crossing.plank_to_pick_up()
   crossing.pick_up()
-  expect crossing.prints.last() == outlined
+  expect crossing.pick_ups.last() == outlined
   outlined else panic("it wasn't outlined")
 }
 
@@ -368,9 +368,9 @@ test "moving two planks up is a quicker way across the clay pit than rocking" {
   expect planked.stage == :out and planked.rescues.is_empty() and rocked.stage == :out
   expect planked.seconds() + 15 < rocked.seconds()
 
-  // Each pair of prints is a stride farther on, and the last is in reach of where the planks lie.
-  easts = planked.prints.map(print => print.pose.at.x) + [planked.wood[1].slab.pose.at.x]
-  expect planked.planks_laid == planked.prints.size >= 8
+  // Each pair of pick-ups is a stride farther on, and the last is in reach of where the planks lie.
+  easts = planked.pick_ups.map(plank => plank.pose.at.x) + [planked.wood[1].slab.pose.at.x]
+  expect planked.planks_laid == planked.pick_ups.size >= 8
   for i in 2..easts.size { expect 6.0 < easts[i] - easts[i - 2] < 16.0 }
 }
 
