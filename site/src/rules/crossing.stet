@@ -251,8 +251,12 @@ pub fn Crossing.can_call_tractor(self) -> Bool {
 }
 
 pub fn Crossing.call_tractor(edit self) {
-  claim if old @can_call_tractor() { @stage is :towed(_) } else { identical(self, old self) }
-  claim if old @can_call_tractor() { @stage is :towed(tow) and tow.ticks == 0 }
+  claim if old @can_call_tractor() {
+    @stage is :towed(tow) and tow.ticks == 0
+  } else {
+    identical(self, old self)
+  }
+
   claim if old @can_call_tractor() { @seconds() == old @seconds() + 20 and @car.is_at_rest() }
   claim identical(@car.pose, old @car.pose) and identical(@car.roof, old @car.roof)
   claim identical(@ground, old @ground) and identical(@wood, old @wood)
