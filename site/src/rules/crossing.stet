@@ -1,4 +1,5 @@
-// One attempt at one lake, from the first touch of the pedal to the boat ramp.
+// One attempt at one lake, from the first touch of the pedal to the boat ramp. Each part has the
+// code for one job, and ends with the rules about that job that `Crossing` claims.
 import ./bumps
 import ./car { Car, Controls, tick, ticks_per_second }
 import ./chassis { Pose, Wheel, planks_on_a_roof }
@@ -37,97 +38,34 @@ pub type Crossing {
   departure: Departure? = none,
   ticks: Int = 0,
 }
-  // The refuge only ever moves to where the car is, and only if all four wheels are firm there.
-  claim every method {
-    identical(@refuge.pose, old @refuge.pose)
-      or (identical(@refuge.pose, @car.pose) and stands_firm(@refuge.pose, @ground))
-  }
-  // While the car is driven, no such place is missed.
-  claim if @stage is :driving and stands_firm(@car.pose, @ground) {
-    identical(@refuge.pose, @car.pose)
-  }
-  // The trail leads from there to the car, ready for the tractor to follow back. It's kept until
-  // the tractor hooks on, in case that's called off and called again.
-  claim if @stage is :waiting | :driving | :parked { @refuge.leads_to(@car.pose) }
-  claim if @stage is :towed(tow) {
-    @refuge.leads_to(if tow.is_coming() { @car.pose } else { @refuge.pose })
-  }
-  // The tractor is only ever headed for the refuge.
-  claim if @stage is :towed(tow) { identical(tow.to, @refuge.pose) }
-  // From the moment that the car is set down, it's there, with all four wheels on firm ground.
-  claim if @stage is :towed(tow) and tow.has_delivered() {
-    identical(@car.pose, @refuge.pose) and stands_firm(@car.pose, @ground)
-  }
-  // A rescue only ends with the car parked at the refuge, unless it's called off in time.
-  claim every method {
-    old @stage is not :towed(_)
-      or @stage is :towed(_)
-      or (@stage is :parked and identical(@car.pose, old @refuge.pose))
-      or (old @can_call_off() and @stage is :driving)
-  }
-  // Until the tractor hooks on, the car is at rest where it was called, and nothing is moved. So a
-  // call that's taken back has done nothing but stop the car.
-  claim if @stage is :towed(tow) and tow.is_coming() {
-    identical(@car.pose, tow.from) and @car.is_at_rest() and not stands_firm(@car.pose, @ground)
-  }
-  claim every method {
-    if old @can_call_off() and (@can_call_off() or @stage is :driving) {
-      identical(@car, old @car) and identical(@ground, old @ground) and identical(@wood, old @wood)
-    }
-  }
-  // Each call is counted as the tractor sets out. Only calling that same tractor off uncounts it,
-  // so no call is refunded twice, and earlier rescues stand.
-  claim if @stage is :towed(tow) { identical(@rescues.last(), some(tow.from.at)) }
-  claim every method {
-    if old @stage is not :towed(_) and @stage is :towed(_) {
-      identical(@rescues, old @rescues + [@car.pose.at])
-    } else if old @stage is :towed(tow) and @stage is :driving {
-      identical(@rescues + [tow.from.at], old @rescues)
-    } else {
-      identical(@rescues, old @rescues)
-    }
-  }
-  // No command adds to the time played, or takes from it.
+  // Only playing adds to the time played, and nothing lets water back in or changes the lake.
   claim every method except [advance, drive] { @ticks == old @ticks }
-  // Nobody is hauled for free: a refund only comes with the car where it was at the call.
-  claim every method {
-    if @rescues.size < old @rescues.size { identical(old @rescues.last(), some(@car.pose.at)) }
-  }
-  // A parked car is at rest there with all four wheels firm. Only moving a plank changes the
-  // ground.
-  claim if @stage is :parked {
-    identical(@car.pose, @refuge.pose) and @car.is_at_rest() and stands_firm(@car.pose, @ground)
-  }
-  claim every method except [pick_up, lay] {
-    if old @stage is :parked and @stage is :parked {
-      identical(@car.pose, old @car.pose) and identical(@ground, old @ground)
-    }
-  }
-  // A rescue does end. It never lasts nine seconds, nothing sets it back, and `advance` moves it
-  // on.
-  claim if @stage is :towed(tow) { 0 <= tow.ticks < 9 * ticks_per_second }
-  claim every method {
-    if old @stage is :towed(was) and @stage is :towed(now) { now.ticks >= was.ticks }
-  }
-  // The lake bed keeps the whole struggle. Wood comes and goes, and only the car's own marks ever
-  // change what's under it. Only picking up a plank takes wood away.
-  claim every method {
-    is_same_bed(old @ground, @ground) or identical(@ground, marked(old @ground, @car))
-  }
-  claim every method except [pick_up] {
-    only_gains_wood(old @ground, @ground) or identical(@ground, marked(old @ground, @car))
-  }
-  // No plank is lost or copied. Each is on the roof or in one place, and keeps its size.
+  claim every method { @car.flood.litres() <= old @car.flood.litres() }
   claim every method { identical(@terrain, old @terrain) }
-  claim every number: Int {
-    @wood.count(timber => timber.number == number) + @car.roof.count(carried => carried == number)
-      == (if 0 <= number < @terrain.planks.size { 1 } else { 0 })
-  }
+  // The last firm place and the struggle's marks, as crossing/driving.stet spells out.
+  claim every method { refuge_only_moves_to_a_firm_car(old self, self) }
+  claim refuge_misses_no_firm_place(self)
+  claim every method { only_marks_change_the_bed(old self, self) }
+  // The tractor returns the car to that place, as crossing/rescues.stet spells out.
+  claim trail_is_ready_for_the_tractor(self)
+  claim tow_leads_to_the_refuge(self)
+  claim tow_is_within_its_time(self)
+  claim every method { tow_is_never_set_back(old self, self) }
+  claim every method { rescue_ends_at_the_refuge(old self, self) }
+  claim parked_car_rests_at_the_refuge(self)
+  claim every method except [pick_up, lay] { nothing_moves_while_parked(old self, self) }
+  // A call is refunded once at most, and moves nothing, as crossing/calling_off.stet spells out.
+  claim car_waits_where_it_was_called(self)
+  claim every method { nothing_moves_before_hooking_on(old self, self) }
+  claim tow_is_the_last_rescue(self)
+  claim every method { only_calls_change_the_rescues(old self, self) }
+  claim every method { nobody_is_hauled_for_free(old self, self) }
+  // No plank is lost or copied, as crossing/plank_moves.stet spells out.
+  claim each_plank_is_in_one_place(self)
   claim every timber in @wood { is_whole(timber, @terrain) }
+  claim every method except [pick_up] { no_wood_is_taken_away(old self, self) }
   // The wheels find wood just where wood lies.
   claim lies_on(@wood, @ground)
-  // Nothing lets water back in, not even a rescue.
-  claim every method { @car.flood.litres() <= old @car.flood.litres() }
 
 pub fn Crossing.new(take terrain: Terrain) -> Crossing {
   claim result.stage is :waiting and result.seconds() == 0

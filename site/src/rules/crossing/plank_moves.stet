@@ -99,8 +99,24 @@ pub fn Crossing.lay(edit self) {
   _ = @refuge.move_if_firm(@car.pose, @ground)
 }
 
+// Each of the lake's planks is on the roof or in one place on the ground, and there are no others.
+spec fn each_plank_is_in_one_place(now: Crossing) -> Bool {
+  every number: Int {
+    lying = now.wood.count(timber => timber.number == number)
+    aboard = now.car.roof.count(carried => carried == number)
+    lying + aboard == (if 0 <= number < now.terrain.planks.size { 1 } else { 0 })
+  }
+}
+
+// A plank keeps its size.
 spec fn is_whole(timber: Timber, terrain: Terrain) -> Bool {
   number = timber.number else return true
   plank = terrain.planks.get(number) else return false
   identical(timber.slab.length, plank.length) and identical(timber.slab.width, plank.width)
+}
+
+// Picking up a plank does take wood away, so the claim leaves that out.
+spec fn no_wood_is_taken_away(before: Crossing, after: Crossing) -> Bool {
+  only_gains_wood(before.ground, after.ground)
+    or identical(after.ground, marked(before.ground, after.car))
 }

@@ -87,3 +87,53 @@ fn shore_up(edit wood: List<Timber>, edit ground: Ground, refuge: Pose) {
     proof wood_keeps_firm(before, ground, refuge)
   }
 }
+
+// The trail leads from the refuge to the car. It's kept until the tractor hooks on, in case that's
+// called off and called again.
+spec fn trail_is_ready_for_the_tractor(now: Crossing) -> Bool {
+  match now.stage {
+    :waiting | :driving | :parked => now.refuge.leads_to(now.car.pose)
+    :towed(tow) => now.refuge.leads_to(if tow.is_coming() { now.car.pose } else { now.refuge.pose })
+    :out => true
+  }
+}
+
+// The tractor is only ever headed for the refuge. From the moment that the car is set down, it's
+// there, with all four wheels on firm ground.
+spec fn tow_leads_to_the_refuge(now: Crossing) -> Bool {
+  :towed(tow) = now.stage else return true
+  identical(tow.to, now.refuge.pose) and (not tow.has_delivered() or is_firm_at_the_refuge(now))
+}
+
+spec fn is_firm_at_the_refuge(now: Crossing) -> Bool {
+  identical(now.car.pose, now.refuge.pose) and stands_firm(now.car.pose, now.ground)
+}
+
+// A rescue does end. It never lasts nine seconds, nothing sets it back, and `advance` moves it on.
+spec fn tow_is_within_its_time(now: Crossing) -> Bool {
+  :towed(tow) = now.stage else return true
+  0 <= tow.ticks < 9 * ticks_per_second
+}
+
+spec fn tow_is_never_set_back(before: Crossing, after: Crossing) -> Bool {
+  (:towed(was), :towed(now)) = (before.stage, after.stage) else return true
+  now.ticks >= was.ticks
+}
+
+// A rescue only ends with the car parked at the refuge, unless it's called off in time.
+spec fn rescue_ends_at_the_refuge(before: Crossing, after: Crossing) -> Bool {
+  before.stage is not :towed(_)
+    or after.stage is :towed(_)
+    or (after.stage is :parked and identical(after.car.pose, before.refuge.pose))
+    or (before.can_call_off() and after.stage is :driving)
+}
+
+spec fn parked_car_rests_at_the_refuge(now: Crossing) -> Bool {
+  now.stage is not :parked or (is_firm_at_the_refuge(now) and now.car.is_at_rest())
+}
+
+// Moving a plank does change the ground, so the claim leaves that out.
+spec fn nothing_moves_while_parked(before: Crossing, after: Crossing) -> Bool {
+  if before.stage is not :parked or after.stage is not :parked { return true }
+  identical(after.car.pose, before.car.pose) and identical(after.ground, before.ground)
+}
