@@ -3,7 +3,7 @@ import browser
 import math { tau }
 import ../rules/chassis { Pose }
 import ../rules/grid { Point, direction, point }
-import ./relief { Area }
+import ./land { Area }
 import ./shapes { Pen, block, disc, line, placed, scramble, shade, shadow_of }
 
 // The tramway runs along the north rim, this many metres south.

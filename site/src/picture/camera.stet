@@ -1,6 +1,6 @@
 // Which part of the lake bed fills the window.
 import ../rules/grid { Point, point }
-import ./relief { Area, countryside }
+import ./land { Area, countryside }
 
 // `size` is the window's, and `scale` is how many of its pixels make a metre.
 pub data Camera { centre: Point, size: Point, scale: F64 }

@@ -1,10 +1,11 @@
 // The overhead picture: the whole lake bed as it is now, on a print with a caption.
 import browser
 import ../rules/crossing { Crossing }
-import ./relief { Relief, whole_lake }
+import ../rules/grid
+import ./land { whole_lake }
+import ./relief { Relief }
 import ./scene
 import ./shapes { Pen }
-import ../rules/grid
 
 const pixels_per_metre = 25
 const border = 40

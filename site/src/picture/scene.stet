@@ -2,8 +2,9 @@
 import ../rules/car { Car }
 import ../rules/crossing { Crossing }
 import ../rules/terrain { Slab }
+import ./land { Area }
 import ./planks
-import ./relief { Area, Relief }
+import ./relief { Relief }
 import ./rescue
 import ./scenery
 import ./shapes { Pen }

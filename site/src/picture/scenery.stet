@@ -7,8 +7,8 @@ import ../rules/ground { Ground }
 import ../rules/terrain { Obstacle, Slab, Terrain, ramp }
 import ../rules/wood { Timber }
 import ./brickworks
+import ./land { Area }
 import ./palette { palette_of }
-import ./relief { Area }
 import ./shapes { Pen, block, disc, placed, polygon, scramble, shade, shadow_of }
 import ./splatter
 

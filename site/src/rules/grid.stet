@@ -66,6 +66,12 @@ pub fn Spot.tile(self) -> Int {
   @row / spots_per_tile * tiles_across + @column / spots_per_tile
 }
 
+// The tile that's so many metres east and south, or none if that's off the grid.
+pub fn tile_at(east: Int, south: Int) -> Int? {
+  if not (0 <= east < tiles_across and 0 <= south < tiles_down) { return none }
+  south * tiles_across + east
+}
+
 // Whether this is in the square that reaches `radius` metres each way from `centre`.
 pub fn Spot.is_around(self, centre: Point, radius: F64) -> Bool {
   first = Spot.under(centre - point(radius, radius))
