@@ -3,12 +3,21 @@ import browser
 import math { tau }
 import ../rules/chassis { Pose }
 import ../rules/grid { Point, direction, point }
-import ./land { Area }
+import ./land { Area, countryside }
 import ./shapes { Pen, block, disc, line, placed, scramble, shade, shadow_of }
 
 // The tramway runs along the north rim, this many metres south.
 const tramway = 1.0
 const wagons = [13.0, 15.2, 17.4, 47.0, 49.2, 74.0]
+
+// Its sleepers are numbered from the map's west edge, and run right across the countryside.
+const sleeper_gap = 0.7
+const first_sleeper = sleeper_before(countryside.from.x)
+const last_sleeper = sleeper_before(countryside.to.x)
+
+fn sleeper_before(east: F64) -> Int {
+  (east / sleeper_gap).floor().to_int() else panic("the land's edge isn't a number")
+}
 
 const kilns = [point(4.2, 43.6), point(83.6, 43.2)]
 
@@ -33,8 +42,8 @@ pub fn draw(pen: Pen, area: Area) {
 }
 
 fn draw_tramway(pen: Pen, area: Area) {
-  for sleeper in -23..149 {
-    at = point(F64(sleeper) * 0.7, tramway)
+  for sleeper in first_sleeper..=last_sleeper {
+    at = point(F64(sleeper) * sleeper_gap, tramway)
     if area.is_near(at, 1.0) { block(pen, "#5e4630", at.x, at.y, 0.2, 1.15) }
   }
 

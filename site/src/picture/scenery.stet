@@ -7,15 +7,22 @@ import ../rules/ground { Ground }
 import ../rules/terrain { Obstacle, Slab, Terrain, ramp }
 import ../rules/wood { Timber }
 import ./brickworks
-import ./land { Area }
+import ./land { Area, countryside, whole_lake }
 import ./palette { palette_of }
 import ./shapes { Pen, block, disc, placed, polygon, scramble, shade, shadow_of }
 import ./splatter
 
 const plank_colors = ["#a98b62", "#9a7d58", "#b59a72", "#8f7656"]
 
-// This leads away from the top of the ramp, out of the picture.
-const lane = Slab { pose: Pose { at: ramp.pose.offset(14.0, 0.0) }, length: 17.0, width: 4.2 }
+// The lane leads east from just under the top of the ramp, to a little way out of the picture.
+const lane_start = ramp.pose.at.x + ramp.length / 2.0 - 0.5
+const lane_end = countryside.to.x + 1.5
+
+const lane = Slab {
+  pose: Pose { at: point((lane_start + lane_end) / 2.0, ramp.pose.at.y) },
+  length: lane_end - lane_start,
+  width: 4.2,
+}
 
 // A plank keeps its color wherever it's taken. The tractor's boards have no number, and are new.
 pub fn draw_timber(pen: Pen, slab: Slab, number: Int?) {
@@ -65,12 +72,19 @@ pub fn draw_high(pen: Pen, terrain: Terrain, area: Area) {
   }
 }
 
-// A tree stands in each three-metre square that's well up the bank.
+// A tree stands in each square of this many metres that's well up the bank.
+const tree_gap = 3.0
+
+// A tree's seed is the number of its square, counting row by row over the map. In the outskirts
+// that repeats the seed of a tree on the far side of the lake, which nobody would notice.
+const squares_across = square_at(whole_lake.to.x) + 1
+
 fn draw_trees(pen: Pen, terrain: Terrain, area: Area) {
   for row in square_at(area.from.y) - 1..=square_at(area.to.y) + 2 {
     for column in square_at(area.from.x) - 1..=square_at(area.to.x) + 2 {
-      seed = F64(row * 30 + column)
-      at = point(F64(column) + scramble(seed) - 0.5, F64(row) + scramble(seed + 0.5) - 0.5) * 3.0
+      seed = F64(row * squares_across + column)
+      place = point(F64(column) + scramble(seed) - 0.5, F64(row) + scramble(seed + 0.5) - 0.5)
+      at = place * tree_gap
       if not area.is_near(at, 3.0) or max(ramp.margin(at), lane.margin(at)) > -2.2 { continue }
       if terrain.shore_gap(at) < -2.6 { draw_tree(pen, at, seed) }
     }
@@ -78,7 +92,7 @@ fn draw_trees(pen: Pen, terrain: Terrain, area: Area) {
 }
 
 fn square_at(metres: F64) -> Int {
-  (metres / 3.0).floor().to_int() else panic("a view isn't a number")
+  (metres / tree_gap).floor().to_int() else panic("a view isn't a number")
 }
 
 fn draw_lane(pen: Pen) {
