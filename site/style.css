@@ -7,6 +7,8 @@
   --cream: #f4e9d2;
   --faded: #c4b294;
   --leather: #261c14;
+  --worn: #463424;
+  --soot: #0e0a07;
   --good: #a9d178;
   --caution: #f0bd55;
   --trouble: #ff8566;
@@ -41,6 +43,17 @@ main {
   box-shadow: 0 2px 8px rgb(20 12 6 / 0.35);
 }
 
+button.panel { color: var(--cream) }
+button.panel:hover { background: var(--worn) }
+
+/* The small capitals that name a figure, a wheel or a lever. */
+.caption {
+  font-size: 0.66rem;
+  letter-spacing: 0.08em;
+  text-transform: uppercase;
+  color: var(--faded);
+}
+
 /* A tap never joins another finger in a pinch, or another tap in a zoom. */
 button.panel, .toast button { touch-action: none }
 
@@ -49,7 +62,7 @@ button * { pointer-events: none }
 
 kbd.shortcut kbd {
   border: 1px solid #7a6448;
-  background: #463424;
+  background: var(--worn);
   color: var(--cream);
   font-weight: 700;
 }

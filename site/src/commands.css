@@ -9,15 +9,14 @@
 
 .plank-tools { grid-area: planks; place-self: end; display: flex; gap: 0.4rem }
 
-button { min-height: 2.75rem; padding-inline: 0.8rem; color: var(--cream) }
-button:hover { background: #463424 }
+button { min-height: 2.75rem; padding-inline: 0.8rem }
 button[aria-disabled="true"] { opacity: 1 }
 button[aria-disabled="true"] > * { opacity: 0.4 }
 .words { display: flex; align-items: center; gap: 0.5rem }
 
 /* The tractor's button keeps its size when its words change, so a second press finds it. */
 .tractor .words { min-width: 5.4rem; justify-content: space-between }
-button.coming { background: var(--caution); color: var(--leather) }
+button.tractor.coming { background: var(--caution); color: var(--leather) }
 
 @media (max-width: 1040px), (max-height: 520px) {
   .tools .words, .words > :global(kbd) { display: none }

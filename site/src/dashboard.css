@@ -1,13 +1,6 @@
 .progress { display: flex; gap: 1.4rem; margin: 0; padding: 0.55rem 1.1rem }
 .progress div { display: grid }
-
-.progress dt, .name {
-  font-size: 0.66rem;
-  letter-spacing: 0.08em;
-  text-transform: uppercase;
-  color: var(--faded);
-  white-space: nowrap;
-}
+.caption { white-space: nowrap }
 
 .progress dd {
   margin: 0;
@@ -61,9 +54,9 @@
   align-items: end;
   width: 1.15rem;
   overflow: hidden;
-  border: 2px solid #0e0a07;
+  border: 2px solid var(--soot);
   border-radius: 0.4rem;
-  background: #0e0a07;
+  background: var(--soot);
   outline: 1px solid var(--tone);
 }
 

@@ -6,18 +6,19 @@ import ./rules/readings { WheelReading, bearing_of_ramp, clock, turn_to_ramp, wh
 
 pub view Progress() {
   <dl class="panel progress">
-    <div><dt>"Time"</dt><dd>{clock(game.crossing.seconds())}</dd></div>
-    <div>
-      <dt>"To the ramp"</dt>
-      <dd>
-        "{game.crossing.metres_left().to_fixed(0)} m"
-        if game.crossing.stage is not :out { <Compass/> }
-      </dd>
-    </div>
-    <div class="water"><dt>"Water"</dt><dd>"{game.crossing.car.flood.litres()} L"</dd></div>
-    <div><dt>"Rescues"</dt><dd>"{game.crossing.rescues.size}"</dd></div>
-    <div><dt>"Planks"</dt><dd>"{game.crossing.car.roof.size} of {planks_on_a_roof}"</dd></div>
+    <Figure name="Time">{clock(game.crossing.seconds())}</Figure>
+    <Figure name="To the ramp">
+      "{game.crossing.metres_left().to_fixed(0)} m"
+      if game.crossing.stage is not :out { <Compass/> }
+    </Figure>
+    <Figure name="Water" class="water">"{game.crossing.car.flood.litres()} L"</Figure>
+    <Figure name="Rescues">"{game.crossing.rescues.size}"</Figure>
+    <Figure name="Planks">"{game.crossing.car.roof.size} of {planks_on_a_roof}"</Figure>
   </dl>
+}
+
+view Figure(name: Str, children: view(), ...div) {
+  <div ...><dt class="caption">{name}</dt><dd>children()</dd></div>
 }
 
 view Compass() {
@@ -61,7 +62,7 @@ view WheelGauge(reading: WheelReading) {
       <span style.height="{min(100, reading.grip * 100 / full_grip)}%"></span>
     </span>
     <div>
-      <span class="name">{reading.wheel.label}</span>
+      <span class="caption name">{reading.wheel.label}</span>
       <strong class="footing">
         {reading.footing}
         if reading.centimetres_sunk > 0 { " {reading.centimetres_sunk} cm" }

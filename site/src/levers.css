@@ -2,21 +2,13 @@
 .steering { grid-area: steering; gap: 0.3rem; padding: 0.8rem 1.3rem 0.4rem }
 .pedal { grid-area: pedal; padding: 0.5rem 0.7rem }
 
-button { align-self: end; min-height: 3.5rem; padding-inline: 1rem; color: var(--cream) }
-button:hover { background: #463424 }
+button { align-self: end; min-height: 3.5rem; padding-inline: 1rem }
 .see { grid-area: steering }
 .choose { grid-area: pedal }
 
 /* A phone only has room for one that's about as narrow as the pedal. */
 @media (max-width: 760px) {
   .choose { justify-self: end; width: 5.5rem; padding-inline: 0.5rem; white-space: normal }
-}
-
-.caption {
-  font-size: 0.66rem;
-  letter-spacing: 0.08em;
-  text-transform: uppercase;
-  color: var(--faded);
 }
 
 .track { position: relative; border-radius: 0.4rem; cursor: grab; touch-action: none }
@@ -28,7 +20,7 @@ button:hover { background: #463424 }
 .steering .track {
   width: 9.5rem;
   height: 3rem;
-  background: linear-gradient(var(--faded) 0 0) center / 2px 50% no-repeat, #0e0a07;
+  background: linear-gradient(var(--faded) 0 0) center / 2px 50% no-repeat, var(--soot);
 }
 
 .pedal .track {
@@ -59,6 +51,6 @@ button:hover { background: #463424 }
 /* Forced colors would take these backgrounds away. The edges show against any theme. */
 @media (forced-colors: active) {
   .track { forced-color-adjust: none; outline: 1px solid CanvasText }
-  .pedal .track { background: repeating-linear-gradient(135deg, #3a140c 0 6px, #0e0a07 6px 12px) }
-  .knob { outline: 2px solid #0e0a07 }
+  .pedal .track { background: repeating-linear-gradient(135deg, #3a140c 0 6px, var(--soot) 6px 12px) }
+  .knob { outline: 2px solid var(--soot) }
 }

@@ -31,7 +31,7 @@ h1 { font: 700 2.5rem/1 var(--font-heading); letter-spacing: -0.02em; text-wrap:
   text-align: left;
 }
 
-.lakes button:hover { border-color: var(--caution); background: #463424 }
+.lakes button:hover { border-color: var(--caution); background: var(--worn) }
 .lakes strong { font: 700 1.2rem var(--font-heading) }
 .lakes small { grid-column: 1 / -1; color: var(--faded) }
 .best { color: var(--caution) }

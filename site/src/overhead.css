@@ -36,14 +36,6 @@ canvas { display: block; width: 100%; height: auto }
 
 .ledger { display: flex; flex-wrap: wrap; gap: 0.5rem 1.1rem; margin: 0 }
 .ledger div { display: grid; line-height: 1.25 }
-
-.ledger dt {
-  font-size: 0.66rem;
-  letter-spacing: 0.08em;
-  text-transform: uppercase;
-  color: var(--faded);
-}
-
 .ledger dd { margin: 0; font-size: 1.15rem; font-weight: 600 }
 
 @media (max-width: 760px) {

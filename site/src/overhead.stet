@@ -42,15 +42,19 @@ pub view Overhead() {
     </Zoomable>
     <div class="below">
       <dl class="ledger">
-        <div><dt>"Dug from ruts"</dt><dd>"{@summary.litres_dug.with_commas()} L"</dd></div>
-        <div><dt>"Piled beside them"</dt><dd>"{@summary.litres_piled.with_commas()} L"</dd></div>
-        <div><dt>"Water drained"</dt><dd>"{@summary.litres_drained} L"</dd></div>
-        <div><dt>"Rescues"</dt><dd>"{@summary.rescues}"</dd></div>
-        <div><dt>"Planks laid"</dt><dd>"{@summary.planks_laid}"</dd></div>
+        <Entry name="Dug from ruts">"{@summary.litres_dug.with_commas()} L"</Entry>
+        <Entry name="Piled beside them">"{@summary.litres_piled.with_commas()} L"</Entry>
+        <Entry name="Water drained">"{@summary.litres_drained} L"</Entry>
+        <Entry name="Rescues">"{@summary.rescues}"</Entry>
+        <Entry name="Planks laid">"{@summary.planks_laid}"</Entry>
       </dl>
       <Choices/>
     </div>
   </dialog.Dialog>
+}
+
+view Entry(name: Str, children: view()) {
+  <div><dt class="caption">{name}</dt><dd>children()</dd></div>
 }
 
 view Choices() {
