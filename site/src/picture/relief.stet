@@ -15,13 +15,14 @@ const sheets_across = land.columns.ceil_div(sheet_size)
 const sheets_down = land.rows.ceil_div(sheet_size)
 
 const never_painted = -1
-const lake_tiles = whole_lake.tiles()
 
 pub type Relief {
   sheets: List<Pen>,
   textures: Textures,
   // The revision of the ground that each tile shows, row by row.
   painted: List<List<Int>> = nothing_painted(),
+  // As a constant, this long list would be part of the download.
+  lake_tiles: List<Tile> = whole_lake.tiles(),
 }
 
 fn nothing_painted() -> List<List<Int>> {
@@ -42,7 +43,7 @@ pub fn Relief.forget_all(edit self) { @painted = nothing_painted() }
 // Paints a few tiles that nobody has looked at yet, so that the overhead picture is ready sooner.
 pub fn Relief.paint_ahead(edit self, crossing: Crossing) {
   for _ in 0..4 {
-    next = lake_tiles.first_where(tile => @painted[tile.row][tile.column] == never_painted)
+    next = @lake_tiles.first_where(tile => @painted[tile.row][tile.column] == never_painted)
     @paint(next else return, crossing)
   }
 }
