@@ -1,13 +1,5 @@
-.tools {
-  grid-area: tools;
-  place-self: start end;
-  display: flex;
-  flex-wrap: wrap;
-  justify-content: end;
-  gap: 0.4rem;
-}
-
-.plank-tools { grid-area: planks; place-self: end; display: flex; gap: 0.4rem }
+.tools { display: flex; flex-wrap: wrap; justify-content: end; gap: 0.4rem }
+.plank-tools { display: flex; gap: 0.4rem }
 
 button { min-height: 2.75rem; padding-inline: 0.8rem }
 button[aria-disabled="true"] { opacity: 1 }
@@ -17,12 +9,3 @@ button[aria-disabled="true"] > * { opacity: 0.4 }
 /* The tractor's button keeps its size when its words change, so a second press finds it. */
 .tractor .words { min-width: 5.4rem; justify-content: space-between }
 button.tractor.coming { background: var(--caution); color: var(--leather) }
-
-@media (max-width: 1040px), (max-height: 520px) {
-  .tools .words, .words > :global(kbd) { display: none }
-}
-
-/* On the smallest sideways phone, these come close to the car and its gauge. */
-@media (max-width: 600px) and (max-height: 520px) {
-  .plank-tools button { padding-inline: 0.55rem }
-}

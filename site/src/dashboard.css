@@ -64,28 +64,6 @@
 .footing { color: var(--tone) }
 .figures { font-size: 0.76rem }
 
-@media (max-width: 760px), (max-height: 520px) {
-  .progress { justify-content: space-between; gap: 0.6rem; padding: 0.35rem 0.7rem }
-  .progress dd { font-size: 1.05rem }
-  .advice { padding: 0.4rem 0.7rem; font-size: 0.92rem }
-  .wheels { width: 14rem; gap: 0.4rem 0.5rem; padding: 0.5rem }
-  .wheels li { gap: 0.35rem }
-  .tyre { width: 0.8rem }
-  .name { font-size: 0.55rem }
-  .footing { font-size: 0.76rem }
-  .figures { display: none }
-}
-
-/* The wheels' names don't fit the narrowest phones, and would hide the car on a sideways one. */
-@media (max-width: 350px), (max-height: 520px) and (orientation: landscape) {
-  .progress dt { letter-spacing: 0 }
-  .wheels { width: 12.2rem; gap: 0.3rem; padding: 0.4rem 0.2rem }
-  .wheels li { align-items: center }
-  .tyre { height: 1.5rem }
-  .name { position: absolute; clip-path: inset(50%) }
-  .advice { font-size: 0.85rem }
-}
-
 /* Forced colors would leave the gauges empty. */
 @media (forced-colors: active) {
   .tyre { forced-color-adjust: none }

@@ -1,15 +1,8 @@
-.steering, .pedal { display: grid; gap: 0.7rem; justify-items: center; align-self: end }
-.steering { grid-area: steering; gap: 0.3rem; padding: 0.8rem 1.3rem 0.4rem }
-.pedal { grid-area: pedal; padding: 0.5rem 0.7rem }
+.steering, .pedal { display: grid; gap: 0.7rem; justify-items: center }
+.steering { gap: 0.3rem; padding: 0.8rem 1.3rem 0.4rem }
+.pedal { padding: 0.5rem 0.7rem }
 
-button { align-self: end; min-height: 3.5rem; padding-inline: 1rem }
-.see { grid-area: steering }
-.choose { grid-area: pedal }
-
-/* A phone only has room for one that's about as narrow as the pedal. */
-@media (max-width: 760px) {
-  .choose { justify-self: end; width: 5.5rem; padding-inline: 0.5rem; white-space: normal }
-}
+button { min-height: 3.5rem; padding-inline: 1rem }
 
 .track { position: relative; border-radius: 0.4rem; cursor: grab; touch-action: none }
 .track > span { position: absolute; pointer-events: none }
@@ -39,18 +32,12 @@ button { align-self: end; min-height: 3.5rem; padding-inline: 1rem }
 .steering .knob { inset-block: -0.2rem; width: 1.1rem; translate: -50% 0 }
 .pedal .knob { inset-inline: -0.3rem; height: 0.6rem; translate: 0 -50% }
 
-@media (max-height: 520px) {
-  .pedal .track { height: 40vh }
-  .see { justify-self: start }
-}
-
-@media (max-width: 350px), (max-height: 520px) {
-  .steering { justify-self: start; padding: 0.5rem 0.8rem 0.2rem }
-}
-
 /* Forced colors would take these backgrounds away. The edges show against any theme. */
 @media (forced-colors: active) {
   .track { forced-color-adjust: none; outline: 1px solid CanvasText }
-  .pedal .track { background: repeating-linear-gradient(135deg, #3a140c 0 6px, var(--soot) 6px 12px) }
   .knob { outline: 2px solid var(--soot) }
+
+  .pedal .track {
+    background: repeating-linear-gradient(135deg, #3a140c 0 6px, var(--soot) 6px 12px);
+  }
 }

@@ -39,8 +39,3 @@ h1 { font: 700 2.5rem/1 var(--font-heading); letter-spacing: -0.02em; text-wrap:
 .how { display: grid; grid-template-columns: auto 1fr; gap: 0.5rem 1rem; font-size: 0.9rem }
 .how dt { font-weight: 600; color: var(--caution) }
 .how dd { margin: 0 }
-
-@media (max-width: 760px) {
-  /* The menu fills a phone, so the car shows through it. */
-  .menu { padding: 1.2rem; background: rgb(38 28 20 / 0.88) }
-}

@@ -10,7 +10,7 @@ pub type Notice = refused(why: Text) | called_off | not_saved
 
 const call_off_words = "Tractor called off. No time lost."
 
-// This is the small layout in style.css.
+// This is the small layout in layouts.css.
 const small_window = "(max-width: 760px), (max-height: 520px)"
 
 pub fn show(notice: Notice) {
