@@ -9,6 +9,8 @@ const isGone = target => !document.querySelector(target);
 
 const hasToast = () => document.querySelector(".toast")?.textContent.includes("firm ground already");
 const says = words => document.querySelector(".toasts").textContent.includes(words);
+const figure = name =>
+  [...document.querySelectorAll("dt")].find(it => it.textContent === name).nextSibling.textContent;
 const ctrl = 2;
 
 const drivingKeys = [
@@ -73,7 +75,7 @@ await withPage({}, async page => {
   const key = letter("е", "KeyT");
   await Promise.all([page.keyDown(key), page.keyUp(key), page.keyDown(key), page.keyUp(key)]);
   await page.until("the tractor is called off", says, "Tractor called off. No time lost.");
-  assert.equal(await page.run(() => document.querySelectorAll(".progress dd")[3].textContent), "0");
+  assert.equal(await page.run(figure, "Rescues"), "0");
 });
 
 // The pond has a plank in reach of the start. Russian has з and д in the places of P and L, and
@@ -88,7 +90,7 @@ for (const [pickUp, lay] of [
   await withPage({}, async page => {
     await startPond(page);
     await page.keyDown(up);
-    await page.until("the pedal is touched", positionOf, ".pedal");
+    await page.until("the pedal is off zero", positionOf, ".pedal");
     await page.keyUp(up);
     await untilLeverIsAt(page, ".pedal", 0);
     await page.until("a plank can be picked up", isReady, "Pick up");

@@ -131,7 +131,7 @@ fn is_car_always_in_sight(tab: BrowserTab, width: Int, height: Int, with_gauge: 
   true
 }
 
-// The most cramped window of each layout, and two very large ones.
+// The tightest window of each layout in layouts.css, and two very large ones.
 const other_windows = [
   (351, 568), (568, 520), (568, 521), (760, 521), (761, 521), (1040, 521), (1041, 521), (1200, 320),
   (1920, 1080), (3440, 1440),

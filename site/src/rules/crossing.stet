@@ -54,7 +54,7 @@ pub type Crossing {
   claim every method { rescue_ends_at_the_refuge(old self, self) }
   claim parked_car_rests_at_the_refuge(self)
   claim every method except [pick_up, lay] { nothing_moves_while_parked(old self, self) }
-  // A call is refunded once at most, and moves nothing, as crossing/calling_off.stet spells out.
+  // Calling off refunds a call once and moves nothing, as crossing/calling_off.stet spells out.
   claim car_waits_where_it_was_called(self)
   claim every method { nothing_moves_before_hooking_on(old self, self) }
   claim tow_is_the_last_rescue(self)
